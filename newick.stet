@@ -1,0 +1,1 @@
+// Reads and writes evolutionary trees in Newick notation.

@@ -1,0 +1,70 @@
+// Reads the parentheses of one tree. It doesn't recurse, since a tree can be as deep as it has
+// species, and the caller's stack may be small.
+
+import scan { Scanner }
+import ./tokens { Problem, ReadError, Word }
+import ./tree { Edge, Node, Tree }
+
+// A tree whose nodes have no names yet, and each node's label, which may be a name or a score.
+pub data Parsed { tree: Tree, labels: List<Word> }
+
+const no_label = Word { text: "", is_quoted: false, offset: 0 }
+
+// Reads up to and including the semicolon. Without one, the text may have been cut short.
+pub fn parse(edit input: Scanner) -> Parsed {
+  var parsed = Parsed { tree: Tree { nodes: [Node {}], edges: [] }, labels: [no_label] }
+  var node = parsed.open_groups(edit input, 0)
+  parsed.read_ending(edit input, node)
+
+  while node != 0 {
+    parent = parsed.tree.edges[node - 1].parent
+    if input.eat(",") {
+      sibling = parsed.add_child(parent)
+      node = parsed.open_groups(edit input, sibling)
+    } else if input.eat(")") {
+      node = parent
+    } else {
+      fail unexpected(input, :expected_separator)
+    }
+
+    parsed.read_ending(edit input, node)
+  }
+
+  if not input.eat(";") { fail unexpected(input, :expected_semicolon) }
+  parsed
+}
+
+fn unexpected(input: Scanner, problem: Problem) -> ReadError {
+  tokens.error_here(input, if input.is_at_end() { :unfinished_tree } else { problem })
+}
+
+fn Parsed.add_child(edit self, parent: Size) -> Size {
+  child = @tree.nodes.size
+  @tree.nodes.push(Node {})
+  @tree.edges.push(Edge { parent, child })
+  @labels.push(no_label)
+  child
+}
+
+// Reads the opening parentheses at the start of a subtree, and returns its first leaf.
+fn Parsed.open_groups(edit self, edit input: Scanner, top: Size) -> Size {
+  var node = top
+  loop {
+    tokens.skip_blanks(edit input, edit @tree.nodes[node].comments)
+    if not input.eat("(") { return node }
+    node = @add_child(node)
+  }
+}
+
+// Reads the label, length and comments that end a node.
+fn Parsed.read_ending(edit self, edit input: Scanner, node: Size) {
+  tokens.skip_blanks(edit input, edit @tree.nodes[node].comments)
+  @labels[node] = tokens.read_word(edit input)
+  tokens.skip_blanks(edit input, edit @tree.nodes[node].comments)
+  if not input.eat(":") { return }
+
+  edit branch = @tree.branch_above(node)
+  tokens.skip_blanks(edit input, edit branch.comments)
+  branch.length = tokens.read_length(edit input)
+  tokens.skip_blanks(edit input, edit branch.comments)
+}

@@ -1,0 +1,100 @@
+// The words and comments that Newick text is made of, and the error for text that can't be read.
+
+import scan { Scanner }
+import ./decimal
+
+pub table Problem    | message: Str {
+  not_utf8           | "the text isn't UTF-8"
+  unclosed_comment   | "this comment has no closing bracket"
+  unclosed_quote     | "this name has no closing quote"
+  unfinished_tree    | "the text ends in the middle of a tree"
+  expected_separator | "expected ',' or ')' (a name that has blanks or punctuation needs quotes)"
+  expected_semicolon | "expected ';'"
+  bad_length         | "expected a decimal length, with an exponent of at most 999"
+}
+
+// Lines and columns count from 1, and a column counts characters.
+pub data ReadError { problem: Problem, line: Int, column: Int }
+
+ReadError is Shown {
+  fn text(self) -> Text { "line {@line}, column {@column}: {@problem.message}" }
+}
+
+pub fn error_at(text: Str, offset: Size, problem: Problem) -> ReadError {
+  position = scan.position(text, offset)
+  ReadError { problem, line: position.line, column: position.column }
+}
+
+pub fn error_here(input: Scanner, problem: Problem) -> ReadError {
+  error_at(input.text, input.offset(), problem)
+}
+
+const byte_order_mark = "\u{feff}"
+
+pub fn start(bytes: [u8]) -> Scanner {
+  if bytes.find_invalid_utf8() is some(offset) {
+    valid = bytes[..offset].utf8() else panic("all before the first bad byte is valid")
+    fail error_at(valid, offset, :not_utf8)
+  }
+
+  text = bytes.utf8() else panic("no byte is invalid")
+  scan.new(text.trim_prefix(byte_order_mark))
+}
+
+const blanks = ascii_set(" \t\r\n")
+const brackets = ascii_set("[]")
+
+// Skips blanks and comments, and adds the comments to a list without their brackets.
+pub fn skip_blanks(edit input: Scanner, edit comments: List<Text>) {
+  input.skip_while(blanks)
+  while input.peek_byte() == '[' {
+    comments.push(read_comment(edit input))
+    input.skip_while(blanks)
+  }
+}
+
+// Comments can be nested.
+fn read_comment(edit input: Scanner) -> Text {
+  opening = input.offset()
+  var depth = 0
+  loop {
+    _ = input.eat_until_one_of(brackets)
+    if input.eat("[") {
+      depth += 1
+    } else if input.eat("]") {
+      depth -= 1
+      if depth == 0 { return input.text[opening + 1..input.offset() - 1] }
+    } else {
+      fail error_at(input.text, opening, :unclosed_comment)
+    }
+  }
+}
+
+pub data Word { text: Text, is_quoted: Bool, offset: Size }
+
+// An apostrophe isn't one of these, since in the middle of a word it can only mean itself.
+pub const word_ends = ascii_set_where(byte => byte <= ' ' or "()[]:;,".has(byte))
+
+// Reads a word in single quotes, or else up to the next byte in `ends`. It may be empty.
+pub fn read_word(edit input: Scanner, ends: AsciiSet = word_ends) -> Word {
+  offset = input.offset()
+  if not input.eat("'") {
+    return Word { text: input.eat_until_one_of(ends), is_quoted: false, offset }
+  }
+
+  var text = ""
+  loop {
+    text.add(input.eat_until('\''))
+    if not input.eat("'") { fail error_at(input.text, offset, :unclosed_quote) }
+    if not input.eat("'") { return Word { text, is_quoted: true, offset } }
+    text.push('\'')
+  }
+}
+
+// Returns a length as it's written.
+pub fn read_length(edit input: Scanner) -> Text {
+  offset = input.offset()
+  length = input.eat_until_one_of(word_ends)
+  if not decimal.can_parse(length) { fail error_at(input.text, offset, :bad_length) }
+  length
+}

@@ -1,14 +1,15 @@
 // Reads and writes evolutionary trees in Newick notation.
 
 import scan { Scanner }
+import ./src/labels { InnerLabels }
 import ./src/parser
 import ./src/tokens { ReadError }
 import ./src/tree { Tree }
 
 // Returns all the trees in a text.
-export fn read_all(text: [u8]) -> List<Tree> fails ReadError {
+export fn read_all(text: [u8], inner_labels: InnerLabels) -> List<Tree> fails ReadError {
   var trees = List<Tree>()
-  read_each(text, tree => {
+  read_each(text, inner_labels, tree => {
     trees.push(tree)
     true
   })
@@ -18,22 +19,22 @@ export fn read_all(text: [u8]) -> List<Tree> fails ReadError {
 
 // Passes each tree in a text to `visit`, until that returns false. Only one tree is in memory at a
 // time. If a tree is damaged, those before it have already been visited.
-export fn read_each(text: [u8], visit: fn(Tree) -> Bool) fails ReadError {
+export fn read_each(text: [u8], inner_labels: InnerLabels, visit: fn(Tree) -> Bool)
+    fails ReadError {
   var input = tokens.start(text)
-  while next_tree(edit input) is some(tree) {
+  while next_tree(edit input, inner_labels) is some(tree) {
     if not visit(tree) { return }
   }
 }
 
-fn next_tree(edit input: Scanner) -> Tree? {
+fn next_tree(edit input: Scanner, inner_labels: InnerLabels) -> Tree? {
   var comments = List<Text>()
   tokens.skip_blanks(edit input, edit comments)
   while input.eat(";") { tokens.skip_blanks(edit input, edit comments) }
   if input.is_at_end() { return none }
 
-  var parsed = parser.parse(edit input)
-  for node, label in parsed.labels { parsed.tree.nodes[node].name = label.text }
-  Tree { ..parsed.tree, comments }
+  parsed = parser.parse(edit input)
+  Tree { ..labels.apply(parsed, inner_labels, input.text), comments }
 }
 
 // Returns a message for a person, which begins with the line and column.

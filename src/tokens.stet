@@ -11,6 +11,7 @@ pub table Problem    | message: Str {
   expected_separator | "expected ',' or ')' (a name that has blanks or punctuation needs quotes)"
   expected_semicolon | "expected ';'"
   bad_length         | "expected a decimal length, with an exponent of at most 999"
+  ambiguous_labels   | "the inner labels could be node ids or scores, so say which they are"
 }
 
 // Lines and columns count from 1, and a column counts characters.

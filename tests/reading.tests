@@ -35,13 +35,13 @@ test "blanks, line breaks and a byte-order mark are skipped" {
 }
 
 test "a text has any number of trees" {
-  expect newick.read_all(" [nothing]\n").is_empty()
-  expect newick.read_all("(A,B);;\n(C,D);").map(names) == [["", "A", "B"], ["", "C", "D"]]
+  expect newick.read_all(" [nothing]\n", :detect).is_empty()
+  expect newick.read_all("(A,B);;\n(C,D);", :detect).map(names) == [["", "A", "B"], ["", "C", "D"]]
 }
 
 test "a visitor can stop before the rest is read" {
   var visits = 0
-  newick.read_each("(A,B);(C,", _ => {
+  newick.read_each("(A,B);(C,", :detect, _ => {
     visits += 1
     false
   })
@@ -65,12 +65,12 @@ test "damaged text is refused where it goes wrong" {
     ("(A:1e1000,B);", Problem.bad_length, 1, 4),
   )
 
-  expect newick.read_all(text) fails ReadError(error)
+  expect newick.read_all(text, :detect) fails ReadError(error)
     and error == ReadError { problem, line, column }
 }
 
 test "text that isn't UTF-8 is refused" {
-  expect newick.read_all(concat(["(A,\nB", [u8(0xe9)], ");"])) fails ReadError {
+  expect newick.read_all(concat(["(A,\nB", [u8(0xe9)], ");"]), :detect) fails ReadError {
     problem: :not_utf8,
     line: 2,
     column: 2,

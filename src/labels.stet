@@ -1,0 +1,69 @@
+// Decides whether each label names its node or scores the branch above it. Newick writes both in
+// the same place, and a score that's taken for a name ends up on the wrong branch after rerooting.
+
+import ./decimal
+import ./parser { Parsed }
+import ./scores { Meaning }
+import ./tokens { Word }
+import ./tree { Tree }
+
+// How to read the labels of inner nodes. `detect` works it out for each tree. With `scores`, a
+// label belongs to its branch whatever it looks like.
+pub type InnerLabels = detect | names | scores
+
+// Returns the tree with its names and scores. `text` is all that's being read, to place an error.
+pub fn apply(take parsed: Parsed, requested: InnerLabels, text: Str) -> Tree {
+  is_species = parsed.species_flags()
+  Parsed { tree: unlabeled, labels } = take parsed
+  inner_labels = if requested is :detect { detect(labels, is_species, text) } else { requested }
+
+  var tree = unlabeled
+  for node, label in labels {
+    meaning = match if is_species[node] { InnerLabels.names } else { inner_labels } {
+      :names => Meaning { name: label.text }
+      :scores => Meaning { support: label.text }
+      :detect => scores.meaning_of(label.text, label.is_quoted)
+    }
+
+    tree.nodes[node].name = meaning.name
+    tree.branch_above(node).support = meaning.support
+  }
+
+  tree
+}
+
+// Scores are usually percentages or probabilities.
+const highest_usual_score = 100
+
+// Whole numbers may be the nodes' own numbers. The sign of that is that every inner node has a
+// different one, even the root, which has no branch to score. Returns `detect` if each label can be
+// judged by its spelling.
+fn detect(labels: [Word], is_species: [Bool], text: Str) -> InnerLabels {
+  if is_species[0] { return :detect }
+
+  var numbers = Set<Int>()
+  for node, label in labels {
+    if is_species[node] { continue }
+    number = plain_number(label) else return :detect
+    if numbers.has(number) { return :detect }
+    numbers.add(number)
+  }
+
+  // Programs count from 0 or 1, or carry on from the species.
+  species_count = labels.size - numbers.size
+  for first in [0, 1, species_count, species_count + 1] {
+    if numbers.all(number => first <= number < first + numbers.size) { return :names }
+  }
+
+  // These could be ids from a database, or counts from 1,000 replicates.
+  if numbers.any(number => number > highest_usual_score) {
+    fail tokens.error_at(text, labels[0].offset, :ambiguous_labels)
+  }
+
+  :detect
+}
+
+fn plain_number(label: Word) -> Int? {
+  if label.is_quoted or not decimal.is_whole_number(label.text) { return none }
+  label.text.to_int()
+}

@@ -1,0 +1,68 @@
+import ../newick
+import ../src/tokens { ReadError }
+import ./helpers { names, read_one, supports }
+
+test "an inner label is judged by its spelling" {
+  (label, name, support) = each(
+    ("95", "", "95"),
+    ("0.987", "", "0.987"),
+    ("1000", "", "1000"),
+    ("95%", "", "95%"),
+    ("95.2/100", "", "95.2/100"),
+    ("/100/NA", "", "/100/NA"),
+    ("'95/100'", "", "95/100"),
+    ("Node2/95/100", "Node2", "95/100"),
+    ("'95.0:g__Bacillus'", "g__Bacillus", "95.0"),
+    ("Mammalia", "Mammalia", ""),
+    ("'9606'", "9606", ""),
+    ("H3/2009", "H3/2009", ""),
+    ("'2:1 clade'", "2:1 clade", ""),
+    ("NA", "NA", ""),
+  )
+
+  tree = read_one("((A,B){label},C,D);")
+  expect tree.nodes[1].name == name and tree.edges[0].branch.support == support
+}
+
+test "a species is never a score" {
+  tree = read_one("((1,2)95,3/4)100;", each(:detect, :scores))
+  expect names(tree) == ["", "", "1", "2", "3/4"]
+  expect supports(tree) == ["100", "95", "", "", ""]
+  expect names(read_one("((1,2)95)3;", each(:detect, :scores))) == ["3", "", "1", "2"]
+}
+
+test "one tree can have both names and scores" {
+  tree = read_one("((A,B)95,(C,D)Apes)root;")
+  expect names(tree) == ["root", "", "A", "B", "Apes", "C", "D"]
+  expect supports(tree) == ["", "95", "", "", "", "", ""]
+}
+
+test "numbers that count all the inner nodes are names" {
+  first = each(0, 1, 4, 5)
+  tree = read_one("((A,B){first + 2},(C,D){first}){first + 1};")
+  expect names(tree) == ["{first + 1}", "{first + 2}", "A", "B", "{first}", "C", "D"]
+  expect supports(tree).all(support => support.is_empty())
+}
+
+test "a root's number doesn't by itself make names of the rest" {
+  (left, right, root) = each(("98", "99", "100"), ("1", "1", "1"), ("1000", "870", "1000"))
+  expect supports(read_one("((A,B){left},(C,D){right}){root};"))
+    == [root, left, "", "", right, "", ""]
+}
+
+test "numbers that may be ids are refused until the caller says what they are" {
+  text = "((A,B)207598,C)9604;"
+  expect newick.read_all(text, :detect) fails ReadError {
+    problem: :ambiguous_labels,
+    column: 16,
+    ..,
+  }
+
+  expect names(read_one(text, :names)) == ["9604", "207598", "A", "B", "C"]
+  expect supports(read_one(text, :scores)) == ["9604", "207598", "", "", ""]
+}
+
+test "the caller can make any label a score" {
+  tree = read_one("((A,B)'[pp1=0.9;pp2=0.1]',C,D);", :scores)
+  expect tree.nodes[1].name == "" and tree.edges[0].branch.support == "[pp1=0.9;pp2=0.1]"
+}

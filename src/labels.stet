@@ -1,6 +1,7 @@
 // Decides whether each label names its node or scores the branch above it. Newick writes both in
 // the same place, and a score that's taken for a name ends up on the wrong branch after rerooting.
 
+import ./annotations
 import ./decimal
 import ./parser { Parsed }
 import ./scores { Meaning }
@@ -19,14 +20,28 @@ pub fn apply(take parsed: Parsed, requested: InnerLabels, text: Str) -> Tree {
 
   var tree = unlabeled
   for node, label in labels {
+    comments = tree.nodes[node].comments + tree.branch_above(node).comments
+    stated = annotations.stated_support(comments)
     meaning = match if is_species[node] { InnerLabels.names } else { inner_labels } {
       :names => Meaning { name: label.text }
       :scores => Meaning { support: label.text }
+      // This is how the library writes a name that looks like a score.
+      :detect if label.is_quoted and stated is not none => Meaning { name: label.text }
       :detect => scores.meaning_of(label.text, label.is_quoted)
     }
 
+    // Other programs also score the root and each species, which says nothing about the tree.
+    is_inner_branch = node != 0 and not is_species[node]
     tree.nodes[node].name = meaning.name
-    tree.branch_above(node).support = meaning.support
+    tree.branch_above(node).support = if not meaning.support.is_empty() {
+      meaning.support
+    } else if stated is some(support) {
+      support
+    } else if is_inner_branch {
+      annotations.other_support(comments) else ""
+    } else {
+      ""
+    }
   }
 
   tree

@@ -43,7 +43,7 @@ pub fn start(bytes: [u8]) -> Scanner {
 }
 
 const blanks = ascii_set(" \t\r\n")
-const brackets = ascii_set("[]")
+const comment_marks = ascii_set("[]\"")
 
 // Skips blanks and comments, and adds the comments to a list without their brackets.
 pub fn skip_blanks(edit input: Scanner, edit comments: List<Text>) {
@@ -54,20 +54,37 @@ pub fn skip_blanks(edit input: Scanner, edit comments: List<Text>) {
   }
 }
 
-// Comments can be nested.
+// Comments can be nested. In one that begins with "&", a value in double quotes can hold a bracket.
 fn read_comment(edit input: Scanner) -> Text {
   opening = input.offset()
+  has_values = input.rest.starts_with("[&")
   var depth = 0
   loop {
-    _ = input.eat_until_one_of(brackets)
-    if input.eat("[") {
-      depth += 1
-    } else if input.eat("]") {
-      depth -= 1
-      if depth == 0 { return input.text[opening + 1..input.offset() - 1] }
-    } else {
-      fail error_at(input.text, opening, :unclosed_comment)
+    before = input.eat_until_one_of(comment_marks)
+    is_value = has_values and before.bytes.last() is some('=' | '{' | ',')
+    if is_value and read_quoted(edit input, "\"") is not none { continue }
+
+    match input.next() else fail error_at(input.text, opening, :unclosed_comment) {
+      '[' => depth += 1
+      ']' => depth -= 1
+      else => {}
     }
+
+    if depth == 0 { return input.text[opening + 1..input.offset() - 1] }
+  }
+}
+
+// Reads text between quotes, in which a doubled quote stands for one. Returns none if there's no
+// opening quote, or at the end of the input if there's no closing one.
+pub fn read_quoted(edit input: Scanner, quote: Str) -> Text? {
+  if not input.eat(quote) { return none }
+
+  var text = ""
+  loop {
+    text.add(input.eat_until_text(quote))
+    if not input.eat(quote) { return none }
+    if not input.eat(quote) { return text }
+    text.add(quote)
   }
 }
 
@@ -79,17 +96,12 @@ pub const word_ends = ascii_set_where(byte => byte <= ' ' or "()[]:;,".has(byte)
 // Reads a word in single quotes, or else up to the next byte in `ends`. It may be empty.
 pub fn read_word(edit input: Scanner, ends: AsciiSet = word_ends) -> Word {
   offset = input.offset()
-  if not input.eat("'") {
+  if input.peek_byte() != '\'' {
     return Word { text: input.eat_until_one_of(ends), is_quoted: false, offset }
   }
 
-  var text = ""
-  loop {
-    text.add(input.eat_until('\''))
-    if not input.eat("'") { fail error_at(input.text, offset, :unclosed_quote) }
-    if not input.eat("'") { return Word { text, is_quoted: true, offset } }
-    text.push('\'')
-  }
+  text = read_quoted(edit input, "'") else fail error_at(input.text, offset, :unclosed_quote)
+  Word { text, is_quoted: true, offset }
 }
 
 // Returns a length as it's written.

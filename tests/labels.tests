@@ -66,3 +66,32 @@ test "the caller can make any label a score" {
   tree = read_one("((A,B)'[pp1=0.9;pp2=0.1]',C,D);", :scores)
   expect tree.nodes[1].name == "" and tree.edges[0].branch.support == "[pp1=0.9;pp2=0.1]"
 }
+
+test "a score in a comment belongs to the branch" {
+  (ending, support) = each(
+    ("[&height_95%_HPD=\{1.5,2.5},posterior=0.98,rate=1]:1", "0.98"),
+    (`[&prob=9.8e-01,prob(percent)="98"]:1[&length_mean=1]`, "9.8e-01"),
+    (`[&label="95/80",gCF="70"]:1`, "95/80"),
+    (`[&note="],prob=1",set={"]","["},prob=0.5]`, "0.5"),
+    (`[&label=7, posterior = 0.5]`, "0.5"),
+    (":1[&&NHX:S=Apes:B=87]", "87"),
+    (":1[87]", "87"),
+    ("95[&prob=0.5]", "95"),
+    (`[&support="a ""b"" ]"]`, `a "b" ]`),
+    (`[&label=Apes,height=2,size=5"]`, ""),
+    ("[prob=0.5]", ""),
+  )
+
+  tree = read_one("((A,B){ending},C,D);")
+  expect tree.nodes[1].name == "" and tree.edges[0].branch.support == support
+}
+
+test "only the library's own key scores a species or the root" {
+  expect supports(read_one("(A[&prob=1],B:1[7],C[&support=95])[0.5];")) == ["", "", "", "95"]
+}
+
+test "a quoted label is a name when a comment states the score" {
+  tree = read_one("((A,B)'1/2'[&support=],(C,D)Apes[&support=95]);")
+  expect names(tree) == ["", "1/2", "A", "B", "Apes", "C", "D"]
+  expect supports(tree) == ["", "", "", "", "95", "", ""]
+}

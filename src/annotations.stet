@@ -1,0 +1,59 @@
+// Finds scores in comments. BEAST, MrBayes and FigTree write "[&key=value,...]", NHX is
+// "[&&NHX:key=value:...]", and RAxML can write just "[95]".
+
+import scan
+import ./scores
+import ./tokens
+
+// This library's own key, for a score that can't be written as a label.
+pub const support_key = "support"
+
+// Other programs' keys. If a node has several, the earliest in this list wins.
+const other_keys: List<Text> = ["posterior", "prob", "bootstrap", "B", "label"]
+
+// Returns the value of a `support` field, which needn't look like a score.
+pub fn stated_support(comments: [Text]) -> Text? {
+  for comment in comments {
+    for field in fields(comment) {
+      if field.key == support_key { return field.value }
+    }
+  }
+
+  none
+}
+
+// Returns a score in another program's form.
+pub fn other_support(comments: [Text]) -> Text? {
+  found = comments.flat_map(fields).filter(field => scores.is_score(field.value))
+  for key in other_keys {
+    if found.first_where(field => field.key == key) is some(field) { return field.value }
+  }
+
+  comments.first_where(comment => scores.is_score(comment))
+}
+
+data Field { key: Text, value: Text }
+
+fn fields(comment: Str) -> List<Field> {
+  var input = scan.new(comment), found = List<Field>()
+  separator: Ascii = if input.eat("&&NHX:") {
+    ':'
+  } else if input.eat("&") {
+    ','
+  } else {
+    return []
+  }
+
+  while not input.is_at_end() {
+    key = input.eat_chars_while(char => char != '=' and char != Char(separator)).trim()
+    if input.eat("=") {
+      value = tokens.read_quoted(edit input, "\"") else input.eat_until(separator).trim()
+      found.push(Field { key, value })
+    }
+
+    _ = input.eat_until(separator)
+    _ = input.next()
+  }
+
+  found
+}

@@ -1,10 +1,12 @@
 // Reads and writes evolutionary trees in Newick notation.
 
 import scan { Scanner }
+import ./src/graph
 import ./src/labels { InnerLabels }
 import ./src/parser
 import ./src/tokens { ReadError }
-import ./src/tree { Tree }
+import ./src/tree { Tree, WriteError }
+import ./src/writer
 
 // Returns all the trees in a text.
 export fn read_all(text: [u8], inner_labels: InnerLabels) -> List<Tree> fails ReadError {
@@ -37,5 +39,14 @@ fn next_tree(edit input: Scanner, inner_labels: InnerLabels) -> Tree? {
   Tree { ..labels.apply(parsed, inner_labels, input.text), comments }
 }
 
+// Returns the tree's standard text, which ends with a semicolon and has no line break. Comments
+// aren't written, since most of what they say stops being true under another root.
+export fn write(tree: Tree) -> Text fails WriteError {
+  writer.write(graph.of(tree), tree.root, graph.weight_of(tree.stem))
+}
+
 // Returns a message for a person, which begins with the line and column.
 export fn describe_read_error(error: ReadError) -> Text { "{error}" }
+
+// Returns a message for a person.
+export fn describe_write_error(error: WriteError) -> Text { "{error}" }

@@ -25,3 +25,15 @@ pub data Tree {
 pub fn Tree.branch_above(self, node: Size) -> edit Branch {
   if node == 0 { @stem } else { @edges[node - 1].branch }
 }
+
+// Why a tree can't be written.
+pub type WriteError = not_a_tree | bad_length(Text)
+
+WriteError is Shown {
+  fn text(self) -> Text {
+    match self {
+      :not_a_tree => "the edges don't lead from the root to each node exactly once"
+      :bad_length(length) => "the length '{length}' isn't a decimal with an exponent of at most 999"
+    }
+  }
+}

@@ -1,0 +1,109 @@
+// A tree with no root and no up or down. Lengths and scores are kept on the links between nodes, so
+// nothing has to move when the tree is hung from another node.
+
+import ./decimal { Exact }
+import ./tree { Branch, Edge, Tree, WriteError }
+
+// `support` is empty if there's none.
+pub data Weight { length: Exact?, support: Str }
+
+// The order of the ends means nothing.
+pub data Link { a: Size, b: Size, weight: Weight }
+
+// A node that has been removed keeps its number, and has no links.
+pub data Graph { names: List<Str>, links: List<Link> }
+
+// The caller may have built or changed the tree, so it's checked here.
+pub fn of(tree: Tree) -> Graph {
+  if not has_one_parent_each(tree) { fail WriteError.not_a_tree }
+  graph = Graph {
+    names: tree.nodes.map(node => node.name[..]),
+    links: tree.edges.map(edge => Link {
+      a: edge.parent,
+      b: edge.child,
+      weight: weight_of(edge.branch),
+    }),
+  }
+
+  // With one parent each, any nodes that form a cycle are cut off from the root.
+  if graph.hang_from(tree.root).size != tree.nodes.size { fail WriteError.not_a_tree }
+  graph
+}
+
+// Returns whether the root has no parent, and every other node has one.
+fn has_one_parent_each(tree: Tree) -> Bool {
+  size = tree.nodes.size
+  if tree.root >= size or tree.edges.size != size - 1 { return false }
+
+  var has_parent = List.filled(size, false)
+  for edge in tree.edges {
+    if edge.parent >= size or edge.child >= size or has_parent[edge.child] { return false }
+    has_parent[edge.child] = true
+  }
+
+  not has_parent[tree.root]
+}
+
+pub fn weight_of(branch: Branch) -> Weight {
+  if branch.length.is_empty() { return Weight { length: none, support: branch.support } }
+  length = decimal.parse(branch.length) else fail WriteError.bad_length(branch.length)
+  Weight { length, support: branch.support }
+}
+
+pub fn Link.other_end(self, node: Size) -> Size {
+  if @a == node { @b } else { @a }
+}
+
+// The positions from `start` up to but not including `end`.
+pub data Span { start: Size = 0, end: Size = 0 }
+
+pub fn Span.count(self) -> Int { @end - @start }
+
+// Where a node is once the graph hangs from a root. `link` is the one above it, and `children` are
+// positions in the list of places.
+pub data Place { node: Size, link: Size?, children: Span = Span {} }
+
+// Returns the nodes that can be reached from `root`, a level at a time. So the root is first, and a
+// node's children are side by side, somewhere after it.
+pub fn Graph.hang_from(self, root: Size) -> List<Place> {
+  adjacency = Adjacency.new(self)
+  var places: List<Place> = [Place { node: root, link: none }], at = 0
+  while at < places.size {
+    place = places[at]
+    start = places.size
+    for link in adjacency.links_at(place.node) {
+      if place.link == link { continue }
+      places.push(Place { node: @links[link].other_end(place.node), link })
+    }
+
+    places[at].children = Span { start, end: places.size }
+    at += 1
+  }
+
+  places
+}
+
+// The links at each node, in one list. Those of node `n` begin at `starts[n]`.
+pub type Adjacency { starts: List<Size>, links: List<Size> }
+
+pub fn Adjacency.new(graph: Graph) -> Adjacency {
+  var starts = List<Size>.filled(graph.names.size + 1, 0)
+  for link in graph.links {
+    starts[link.a] += 1
+    starts[link.b] += 1
+  }
+
+  // Each node's run is filled from its end, which leaves `starts` at its beginning.
+  for node in 1..starts.size { starts[node] += starts[node - 1] }
+  var links = List<Size>.filled(2 * graph.links.size, 0)
+  for index, link in graph.links {
+    for node in [link.a, link.b] {
+      starts[node] -= 1
+      links[starts[node]] = index
+    }
+  }
+
+  Adjacency { starts, links }
+}
+
+pub fn Adjacency.links_at(self, node: Size) -> [Size] { @links[@starts[node]..@starts[node + 1]] }

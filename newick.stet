@@ -1,9 +1,10 @@
 // Reads and writes evolutionary trees in Newick notation.
 
 import scan { Scanner }
-import ./src/graph
+import ./src/graph { Weight }
 import ./src/labels { InnerLabels }
 import ./src/parser
+import ./src/rooting { Root }
 import ./src/tokens { ReadError }
 import ./src/tree { Tree, WriteError }
 import ./src/writer
@@ -39,10 +40,19 @@ fn next_tree(edit input: Scanner, inner_labels: InnerLabels) -> Tree? {
   Tree { ..labels.apply(parsed, inner_labels, input.text), comments }
 }
 
-// Returns the tree's standard text, which ends with a semicolon and has no line break. Comments
-// aren't written, since most of what they say stops being true under another root.
-export fn write(tree: Tree) -> Text fails WriteError {
-  writer.write(graph.of(tree), tree.root, graph.weight_of(tree.stem))
+// Returns the tree's standard text from a root. It ends with a semicolon and has no line break.
+// Comments aren't written, since most of what they say stops being true under another root.
+export fn write(tree: Tree, root: Root) -> Text fails WriteError {
+  var unrooted = graph.of(tree)
+  stem = graph.weight_of(tree.stem)
+  top = rooting.place(edit unrooted, tree, root)
+
+  // The stem leads to the old root from outside the tree, so it says nothing about a new one.
+  writer.write(
+    unrooted,
+    top,
+    if top == tree.root { stem } else { Weight { length: none, support: "" } },
+  )
 }
 
 // Returns a message for a person, which begins with the line and column.

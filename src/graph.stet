@@ -54,6 +54,18 @@ pub fn Link.other_end(self, node: Size) -> Size {
   if @a == node { @b } else { @a }
 }
 
+pub fn Link.touches(self, node: Size) -> Bool { @a == node or @b == node }
+
+// Returns a node's links in order. It looks at them all, so use an Adjacency to ask of every node.
+pub fn Graph.links_at(self, node: Size) -> List<Size> {
+  var found = List<Size>()
+  for index, link in @links {
+    if link.touches(node) { found.push(index) }
+  }
+
+  found
+}
+
 // The positions from `start` up to but not including `end`.
 pub data Span { start: Size = 0, end: Size = 0 }
 
@@ -84,9 +96,9 @@ pub fn Graph.hang_from(self, root: Size) -> List<Place> {
 }
 
 // The links at each node, in one list. Those of node `n` begin at `starts[n]`.
-pub type Adjacency { starts: List<Size>, links: List<Size> }
+type Adjacency { starts: List<Size>, links: List<Size> }
 
-pub fn Adjacency.new(graph: Graph) -> Adjacency {
+fn Adjacency.new(graph: Graph) -> Adjacency {
   var starts = List<Size>.filled(graph.names.size + 1, 0)
   for link in graph.links {
     starts[link.a] += 1
@@ -106,4 +118,4 @@ pub fn Adjacency.new(graph: Graph) -> Adjacency {
   Adjacency { starts, links }
 }
 
-pub fn Adjacency.links_at(self, node: Size) -> [Size] { @links[@starts[node]..@starts[node + 1]] }
+fn Adjacency.links_at(self, node: Size) -> [Size] { @links[@starts[node]..@starts[node + 1]] }

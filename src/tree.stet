@@ -27,13 +27,23 @@ pub fn Tree.branch_above(self, node: Size) -> edit Branch {
 }
 
 // Why a tree can't be written.
-pub type WriteError = not_a_tree | bad_length(Text)
+pub type WriteError =
+  | not_a_tree
+  | bad_length(Text)
+  | no_such_node(Size)
+  | no_such_edge(Size)
+  | root_is_a_species
+  | root_is_above_all_species
 
 WriteError is Shown {
   fn text(self) -> Text {
     match self {
       :not_a_tree => "the edges don't lead from the root to each node exactly once"
       :bad_length(length) => "the length '{length}' isn't a decimal with an exponent of at most 999"
+      :no_such_node(node) => "the tree has no node {node}"
+      :no_such_edge(edge) => "the tree has no edge {edge}"
+      :root_is_a_species => "that node is a species, so choose the edge that leads to it"
+      :root_is_above_all_species => "that root would have all the species on one side"
     }
   }
 }

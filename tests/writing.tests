@@ -2,7 +2,7 @@ import ../newick
 import ../src/tree { Branch, Edge, Node, Tree, WriteError }
 import ./helpers { names, read_one, supports }
 
-fn standard(text: Str) -> Text { newick.write(read_one(text)) }
+fn standard(text: Str) -> Text { newick.write(read_one(text), :as_given) }
 
 test "children are ordered by the first name among their species" {
   expect standard("((D,B)x,C,(E,(a,A))z);") == "(((A,a),E)z,(B,D)x,C);"
@@ -43,7 +43,7 @@ fn labeled_everywhere(name: Str, support: Str) -> Tree {
 }
 
 fn expect_to_read_back(tree: Tree) {
-  again = read_one(newick.write(tree))
+  again = read_one(newick.write(tree, :as_given))
   expect names(again) == names(tree) and supports(again) == supports(tree)
 }
 
@@ -68,7 +68,8 @@ fn tree_of(size: Size, root: Size, edges: [(Size, Size)]) -> Tree {
 }
 
 test "a caller's own tree can be numbered in any way" {
-  expect newick.write(tree_of(5, 4, [(3, 1), (4, 2), (3, 0), (4, 3)])) == "((n0,n1)n3,n2)n4;"
+  expect newick.write(tree_of(5, 4, [(3, 1), (4, 2), (3, 0), (4, 3)]), :as_given)
+    == "((n0,n1)n3,n2)n4;"
 }
 
 test "edges that don't make a tree are refused" {
@@ -84,11 +85,11 @@ test "edges that don't make a tree are refused" {
     tree_of(3, 0, [(1, 2), (2, 1)]),
   )
 
-  expect newick.write(tree) fails WriteError.not_a_tree
+  expect newick.write(tree, :as_given) fails WriteError.not_a_tree
 }
 
 test "a length that isn't a decimal is refused" {
   var tree = read_one("(A,B);")
   tree.edges[1].branch.length = "1,5"
-  expect newick.write(tree) fails WriteError(error) and error == :bad_length("1,5")
+  expect newick.write(tree, :as_given) fails WriteError(error) and error == :bad_length("1,5")
 }

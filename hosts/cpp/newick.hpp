@@ -49,6 +49,15 @@ enum class InnerLabels : newick_InnerLabels {
   scores = newick_InnerLabels_scores,
 };
 
+// Where to write a tree from. The default is its own root.
+struct Root {
+  static Root node(int64_t node) { return {newick_Root_node, node}; }
+  static Root edge(int64_t edge) { return {newick_Root_edge, edge}; }
+
+  uint8_t kind = newick_Root_as_given;
+  int64_t index = 0;
+};
+
 // A plain Error means that a call was stopped: memory ran out, or an argument had a negative number
 // or a string that isn't UTF-8.
 struct Error : std::runtime_error {
@@ -175,8 +184,8 @@ inline std::vector<Tree> read_all(std::string_view text,
   return trees;
 }
 
-// Returns the tree's standard text. Throws WriteError.
-inline std::string write(const Tree &tree) {
+// Returns the tree's standard text from a root. Throws WriteError.
+inline std::string write(const Tree &tree, const Root &root = {}) {
   std::vector<newick_Node> nodes;
   nodes.reserve(tree.nodes.size());
   for (const Node &node : tree.nodes) nodes.push_back({detail::to_c(node.name), {}});
@@ -193,9 +202,14 @@ inline std::string write(const Tree &tree) {
   borrowed.root = tree.root;
   borrowed.stem = detail::to_c(tree.stem);
 
+  newick_Root chosen{};
+  chosen.kind = root.kind;
+  if (root.kind == newick_Root_node) chosen.node = root.index;
+  if (root.kind == newick_Root_edge) chosen.edge = root.index;
+
   detail::Heap heap;
   newick_TextOrWriteError result;
-  heap.call(newick_try_write, &borrowed, &result);
+  heap.call(newick_try_write, &borrowed, &chosen, &result);
   if (result.kind == newick_TextOrWriteError_ok) return detail::from_c(result.ok);
 
   newick_Text message;

@@ -50,6 +50,12 @@ void a_caller_can_build_a_tree() {
   EXPECT(newick::write(tree) == "(A,B:1.5);");
 }
 
+void each_kind_of_root_arrives() {
+  newick::Tree tree = read_one("((A:1,B:2)90:3,C:4,D:5);");
+  EXPECT(newick::write(tree, newick::Root::node(1)) == "(A:1,B:2,(C:4,D:5)90:3);");
+  EXPECT(newick::write(tree, newick::Root::edge(1)) == "(A:0.5,(B:2,(C:4,D:5)90:3):0.5);");
+}
+
 void errors_are_exceptions() {
   auto damaged = thrown_by<newick::ReadError>([] { read_one("(A,\nB\xe9);"); });
   EXPECT(damaged.problem == newick_Problem_not_utf8 && damaged.line == 2 && damaged.column == 2);
@@ -100,6 +106,7 @@ void threads_can_share_a_tree() {
 int main() {
   every_field_arrives();
   a_caller_can_build_a_tree();
+  each_kind_of_root_arrives();
   errors_are_exceptions();
   a_visitor_can_write_stop_and_throw();
   threads_can_share_a_tree();

@@ -1,0 +1,63 @@
+import ../newick
+import ../src/rooting { Root }
+import ../src/tree { WriteError }
+import ./helpers { read_one }
+
+fn rerooted(text: Str, root: Root) -> Text { newick.write(read_one(text), root) }
+
+test "scores stay with their branches, and names with their nodes" {
+  expect rerooted("(((A:1,B:2)90:3,C:4)80:5,D:6,E:7);", :node(2))
+    == "(A:1,B:2,(C:4,(D:6,E:7)80:5)90:3);"
+
+  expect rerooted("(((A:1,B:2)x:3,C:4)y:5,D:6,E:7)z;", :node(2))
+    == "(A:1,B:2,(C:4,(D:6,E:7)z:5)y:3)x;"
+}
+
+test "a root on an edge halves its length, and both halves have its score" {
+  expect rerooted("((A:1,B:2)90:0.3,C:4,D:5);", :edge(0)) == "((A:1,B:2)90:0.15,(C:4,D:5)90:0.15);"
+  expect rerooted("((A,B)90,C,D);", :edge(0)) == "((A,B)90,(C,D)90);"
+}
+
+test "the old root's two edges become one" {
+  (left, right) = each(("90", "90"), ("90", ""), ("", "90"))
+  text = "((A:1,B:2){left}:0.1,(C:3,D:4){right}:0.2);"
+  expect rerooted(text, :node(1)) == "(A:1,B:2,(C:3,D:4)90:0.3);"
+  expect rerooted(text, :edge(each(0, 3))) == "((A:1,B:2)90:0.15,(C:3,D:4)90:0.15);"
+}
+
+test "a score is kept when its branch ends up leading to one species" {
+  expect rerooted("(A:1,(B:1,C:1)95:1);", :node(2)) == "(A[&support=95]:2,B:1,C:1);"
+}
+
+test "the old root stays if removing it would lose something" {
+  expect rerooted("((A,B)90,(C,D)80);", :node(1)) == "(A,B,((C,D)80)90);"
+  expect rerooted("((A,B):1,(C,D):2)Top;", :node(1)) == "(A,B,((C,D):2)Top:1);"
+  expect rerooted("((A,B):1,(C,D));", :node(1)) == "(A,B,((C,D)):1);"
+  expect rerooted("((A,B):0.0,(C,D));", :node(1)) == "(A,B,(C,D));"
+}
+
+test "the stem is only written from the tree's own root" {
+  text = "((A:1,B:2):3,C:4):9;"
+  expect rerooted(text, each(Root.as_given, Root.node(0))) == text
+  expect rerooted(text, :node(1)) == "(A:1,B:2,C:7);"
+}
+
+test "nodes above the first fork don't become species" {
+  text = "((((A:1,B:2):3,C:4):8)x:9);"
+  expect rerooted(text, :node(3)) == "(A:1,B:2,C:7);"
+  expect rerooted(text, :node(2)) == "((A:1,B:2):3,C:4);"
+  expect rerooted(
+    text,
+    each(Root.node(1), Root.edge(0), Root.edge(1)),
+  ) fails WriteError.root_is_above_all_species
+}
+
+test "a species that was the root becomes a leaf" {
+  expect rerooted("((B:2,C:3):1)A;", :node(1)) == "(A:1,B:2,C:3);"
+}
+
+test "a root has to be in the tree, and can't be a leaf" {
+  expect rerooted("(A,B);", :node(3)) fails WriteError.no_such_node(3)
+  expect rerooted("(A,B);", :edge(2)) fails WriteError.no_such_edge(2)
+  expect rerooted("(A,B);", :node(1)) fails WriteError.root_is_a_species
+}

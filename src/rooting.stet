@@ -1,11 +1,12 @@
 // Finds or makes the node that a tree is written from.
 
-import ./graph { Graph }
+import ./graph { Graph, Place }
 import ./surgery
 import ./tree { Edge, Tree, WriteError }
 
-// Where to write a tree from: its own root, one of its inner nodes, or the middle of an edge.
-pub type Root = as_given | node(Size) | edge(Size)
+// Where to write a tree from: its own root, one of its inner nodes, the middle of an edge, or the
+// branch that divides the named species from the rest.
+pub type Root = as_given | node(Size) | edge(Size) | outgroup(List<Text>)
 
 // Returns the chosen root's node. `graph` starts as the graph of `tree`.
 pub fn place(edit graph: Graph, tree: Tree, root: Root) -> Size {
@@ -16,6 +17,7 @@ pub fn place(edit graph: Graph, tree: Tree, root: Root) -> Size {
       edge = tree.edges.get(index) else fail WriteError.no_such_edge(index)
       on_edge(edit graph, tree.root, edge)
     }
+    :outgroup(names) => beside_outgroup(edit graph, tree.root, names)
   }
 }
 
@@ -45,6 +47,69 @@ fn on_edge(edit graph: Graph, old_root: Size, edge: Edge) -> Size {
   }
 
   surgery.split(edit graph, link)
+}
+
+fn beside_outgroup(edit graph: Graph, old_root: Size, names: [Text]) -> Size {
+  top = trim_stem(edit graph, old_root)
+  (outgroup, others) = divide_species(graph, top, names)
+  if outgroup.is_empty() or others.is_empty() { fail WriteError.root_is_above_all_species }
+
+  _ = remove_old_root(edit graph, top)
+  below = subtree_of(graph, outgroup, others[0]) else fail WriteError.outgroup_is_not_a_branch
+  link = below.link else panic("the outgroup doesn't have the species at the top")
+
+  // A node that's already on the branch, such as an old root that had to stay, will do.
+  above = graph.links[link].other_end(below.node)
+  if graph.links_at(above).size == 2 { above } else { surgery.split(edit graph, link) }
+}
+
+// Returns the species that have one of the names, and the others.
+fn divide_species(graph: Graph, top: Size, names: [Text]) -> (Set<Size>, List<Size>) {
+  wanted = Set.of(names.map(name => name[..]))
+  var named = Set<Size>(), others = List<Size>(), found = Set<Str>()
+  for place in graph.hang_from(top) {
+    link_count = place.children.count() + Int(place.link is not none)
+    if link_count > 1 { continue }
+    if wanted.has(graph.names[place.node]) {
+      named.add(place.node)
+      found.add(graph.names[place.node])
+    } else {
+      others.push(place.node)
+    }
+  }
+
+  for name in names {
+    if not found.has(name) { fail WriteError.no_such_species(name) }
+  }
+
+  (named, others)
+}
+
+data Tally { inside: Size = 0, outside: Size = 0 }
+
+// Hangs the graph from a species outside the group, and returns the smallest subtree that has all
+// of the group. Returns none if that has other species too.
+fn subtree_of(graph: Graph, group: Set<Size>, outsider: Size) -> Place? {
+  places = graph.hang_from(outsider)
+  var tallies = List.filled(places.size, Tally {})
+  for at, place in reverse places {
+    below = tallies[place.children.start..place.children.end]
+    tally = if group.has(place.node) {
+      Tally { inside: 1 }
+    } else if below.is_empty() {
+      Tally { outside: 1 }
+    } else {
+      Tally { inside: below.sum(child => child.inside), outside: below.sum(child => child.outside) }
+    }
+
+    if tally.inside == group.size {
+      return if tally.outside == 0 { place } else { none }
+    }
+
+    tallies[at] = tally
+  }
+
+  panic("the whole graph has all of the group")
 }
 
 // Removes an unnamed root that has one child, and whatever else is above the first fork, since that

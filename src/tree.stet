@@ -32,6 +32,8 @@ pub type WriteError =
   | bad_length(Text)
   | no_such_node(Size)
   | no_such_edge(Size)
+  | no_such_species(Text)
+  | outgroup_is_not_a_branch
   | root_is_a_species
   | root_is_above_all_species
 
@@ -42,6 +44,8 @@ WriteError is Shown {
       :bad_length(length) => "the length '{length}' isn't a decimal with an exponent of at most 999"
       :no_such_node(node) => "the tree has no node {node}"
       :no_such_edge(edge) => "the tree has no edge {edge}"
+      :no_such_species(name) => "the tree has no species '{name}'"
+      :outgroup_is_not_a_branch => "no branch divides the outgroup from the other species"
       :root_is_a_species => "that node is a species, so choose the edge that leads to it"
       :root_is_above_all_species => "that root would have all the species on one side"
     }

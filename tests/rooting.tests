@@ -61,3 +61,49 @@ test "a root has to be in the tree, and can't be a leaf" {
   expect rerooted("(A,B);", :edge(2)) fails WriteError.no_such_edge(2)
   expect rerooted("(A,B);", :node(1)) fails WriteError.root_is_a_species
 }
+
+test "an outgroup gives the same text wherever the tree was rooted" {
+  text = each(
+    "((A:1,B:2)90:3,C:4,(D:5,E:6)70:7);",
+    "(E:6,D:5,(C:4,(B:2,A:1)90:3)70:7);",
+    "(A:0.9,(B:2,(C:4,(D:5,E:6)70:7)90:3):0.1);",
+    "((A:1,B:2)90:1,(C:4,(D:5,E:6)70:7):2):0.0;",
+  )
+
+  expect rerooted(text, :outgroup(["D"])) == "((((A:1,B:2)90:3,C:4)70:7,E:6):2.5,D:2.5);"
+  expect rerooted(text, each(Root.outgroup(["B", "A", "B"]), Root.outgroup(["C", "D", "E"])))
+    == "((A:1,B:2)90:1.5,(C:4,(D:5,E:6)70:7)90:1.5);"
+}
+
+test "an old root that has to stay can be the outgroup's root" {
+  text = each("((A,B)90:1,(C,D)80:2);", "((A,B):1,(C,D):2)Top;")
+  expect rerooted(text, :outgroup(["A", "B"])) == text
+}
+
+test "the smallest trees have outgroups" {
+  expect rerooted(each("(A:1,B:2);", "(A:3)B;", "((A:1,B:2):5);"), :outgroup(["B"]))
+    == "(A:1.5,B:1.5);"
+}
+
+test "a repeated name stands for all the species that have it" {
+  expect rerooted("((A,A),B,C);", :outgroup(["A"])) == "((A,A),(B,C));"
+  expect rerooted("((A,B),A,C);", :outgroup(["A"])) fails WriteError.outgroup_is_not_a_branch
+}
+
+test "an outgroup has to be the species on one side of a branch" {
+  text = "((A,B)x,C,D,E);"
+  expect rerooted(text, :outgroup(["A", "x"])) fails WriteError(error)
+    and error == :no_such_species("x")
+
+  expect rerooted(
+    text,
+    each(Root.outgroup(["A", "C"]), Root.outgroup(["C", "D"])),
+  ) fails WriteError.outgroup_is_not_a_branch
+
+  expect rerooted(
+    text,
+    each(Root.outgroup([]), Root.outgroup(["A", "B", "C", "D", "E"])),
+  ) fails WriteError.root_is_above_all_species
+
+  expect rerooted(each("A;", "(A);"), :outgroup(["A"])) fails WriteError.root_is_above_all_species
+}

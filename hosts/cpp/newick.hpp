@@ -53,9 +53,13 @@ enum class InnerLabels : newick_InnerLabels {
 struct Root {
   static Root node(int64_t node) { return {newick_Root_node, node}; }
   static Root edge(int64_t edge) { return {newick_Root_edge, edge}; }
+  static Root outgroup(std::vector<std::string> names) {
+    return {newick_Root_outgroup, 0, std::move(names)};
+  }
 
   uint8_t kind = newick_Root_as_given;
   int64_t index = 0;
+  std::vector<std::string> names{};
 };
 
 // A plain Error means that a call was stopped: memory ran out, or an argument had a negative number
@@ -202,10 +206,14 @@ inline std::string write(const Tree &tree, const Root &root = {}) {
   borrowed.root = tree.root;
   borrowed.stem = detail::to_c(tree.stem);
 
+  std::vector<newick_Text> names;
+  for (const std::string &name : root.names) names.push_back(detail::to_c(name));
+
   newick_Root chosen{};
   chosen.kind = root.kind;
   if (root.kind == newick_Root_node) chosen.node = root.index;
   if (root.kind == newick_Root_edge) chosen.edge = root.index;
+  if (root.kind == newick_Root_outgroup) chosen.outgroup = {names.data(), names.size(), 0};
 
   detail::Heap heap;
   newick_TextOrWriteError result;

@@ -1,15 +1,14 @@
 // Reads and writes evolutionary trees in Newick notation.
 
-import scan { Scanner }
 import ./src/graph { Weight }
 import ./src/labels { InnerLabels }
-import ./src/parser
+import ./src/reader { Reader }
 import ./src/rooting { Root }
 import ./src/tokens { ReadError }
 import ./src/tree { Tree, WriteError }
 import ./src/writer
 
-// Returns all the trees in a text.
+// Returns all the trees in a text, which is plain Newick or a NEXUS file.
 export fn read_all(text: [u8], inner_labels: InnerLabels) -> List<Tree> fails ReadError {
   var trees = List<Tree>()
   read_each(text, inner_labels, tree => {
@@ -24,20 +23,10 @@ export fn read_all(text: [u8], inner_labels: InnerLabels) -> List<Tree> fails Re
 // time. If a tree is damaged, those before it have already been visited.
 export fn read_each(text: [u8], inner_labels: InnerLabels, visit: fn(Tree) -> Bool)
     fails ReadError {
-  var input = tokens.start(text)
-  while next_tree(edit input, inner_labels) is some(tree) {
+  var trees = Reader.new(text, inner_labels)
+  while trees.next_tree() is some(tree) {
     if not visit(tree) { return }
   }
-}
-
-fn next_tree(edit input: Scanner, inner_labels: InnerLabels) -> Tree? {
-  var comments = List<Text>()
-  tokens.skip_blanks(edit input, edit comments)
-  while input.eat(";") { tokens.skip_blanks(edit input, edit comments) }
-  if input.is_at_end() { return none }
-
-  parsed = parser.parse(edit input)
-  Tree { ..labels.apply(parsed, inner_labels, input.text), comments }
 }
 
 // Returns the tree's standard text from a root. It ends with a semicolon and has no line break.

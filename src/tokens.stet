@@ -12,6 +12,12 @@ pub table Problem    | message: Str {
   expected_semicolon | "expected ';'"
   bad_length         | "expected a decimal length, with an exponent of at most 999"
   ambiguous_labels   | "the inner labels could be node ids or scores, so say which they are"
+  expected_block     | "expected 'begin' and a block's name"
+  expected_command   | "expected a command, such as 'tree'"
+  expected_equals    | "expected '=' after the tree's name"
+  bad_table          | "this isn't a valid entry in a table of names"
+  repeated_key       | "the table already has a name for this"
+  unknown_number     | "no table gives this number a name"
 }
 
 // Lines and columns count from 1, and a column counts characters.

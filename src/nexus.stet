@@ -1,0 +1,132 @@
+// Finds the trees in a NEXUS file, and keeps the tables that give their numbered species a name.
+
+import scan { Scanner }
+import ./decimal
+import ./tokens { Word }
+
+const header = "#nexus"
+
+// Returns whether a NEXUS file begins here.
+pub fn is_at_header(input: Scanner) -> Bool { input.rest.bytes.starts_with_no_case_ascii(header) }
+
+type Block = outside | taxa | trees | other
+
+pub type Reader {
+  block: Block = :outside,
+  translation: Map<Text, Text> = Map(),  // The TRANSLATE table of this block.
+  taxon_lists: List<List<Text>> = [],    // Each TAXLABELS command so far.
+  listed_names: Set<Text> = Set(),       // The names in either kind of table.
+}
+
+pub fn Reader.new() -> Reader { Reader {} }
+
+// Reads up to the next tree's first parenthesis, and returns its name. Returns none at the end of
+// the text, even inside a block, since a sampler that's still running hasn't closed its own.
+pub fn Reader.find_tree(edit self, edit input: Scanner, edit comments: List<Text>) -> Text? {
+  loop {
+    skip(edit input)
+    if input.is_at_end() { return none }
+    command = tokens.read_word(edit input, name_ends)
+    match (@block, command.text.lower_ascii()[..]) {
+      (_, "#nexus") => self = Reader {}  // Files may have been joined end to end.
+      (_, "begin") => @begin_block(edit input)
+      (_, "end" | "endblock") => {
+        @block = :outside
+        skip_command(edit input)
+      }
+      (:trees, "tree" | "utree") => return read_tree_name(edit input, edit comments)
+      (:trees, "translate") => @read_translation(edit input)
+      (:taxa, "taxlabels") => @read_taxa(edit input)
+      (_, "") if input.peek_byte() == ';' => skip_command(edit input)
+      // What's skipped in these places could be a tree.
+      (:outside, _) => fail tokens.error_at(input.text, command.offset, :expected_block)
+      (:trees, "") => fail tokens.error_at(input.text, command.offset, :expected_command)
+      else => skip_command(edit input)
+    }
+  }
+}
+
+// Returns the species that a label stands for. Returns none for a number that the file's tables
+// don't explain, which would otherwise pass for a name.
+pub fn Reader.species_name(self, label: Str) -> Text? {
+  if @translation.get(label) is some(name) { return name }
+  if @listed_names.is_empty() or @listed_names.has(label) or not decimal.is_whole_number(label) {
+    return label
+  }
+
+  // With no TRANSLATE table, a number is a position in the list of taxa, if there's just one list.
+  [taxa] = @taxon_lists else return none
+  if not @translation.is_empty() { return none }
+  taxa.get(try label.to_int() - 1)
+}
+
+fn Reader.begin_block(edit self, edit input: Scanner) {
+  skip(edit input)
+  @block = match tokens.read_word(edit input).text.lower_ascii()[..] {
+    "taxa" => :taxa
+    "trees" => :trees
+    else => :other
+  }
+
+  @translation = Map()
+  @listed_names = Set.of(@taxon_lists.flatten())
+  skip_command(edit input)
+}
+
+fn Reader.read_translation(edit self, edit input: Scanner) {
+  while not eat(edit input, ";") {
+    key = read_entry(edit input)
+    name = read_entry(edit input)
+    if @translation.has(key.text) { fail tokens.error_at(input.text, key.offset, :repeated_key) }
+    @translation[key.text] = name.text
+    @listed_names.add(name.text)
+    if not eat(edit input, ",") and input.peek_byte() != ';' {
+      fail tokens.error_here(input, :bad_table)
+    }
+  }
+}
+
+fn Reader.read_taxa(edit self, edit input: Scanner) {
+  var taxa = List<Text>()
+  while not eat(edit input, ";") { taxa.push(read_entry(edit input).text) }
+  @taxon_lists.push(taxa)
+}
+
+fn read_entry(edit input: Scanner) -> Word {
+  skip(edit input)
+  word = tokens.read_word(edit input)
+  if input.offset() == word.offset { fail tokens.error_here(input, :bad_table) }
+  word
+}
+
+const name_ends = ascii_set_where(byte => tokens.word_ends.has(byte) or byte == '=')
+
+fn read_tree_name(edit input: Scanner, edit comments: List<Text>) -> Text {
+  tokens.skip_blanks(edit input, edit comments)
+  if input.eat("*") { tokens.skip_blanks(edit input, edit comments) }  // It marks the default tree.
+  name = tokens.read_word(edit input, name_ends)
+  tokens.skip_blanks(edit input, edit comments)
+  if not input.eat("=") { fail tokens.error_here(input, :expected_equals) }
+  tokens.skip_blanks(edit input, edit comments)
+  name.text
+}
+
+// Skips to the end of a command. A semicolon in quotes or in a comment doesn't end it.
+fn skip_command(edit input: Scanner) {
+  while not eat(edit input, ";") {
+    if input.is_at_end() { fail tokens.error_here(input, :expected_semicolon) }
+    word = tokens.read_word(edit input, name_ends)
+    if input.offset() == word.offset { _ = input.next() }
+  }
+}
+
+// Skips blanks and comments that belong to no tree.
+fn skip(edit input: Scanner) {
+  var ignored = List<Text>()
+  tokens.skip_blanks(edit input, edit ignored)
+}
+
+fn eat(edit input: Scanner, mark: Str) -> Bool {
+  skip(edit input)
+  input.eat(mark)
+}

@@ -1,0 +1,91 @@
+import ../newick
+import ../src/tokens { Problem, ReadError }
+
+fn standard(text: Str) -> List<Text> {
+  newick.read_all(text, :detect).map(tree => newick.write(tree, :as_given))
+}
+
+test "a consensus tree in the style of MrBayes" {
+  text = """
+    #NEXUS
+    [ID: 0852508174]
+    begin taxa;
+      dimensions ntax=3;
+      taxlabels Lemur_catta Pan 'Homo sapiens';
+    end;
+    begin trees;
+      translate
+        1 Lemur_catta,
+        2 Pan,
+        3 'Homo sapiens'
+        ;
+      tree con_50_majrule = [&U] (1[&prob=1.0e+00]:3.5e-01[&length_mean=3.6e-01],
+        (2[&prob=1.0e+00]:6.0e-02,3:5.0e-02)[&prob=9.9e-01,prob+-sd="99+-1"]:1.2e-01);
+    end;
+    """
+
+  expect standard(text) == ["(('Homo sapiens':0.05,Pan:0.06)9.9e-01:0.12,Lemur_catta:0.35);"]
+}
+
+test "samples in the style of BEAST, from a run that hasn't ended" {
+  text = """
+    #NEXUS
+    Begin trees;
+      Translate 1 C, 2 B, 3 A,;
+    tree STATE_0 [&lnP=-12.5] = [&R] ((1:[&rate=0.5]1,2:1):1,3:2);
+    TREE * 'state 1'=((1,3)1,B)3;
+    """
+
+  trees = newick.read_all(text, :scores)
+  expect trees.map(tree => tree.name) == ["STATE_0", "state 1"]
+  expect trees[0].comments == ["&lnP=-12.5", "&R"]
+  expect standard(text) == ["(A:2,(B:1,C:1):1);", "((A,C)1,B)[&support=3];"]
+}
+
+test "other blocks and commands are skipped" {
+  text = """
+    #nexus
+    begin data; format gap=- note='; tree x = (X);'; matrix 5'end AC(GT)[;]; endblock;
+    begin paup; tree y = (Y); end;
+    begin trees; title mine; ; utree z = (A,B); end;
+    """
+
+  expect standard(text) == ["(A,B);"]
+}
+
+test "a number is a position in the list of taxa, unless it's a name there" {
+  expect standard("#NEXUS begin taxa; taxlabels C 1 A; end; begin trees; tree t = (3,(1,C));")
+    == ["((1,C),A);"]
+}
+
+test "a table only covers its own block, and files can be joined" {
+  first = "#NEXUS\nbegin trees; translate 1 A, 2 B; tree t = (1,2); end;\n"
+  expect standard("{first}{each("", "#NEXUS\n")}begin trees; tree t = (1,2); end;")
+    == ["(A,B);", "(1,2);"]
+
+  expect standard("(C,D);\n{first}") == ["(C,D);", "(A,B);"]
+}
+
+test "a damaged file is refused where it goes wrong" {
+  // The error is at the start of the second part.
+  (before, after, problem) = each(
+    ("begin trees; translate 1 A; tree t = (1,", "2);", Problem.unknown_number),
+    ("begin taxa; taxlabels A; end; begin trees; tree t = (1,", "0);", Problem.unknown_number),
+    (
+      "begin taxa; taxlabels A; taxlabels B; begin trees; tree t = (",
+      "1);",
+      Problem.unknown_number,
+    ),
+    ("begin trees; translate 1 A, ", "1 B;", Problem.repeated_key),
+    ("begin trees; translate 1 Homo ", "sapiens;", Problem.bad_table),
+    ("begin trees; translate 1", "", Problem.bad_table),
+    ("begin trees; tree t ", "(A,B);", Problem.expected_equals),
+    ("begin trees; tree t = (A,", "", Problem.unfinished_tree),
+    ("begin trees; ", "(A,B);", Problem.expected_command),
+    ("begin trees; end; ", "(A,B);", Problem.expected_block),
+    ("begin data; matrix A", "", Problem.expected_semicolon),
+  )
+
+  expect newick.read_all("#NEXUS\n{before}{after}", :detect) fails ReadError(error)
+    and error == ReadError { problem, line: 2, column: before.size + 1 }
+}

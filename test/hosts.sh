@@ -6,6 +6,9 @@ stet build --lib c newick.stet -o dist/c
 make -s -j4 -f hosts/cpp/Makefile
 dist/tests
 
+# With a stack this small, any recursion over a tree would fail.
+(ulimit -s 256 && dist/large 1000000)
+
 # Usage: expect INPUT STATUS OUTPUT ARGS...
 expect() {
   input=$1 wanted_status=$2 wanted=$3

@@ -4,7 +4,7 @@ CFLAGS = -O2
 CXXFLAGS = -std=c++17 -O2 -Wall -Wextra -Werror -pthread -isystem dist/c
 LIBRARY = dist/newick_rt.o dist/newick_try.o dist/c/libnewick.a
 
-all: dist/reroot dist/tests
+all: dist/reroot dist/tests dist/large
 
 dist/%.o: dist/c/%.c dist/c/newick.h
 	$(CC) $(CFLAGS) -c $< -o $@

@@ -1,0 +1,101 @@
+// Runs the shapes that would show up recursion or quadratic work, and prints how long each took.
+// Its argument is the number of species.
+#include <chrono>
+#include <cstdlib>
+#include <iostream>
+
+#include "newick.hpp"
+
+namespace {
+
+std::string repeated(const std::string &text, int count) {
+  std::string all;
+  for (int i = 0; i < count; i++) all += text;
+  return all;
+}
+
+// These sort in the order of their numbers.
+std::string species(int number) { return "s" + std::to_string(100'000'000 + number); }
+
+void expect_text(const char *title, const std::string &text, const newick::Root &root,
+                 const std::string &wanted) {
+  auto start = std::chrono::steady_clock::now();
+  std::string written;
+  newick::read_each(text, [&](newick::Tree tree) {
+    written += newick::write(tree, root);
+    return true;
+  });
+
+  std::chrono::duration<double> time = std::chrono::steady_clock::now() - start;
+  std::cout << title << ": " << text.size() << " bytes in " << time.count() << " s" << std::endl;
+  if (written == wanted) return;
+  std::cerr << title << " was written wrongly\n";
+  std::exit(1);
+}
+
+// The root moves to the far end, so every branch turns round. Each has a score of its own.
+void ladder(int size) {
+  std::string text = repeated("(", size - 2) + species(0) + ":1";
+  for (int i = 1; i < size - 2; i++) text += "," + species(i) + ":1)" + std::to_string(i) + ":0.1";
+  text += "," + species(size - 2) + ":1," + species(size - 1) + ":1);";
+
+  std::string wanted = "(" + species(0) + ":0.5";
+  for (int i = 1; i < size - 1; i++) wanted += ",(" + species(i) + ":1";
+  wanted += "," + species(size - 1) + ":1";
+  for (int i = size - 3; i >= 1; i--) wanted += ")" + std::to_string(i) + ":0.1";
+  expect_text("a ladder", text, newick::Root::outgroup({species(0)}), wanted + "):0.5);");
+}
+
+void star_with_a_table(int size) {
+  std::string table, numbers, names;
+  for (int i = 0; i < size; i++) {
+    std::string comma = i == 0 ? "" : ",";
+    table += comma + std::to_string(i + 1) + " " + species(i);
+    numbers += comma + std::to_string(i * 7919LL % size + 1);
+    names += comma + species(i);
+  }
+
+  std::string text = "#NEXUS begin trees; translate " + table + "; tree t = (" + numbers + "); end;";
+  expect_text("a star with a table", text, {}, "(" + names + ");");
+}
+
+// Every comparison of two siblings has to go all the way down.
+void unnamed_twins(int size) {
+  std::string twins;
+  for (int leaves = 1; leaves < size; leaves *= 2) twins = "(" + twins + "," + twins + ")";
+  expect_text("balanced twins", twins + ";", {}, twins + ";");
+
+  std::string ladder = repeated("(,", size / 2) + repeated(")", size / 2);
+  std::string text = "(" + ladder + "," + ladder + ");";
+  expect_text("twin ladders", text, {}, text);
+}
+
+void many_samples(int size) {
+  std::string sample = "tree t = [&U] ((1:1e-1,2:2e-1)[&prob=0.9]:3e-1,3:4e-1,4:5e-1);\n";
+  expect_text("many samples",
+              "#NEXUS begin trees; translate 1 A,2 B,3 C,4 D;" + repeated(sample, size / 4),
+              newick::Root::outgroup({"A", "B"}),
+              repeated("((A:0.1,B:0.2)0.9:0.15,(C:0.4,D:0.5)0.9:0.15);", size / 4));
+}
+
+void long_length(int size) {
+  std::string half = "0." + repeated("1", size);
+  expect_text("a long length", "(A:0." + repeated("2", size) + ",B:0);", newick::Root::edge(0),
+              "(A:" + half + ",B:" + half + ");");
+}
+
+}  // namespace
+
+int main(int argc, char **argv) {
+  int size = argc == 2 ? std::atoi(argv[1]) : 0;
+  if (size < 4) {
+    std::cerr << "usage: large SPECIES\n";
+    return 2;
+  }
+
+  ladder(size);
+  star_with_a_table(size);
+  unnamed_twins(size);
+  many_samples(size);
+  long_length(size);
+}

@@ -90,9 +90,14 @@ pub fn Exact.plus(self, other: Exact) -> Exact {
   Exact { units: @units_at(places).add(other.units_at(places)), places }
 }
 
+// Returns whether `part` is exactly half of `whole`.
+pub spec fn is_half(part: Exact, whole: Exact) -> Bool {
+  part.places >= whole.places and 2 * part.units.value() == whole.scaled(part.places)
+}
+
 // Half of a decimal is always a decimal, with one more place.
 pub fn Exact.half(self) -> Exact {
-  claim result.places >= @places and 2 * result.units.value() == @scaled(result.places)
+  claim is_half(result, self)
 
   Exact { units: @units.mul_int(5), places: @places + 1 }
 }

@@ -29,7 +29,7 @@ export fn read_each(text: [u8], inner_labels: InnerLabels, visit: fn(Tree) -> Bo
   }
 }
 
-// Returns the tree's standard text from a root. It ends with a semicolon and has no line break.
+// Returns the tree's standard text from a root. It ends with its semicolon.
 // Comments aren't written, since most of what they say stops being true under another root.
 export fn write(tree: Tree, root: Root) -> Text fails WriteError {
   var unrooted = graph.of(tree)
@@ -37,11 +37,8 @@ export fn write(tree: Tree, root: Root) -> Text fails WriteError {
   top = rooting.place(edit unrooted, tree, root)
 
   // The stem leads to the old root from outside the tree, so it says nothing about a new one.
-  writer.write(
-    unrooted,
-    top,
-    if top == tree.root { stem } else { Weight { length: none, support: "" } },
-  )
+  above = if top == tree.root { stem } else { Weight { length: none, support: "" } }
+  writer.write(unrooted, top, above)
 }
 
 // Returns a message for a person, which begins with the line and column.

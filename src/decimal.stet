@@ -8,7 +8,7 @@ import system
 pub data Exact { units: big.Integer, places: Size }
 
 // Lengths are written out in full, so without a limit, "1e999999999" would take a gigabyte. The
-// exponent of any double is well inside this one.
+// exponent of any double is well inside this one, which two error messages quote.
 pub const max_exponent = 999
 
 // The parts of a number as it's written, such as "-1.50e-3". A part that's left out is empty.

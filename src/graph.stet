@@ -15,6 +15,15 @@ pub data Graph { names: List<Str>, links: List<Link> }
 
 // The caller may have built or changed the tree, so it's checked here.
 pub fn of(tree: Tree) -> Graph {
+  // Each edge becomes a link between the same nodes, with the same score.
+  claim if succeeds {
+    result.links.size == tree.edges.size and every index, edge in tree.edges {
+      result.links[index].a == edge.parent
+        and result.links[index].b == edge.child
+        and result.links[index].weight.support == edge.branch.support
+    }
+  }
+
   if not has_one_parent_each(tree) { fail WriteError.not_a_tree }
   graph = Graph {
     names: tree.nodes.map(node => node.name[..]),
@@ -51,6 +60,8 @@ pub fn weight_of(branch: Branch) -> Weight {
 }
 
 pub fn Link.other_end(self, node: Size) -> Size {
+  claim if @a == node or @b == node { (node, result) == (@a, @b) or (node, result) == (@b, @a) }
+
   if @a == node { @b } else { @a }
 }
 

@@ -1,5 +1,12 @@
 # Notes
 
+## Open questions
+- **Should comments be written?** They're returned, but apart from a score they aren't written. A pipeline that needs its NHX or BEAST annotations in the output would have to say which belong to nodes and which to branches.
+- **What if the old root's two branches have different scores,** as in a BEAST summary tree? They're one division, so choosing would lose a score. The old root stays, as a node with one child, and both are kept. Some programs refuse such nodes.
+- **Is a root with a label and only one child a species?** It's taken for one, as in Newick's own example of a tree rooted on a leaf, so it becomes a leaf under another root. If it names a group, clear its name before rerooting.
+- **Is `'95'`, in quotes, a name?** It's taken for one. If a program quotes its scores, read its files with `scores`.
+- **Is an underscore a blank?** The old standard says so, but today's inference tools keep it, and so does this library. `Homo_sapiens` and `'Homo sapiens'` are different names.
+
 ## Rules that must always hold
 1. **Distances.** Whichever root I choose, every two species are exactly as far apart as they were, to the last decimal digit.
 2. **Scores.** A score divides the species into the same two groups after I change the root. It's never moved, lost or made up.
@@ -7,3 +14,25 @@
 4. **Species.** No species is lost, added or renamed, whatever characters its name has.
 5. **Reading back.** What the library writes, it reads back as the same tree, with names still names and scores still scores.
 6. **Bad input.** Damaged text is refused with its line and column, and no tree is too deep or too wide for my program's stack.
+
+## Other rules
+Reading:
+- Text has to be UTF-8. A byte-order mark and stray semicolons are skipped, and a text with no trees isn't an error.
+- A tree needs its semicolon, and a name with a blank needs its quotes. Otherwise a cut-off file or a lost comma would go unnoticed.
+- Species may have no name or the same name, and a node may have any number of children.
+- A length may be negative and have any number of digits. Its exponent is at most 999 either way, since lengths are written out in full.
+- A species' label is always a name. Each inner label is judged alone, so a tree can have both names and scores.
+- If every inner node, even the root, has a different whole number, those are names when they run on from 0, from 1 or from the count of species. Failing that, the tree is refused if one is over 100, and the caller has to say which they are.
+- A score in a label wins over one in a comment. There the keys are tried in the order `support`, `posterior`, `prob`, `bootstrap`, `B`, `label`, and then a bare number. Only `support` can score a species or the root.
+- A quoted label is a name if a `support` comment follows it. That's how a name such as `1/2` is written.
+- A NEXUS table names only species, and a TRANSLATE table covers only its own block. If there are tables, a number that they don't explain is refused. The last block needn't be closed.
+
+Writing:
+- Names are compared by their bytes, so `Z` comes before `a`. Repeated and missing names are ordered by the first difference in the subtrees.
+- Scores are written and compared as text, so `100` and `100.0` differ.
+- The old root is removed if it has no name and two children, and nothing would be lost. Its two edges then count as one, when a root is put in the middle.
+- A missing length is unknown. It isn't joined with a known one, other than 0, and both its halves are missing.
+- The root's own length and score are only written from that root. Under another, an unnamed root with one child is dropped too, with all else that's above the first fork.
+- A species can't be chosen as the root node. Choose its edge, or name it as the outgroup.
+- An outgroup has to be exactly one side of a branch, and a repeated name stands for all that have it. The root goes in the middle of that branch, unless a node with just two edges is already on it.
+- A tree of one node has its name in quotes. A tree's own name isn't written.

@@ -1,3 +1,68 @@
 # newick
 
-Reads and writes evolutionary trees in Newick notation, for a program in C++. SPEC.md says what it's for, and NOTES.md has its rules.
+A library for C++ programs that reads evolutionary trees in Newick notation, and writes them in a standard order from a root of your choice. Lengths are exact decimals, and each confidence score stays with its division of the species. It's written in Stet.
+
+## Build and run
+You need Stet, make and a C++17 compiler (gcc or clang).
+
+    stet release newick.stet --lib c -o dist/c
+    make -f hosts/cpp/Makefile
+
+That also builds a small caller, hosts/cpp/reroot.cpp, which reads trees from standard input:
+
+    $ echo '((B:0.2,A:0.1)95:0.3,C:0.4,D:0.5);' | dist/reroot --outgroup A
+    (A:0.05,(B:0.2,(C:0.4,D:0.5)95:0.3):0.05);
+
+Its other options are `--node N` and `--edge N`, `--edges` to list those numbers, and before any of those, `--names` or `--scores`.
+
+## Call it
+```cpp
+#include <iostream>
+#include "newick.hpp"
+
+int main() {
+  try {
+    for (const newick::Tree &tree : newick::read_all("((B:0.2,A:0.1)95:0.3,C:0.4,D:0.5);")) {
+      for (const newick::Edge &edge : tree.edges) {
+        if (!edge.branch.support.empty()) std::cout << edge.branch.support << "\n";  // 95
+      }
+      std::cout << newick::write(tree, newick::Root::outgroup({"C", "D"})) << "\n";
+      // ((A:0.1,B:0.2)95:0.15,(C:0.4,D:0.5)95:0.15);
+    }
+  } catch (const newick::Error &error) {
+    std::cerr << error.what() << "\n";
+    return 1;
+  }
+}
+```
+
+    c++ -std=c++17 -Ihosts/cpp -Idist/c example.cpp dist/newick_rt.o dist/newick_try.o dist/c/libnewick.a -pthread
+
+| Call | What it does |
+|-|-|
+| `read_all(text, inner_labels)` | Returns each tree's nodes and edges. Lengths and scores are strings, exactly as they were written. |
+| `read_each(text, visit, inner_labels)` | The same, one tree at a time, for a long file of samples. |
+| `write(tree, root)` | Returns the standard text of a tree that you read, changed or built. The root is its own, `Root::node(n)`, the middle of `Root::edge(n)`, or `Root::outgroup(names)`. |
+
+A `ReadError` has a line and a column. A `WriteError` says what's wrong with the tree or the root.
+
+## What it reads
+- Plain Newick with any number of trees, or NEXUS with its TRANSLATE and TAXLABELS tables. Names can be quoted, and comments can be nested.
+- Scores as inner labels: `95`, `0.98`, `95%`, `95.2/100`, `Node2/95` and `'95.0:g__Bacillus'`. Other labels are names, and so are numbers that count the inner nodes. To decide for yourself, pass `InnerLabels::names` or `InnerLabels::scores`.
+- Scores in comments: `[&posterior=0.98]`, `[&prob=0.98]`, `[&&NHX:B=95]` and `[95]`.
+
+## What it writes
+Plain Newick. Children are ordered by the first name among their species, and lengths have no exponent or needless zeros. A score that can't be a label is written as `[&support=95]`. **Other comments are returned to you but not written,** since heights and rates stop being true under another root.
+
+NOTES.md has the finer rules. A tree of a million species takes about 4 seconds and 1.7 GB to read, reroot and write.
+
+## What's proved, and what's tested
+**Proved,** for all inputs:
+- Each edge's two nodes and its score are carried unchanged into the graph that's rerooted.
+- Putting a new root in a branch gives two branches of exactly half its length, and no division gains or loses a score.
+- Taking the old root out gives one branch that's exactly as long as the two were. No division loses a score, and the new branch has no score but theirs. It's refused only if the two have different scores, or if one has no length and the other has a length that isn't 0.
+- Neither step changes any other branch, or any name.
+
+**Only tested:** reading and printing, including decimals and telling names from scores; choosing where those two steps are made; dropping what's above the first fork; the standard order; and the C++ code. So the three rules in SPEC.md are tested as a whole, and not proved. Generated trees are written from every node, edge and outgroup, read back, and compared with a plain model's distances and divisions, and they're written again with their children shuffled. test/hosts.sh runs the C++ tests, and trees of a million species on a 256 KB stack. The samples of other programs' output were written by hand.
+
+**Checked at run time:** that the edges you pass make a tree, and that its lengths are decimals. If a call runs out of memory or meets a bug, it throws `newick::Error`.

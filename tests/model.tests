@@ -1,48 +1,28 @@
 // Checks the spec's three rules on generated trees, from every root. The model is slow and plain:
 // it works out distances and divisions from their definitions, with arithmetic of its own.
 
+import big
 import random { Rng }
 import ../newick
 import ../src/rooting { Root }
-import ../src/tree { Branch, Edge, Node, Tree, WriteError }
+import ../src/tree { Branch, Tree, WriteError }
 import ./helpers { read_one }
+import ./samples { children, is_species, random_tree, species_under }
 
-type Length = Decimal(6)
+// This is enough for half of any generated length.
+const places = 1050
 
-// Any shape can come up, including forks of many children and nodes with just one. There are few
-// scores, so that the two at a root sometimes agree.
-fn random_tree(edit rng: Rng, max_size: Int) -> Tree {
-  size = rng.between(2, max_size)
-  var tree = Tree { nodes: [Node {}], edges: [] }
-  for child in 1..size {
-    length = match rng.below(10) {
-      0 => ""
-      1 => "0"
-      else => Length.units(rng.between(-100, 9999) * 1000).text()
-    }
+// Returns the length times 10^`places`, by moving its decimal point.
+fn scaled(length: Str) -> big.Integer? {
+  if length == "" { return none }
 
-    support = ["", "", "90", "90", "0.5/80"][rng.below(5)]
-    tree.nodes.push(Node {})
-    tree.edges.push(Edge { parent: rng.below(child), child, branch: Branch { length, support } })
-  }
-
-  for node in 0..size {
-    if children(tree, node).is_empty() or rng.below(5) == 0 { tree.nodes[node].name = "n{node}" }
-  }
-
-  tree
-}
-
-fn children(tree: Tree, node: Size) -> List<Edge> { tree.edges.filter(edge => edge.parent == node) }
-
-fn is_species(tree: Tree, node: Size) -> Bool {
-  count = children(tree, node).size
-  count == 0 or (count == 1 and node == tree.root and not tree.nodes[node].name.is_empty())
-}
-
-fn species_under(tree: Tree, node: Size) -> List<Text> {
-  below = children(tree, node).flat_map(edge => species_under(tree, edge.child))
-  (if is_species(tree, node) { below + [tree.nodes[node].name] } else { below }).sorted()
+  lower = length.lower_ascii()
+  (mantissa, exponent) = lower.trim_prefix("+").cut('e')
+  (whole, after_point) = mantissa.cut('.')
+  fraction = after_point else ""
+  power = (exponent else "0").to_int() else panic("{length}")
+  zeros = "0".repeat(places + power - fraction.size)
+  big.Integer.parse_decimal("{whole}{fraction}{zeros}") else panic("{length}")
 }
 
 // An edge, known by the species on its side away from the first species.
@@ -63,21 +43,25 @@ fn divisions(tree: Tree) -> List<Division> {
     .filter(division => not division.side.is_empty())
 }
 
-data Distance { known: Length, has_gap: Bool }
+data Distance { known: big.Integer, has_gap: Bool }
 
 // The path between two species is made of the edges that divide them.
 fn distances(tree: Tree) -> Map<(Text, Text), Distance> {
   all = species_under(tree, tree.root)
-  edges = divisions(tree)
+  edges = divisions(tree).map(edge => (edge.side, scaled(edge.branch.length)))
   var found = Map<(Text, Text), Distance>()
   for index, a in all {
     for b in all[..index] {
-      path =
-        edges.filter(edge => edge.side.has(a) != edge.side.has(b)).map(edge => edge.branch.length)
-      known = path
-        .filter(length => length != "")
-        .sum(length => Length.read(length) else panic("{length}"))
-      found[(a, b)] = Distance { known, has_gap: path.has("") }
+      var distance = Distance { known: big.Integer.from_int(0), has_gap: false }
+      for (side, length) in edges {
+        if side.has(a) == side.has(b) { continue }
+        match length {
+          some(known) => distance.known = distance.known.add(known)
+          none => distance.has_gap = true
+        }
+      }
+
+      found[(a, b)] = distance
     }
   }
 
@@ -93,17 +77,20 @@ fn scored_divisions(tree: Tree) -> Set<(List<Text>, Text)> {
 fn checked_rerooting(tree: Tree, root: Root) -> Tree {
   text = newick.write(tree, root)
   written = read_one(text)
-  expect species_under(written, 0) == species_under(tree, 0)
+  expect species_under(written, 0) == species_under(tree, tree.root)
   expect distances(written) == distances(tree)
   expect scored_divisions(written) == scored_divisions(tree)
   expect Set.of(divisions(written).map(d => d.side)) == Set.of(divisions(tree).map(d => d.side))
   expect newick.write(written, :as_given) == text
+
+  // An outgroup can lead back to the old root, which is the only one that has the stem.
+  expect written.stem == Branch {} or text == newick.write(tree, :as_given)
   written
 }
 
 // Returns the division that each of a node's edges makes.
 fn sides_at(tree: Tree, node: Size) -> List<List<Text>> {
-  all = species_under(tree, 0)
+  all = species_under(tree, tree.root)
   tree.edges
     .filter(edge => edge.parent == node or edge.child == node)
     .map(edge => far_side(all, species_under(tree, edge.child)))
@@ -114,10 +101,14 @@ fn sides_at(tree: Tree, node: Size) -> List<List<Text>> {
 test "rerooting at any node keeps distances and scores" (seed: u32) {
   var rng = random.new(seed)
   tree = random_tree(edit rng, 10)
-  _ = checked_rerooting(tree, :as_given)
+  as_given = checked_rerooting(tree, :as_given)
+  expect as_given.stem.support == tree.stem.support
+  expect scaled(as_given.stem.length) == scaled(tree.stem.length)
 
-  for node in 1..tree.nodes.size {
-    if is_species(tree, node) {
+  for node in 0..tree.nodes.size {
+    if node == tree.root {
+      expect checked_rerooting(tree, :node(node)) == as_given
+    } else if is_species(tree, node) {
       expect newick.write(tree, :node(node)) fails WriteError.root_is_a_species
     } else if sides_at(tree, node).is_empty() {
       expect newick.write(tree, :node(node)) fails WriteError.root_is_above_all_species
@@ -132,7 +123,7 @@ test "rerooting at any node keeps distances and scores" (seed: u32) {
 test "rerooting on any edge keeps distances and scores" (seed: u32) {
   var rng = random.new(seed)
   tree = random_tree(edit rng, 10)
-  all = species_under(tree, 0)
+  all = species_under(tree, tree.root)
 
   for index, edge in tree.edges {
     side = far_side(all, species_under(tree, edge.child))
@@ -147,7 +138,7 @@ test "rerooting on any edge keeps distances and scores" (seed: u32) {
 test "any species that a branch divides from the rest are an outgroup" (seed: u32) {
   var rng = random.new(seed)
   tree = random_tree(edit rng, 9)
-  all = species_under(tree, 0)
+  all = species_under(tree, tree.root)
   sides = divisions(tree).map(division => division.side)
 
   for mask in 1..(1 << all.size) - 1 {
@@ -161,18 +152,18 @@ test "any species that a branch divides from the rest are an outgroup" (seed: u3
   }
 }
 
-fn shuffled_text(tree: Tree, node: Size, edit rng: Rng) -> Text {
+fn shuffled_text(tree: Tree, node: Size, above: Branch, edit rng: Rng) -> Text {
   var parts = List<Text>()
   for edge in children(tree, node) {
-    length = if edge.branch.length == "" { "" } else { ":{edge.branch.length}" }
-    parts.push(
-      "{shuffled_text(tree, edge.child, edit rng)}[&support={edge.branch.support}]{length}"
-    )
+    parts.push(shuffled_text(tree, edge.child, edge.branch, edit rng))
   }
 
   rng.shuffle(edit parts)
-  name = "'{tree.nodes[node].name}'"
-  if parts.is_empty() { name } else { "({parts.join(",")}){name}" }
+  group = if parts.is_empty() { "" } else { "({parts.join(",")})" }
+  name = tree.nodes[node].name.replace("'", "''")
+  support = above.support.replace(`"`, `""`)
+  length = if above.length == "" { "" } else { ":{above.length}" }
+  "{group}'{name}'[&support=\"{support}\"]{length}"
 }
 
 fn text_or_refusal(tree: Tree, root: Root) -> Text {
@@ -193,9 +184,9 @@ test "the order of children makes no difference" (seed: u32, are_alike: Bool) {
     }
   }
 
-  shuffled = read_one("{shuffled_text(tree, 0, edit rng)};")
+  shuffled = read_one("{shuffled_text(tree, tree.root, tree.stem, edit rng)};")
   expect newick.write(shuffled, :as_given) == newick.write(tree, :as_given)
-  for name in species_under(tree, 0) {
+  for name in species_under(tree, tree.root) {
     expect text_or_refusal(shuffled, :outgroup([name])) == text_or_refusal(tree, :outgroup([name]))
   }
 }

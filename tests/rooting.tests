@@ -76,7 +76,7 @@ test "an outgroup gives the same text wherever the tree was rooted" {
 }
 
 test "an old root that has to stay can be the outgroup's root" {
-  text = each("((A,B)90:1,(C,D)80:2);", "((A,B):1,(C,D):2)Top;")
+  text = each("((A,B)90:1,(C,D)80:2);", "((A,B):1,(C,D):2)Top;", "((A,B),C)Top:9;")
   expect rerooted(text, :outgroup(["A", "B"])) == text
 }
 

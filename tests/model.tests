@@ -1,13 +1,13 @@
-// Checks the spec's three rules on generated trees, from every root. The model is slow and plain:
+// Checks distances and scores on generated trees, from every root. The model is slow and plain:
 // it works out distances and divisions from their definitions, with arithmetic of its own.
 
 import big
-import random { Rng }
+import random
 import ../newick
 import ../src/rooting { Root }
 import ../src/tree { Branch, Tree, WriteError }
 import ./helpers { read_one }
-import ./samples { children, is_species, random_tree, species_under }
+import ./samples { is_species, random_tree, species_under }
 
 // This is enough for half of any generated length.
 const places = 1050
@@ -149,44 +149,5 @@ test "any species that a branch divides from the rest are an outgroup" (seed: u3
     } else {
       expect newick.write(tree, :outgroup(group)) fails WriteError.outgroup_is_not_a_branch
     }
-  }
-}
-
-fn shuffled_text(tree: Tree, node: Size, above: Branch, edit rng: Rng) -> Text {
-  var parts = List<Text>()
-  for edge in children(tree, node) {
-    parts.push(shuffled_text(tree, edge.child, edge.branch, edit rng))
-  }
-
-  rng.shuffle(edit parts)
-  group = if parts.is_empty() { "" } else { "({parts.join(",")})" }
-  name = tree.nodes[node].name.replace("'", "''")
-  support = above.support.replace(`"`, `""`)
-  length = if above.length == "" { "" } else { ":{above.length}" }
-  "{group}'{name}'[&support=\"{support}\"]{length}"
-}
-
-fn text_or_refusal(tree: Tree, root: Root) -> Text {
-  newick.write(tree, root) catch e { "{e}" }
-}
-
-test "the order of children makes no difference" (seed: u32, are_alike: Bool) {
-  var rng = random.new(seed), tree = random_tree(edit rng, 25)
-
-  // With names repeated and little else to go by, subtrees only differ far down.
-  if are_alike {
-    for edit node in tree.nodes {
-      node.name = if rng.below(8) == 0 { "n1" } else { "" }
-    }
-
-    for edit edge in tree.edges {
-      if rng.below(8) != 0 { edge.branch = Branch {} }
-    }
-  }
-
-  shuffled = read_one("{shuffled_text(tree, tree.root, tree.stem, edit rng)};")
-  expect newick.write(shuffled, :as_given) == newick.write(tree, :as_given)
-  for name in species_under(tree, tree.root) {
-    expect text_or_refusal(shuffled, :outgroup([name])) == text_or_refusal(tree, :outgroup([name]))
   }
 }

@@ -1,7 +1,7 @@
 // Finds scores in comments. BEAST, MrBayes and FigTree write "[&key=value,...]", NHX is
 // "[&&NHX:key=value:...]", and RAxML can write just "[95]".
 
-import scan
+import scan { Scanner }
 import ./scores
 import ./tokens
 
@@ -47,8 +47,7 @@ fn fields(comment: Str) -> List<Field> {
   while not input.is_at_end() {
     key = input.eat_chars_while(char => char != '=' and char != Char(separator)).trim()
     if input.eat("=") {
-      value = tokens.read_quoted(edit input, "\"") else input.eat_until(separator).trim()
-      found.push(Field { key, value })
+      found.push(Field { key, value: read_value(edit input, separator) })
     }
 
     _ = input.eat_until(separator)
@@ -56,4 +55,34 @@ fn fields(comment: Str) -> List<Field> {
   }
 
   found
+}
+
+fn read_value(edit input: Scanner, separator: Ascii) -> Text {
+  input.skip_while(tokens.blanks)
+
+  // NHX has no lists, so a brace there only means itself.
+  if separator == ',' and input.peek_byte() == '{' { return read_list(edit input) }
+  tokens.read_quoted(edit input, "\"") else input.eat_until(separator).trim()
+}
+
+const list_marks = ascii_set("\{}\"")
+
+// Reads a list in braces, whose commas don't begin new fields. It may hold lists and quoted values.
+fn read_list(edit input: Scanner) -> Text {
+  start = input.offset()
+  var depth = 0, last_mark = start
+  loop {
+    _ = input.eat_until_one_of(list_marks)
+    before = input.text_since(last_mark)
+    last_mark = input.offset()
+    if tokens.skip_quoted_value(edit input, before) { continue }
+
+    match input.next() else return input.text_since(start) {
+      '{' => depth += 1
+      '}' => depth -= 1
+      else => {}
+    }
+
+    if depth == 0 { return input.text_since(start) }
+  }
 }

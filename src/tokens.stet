@@ -48,7 +48,7 @@ pub fn start(bytes: [u8]) -> Scanner {
   scan.new(text.trim_prefix(byte_order_mark))
 }
 
-const blanks = ascii_set(" \t\r\n")
+pub const blanks = ascii_set(" \t\r\n")
 const comment_marks = ascii_set("[]\"")
 
 // Skips blanks and comments, and adds the comments to a list without their brackets.
@@ -67,8 +67,7 @@ fn read_comment(edit input: Scanner) -> Text {
   var depth = 0
   loop {
     before = input.eat_until_one_of(comment_marks)
-    is_value = has_values and before.bytes.last() is some('=' | '{' | ',')
-    if is_value and read_quoted(edit input, "\"") is not none { continue }
+    if has_values and skip_quoted_value(edit input, before) { continue }
 
     match input.next() else fail error_at(input.text, opening, :unclosed_comment) {
       '[' => depth += 1
@@ -78,6 +77,13 @@ fn read_comment(edit input: Scanner) -> Text {
 
     if depth == 0 { return input.text[opening + 1..input.offset() - 1] }
   }
+}
+
+// Skips a value in double quotes, and returns whether there was one. `before` is the text that was
+// just read. A quote that isn't at the start of a value, as in `size=5"`, only means itself.
+pub fn skip_quoted_value(edit input: Scanner, before: Str) -> Bool {
+  if before.trim_end().bytes.last() is not some('=' | '{' | ',') { return false }
+  read_quoted(edit input, "\"") is not none
 }
 
 // Reads text between quotes, in which a doubled quote stands for one. Returns none if there's no

@@ -80,6 +80,10 @@ test "a score in a comment belongs to the branch" {
     (`[&support="a ""b"" ]"]`, `a "b" ]`),
     (`[&label=Apes,height=2,size=5"]`, ""),
     ("[prob=0.5]", ""),
+    (`[&set={"a,posterior=7,b"},counts={a=1,prob=7,b=2}]`, ""),
+    (`[&note = "],posterior=7,", prob = "0.5"]`, "0.5"),
+    (`[&prob=0.5,unclosed={a,posterior=7]`, "0.5"),
+    (`[&&NHX:S={:B=87]`, "87"),
   )
 
   tree = read_one("((A,B){ending},C,D);")

@@ -1,0 +1,91 @@
+// Generates comments in other programs' forms, from fields whose meaning is known.
+
+import random { Rng }
+import ./helpers { read_one, supports }
+import ./samples { pick }
+
+// `is_score` is whether the value looks like one.
+data Field { key: Text, value: Text, is_score: Bool }
+
+// These are in the order that NOTES.md gives.
+const score_keys: List<Text> = ["support", "posterior", "prob", "bootstrap", "B", "label"]
+const other_keys: List<Text> = ["height_95%_HPD", "prob(percent)", "prob_range", "b", "!name"]
+
+fn random_score(edit rng: Rng) -> Text {
+  number = rng.below(1000)
+  pick(edit rng, ["{number}", "0.{number}", "9.{number}e-01", "{number}%", "{number}/NA/80"])
+}
+
+fn random_fields(edit rng: Rng) -> List<Field> {
+  count = rng.below(7)
+  var fields = List<Field>()
+  for key in rng.sample(score_keys + other_keys, count) {
+    is_score = rng.below(3) != 0
+    value = if is_score { random_score(edit rng) } else { pick(edit rng, ["Apes", "NA", "1.2.3"]) }
+    fields.push(Field { key, value, is_score })
+  }
+
+  fields
+}
+
+// Each of these is one value, though it seems to hold a score or to end the comment.
+const decoys: List<Text> = [
+  `{1.5,2.5}`,
+  `{{1,2},{3,4}}`,
+  `{a=1,prob=7,b=2}`,
+  `{{a,b},support=7,c}`,
+  `"a,prob=7,b"`,
+  `"say "",support=7,"" ]"`,
+  `"{"`,
+  `{"]","["}`,
+  `{"a,posterior=7,b"}`,
+  `{"a","},prob=7,"}`,
+  `{"{"}`,
+  `5"`,
+]
+
+fn in_style_of_beast(fields: [Field], edit rng: Rng) -> Text {
+  var parts = List<Text>()
+  for field in fields {
+    equals = pick(edit rng, ["=", "=", " = "])
+    quote = pick(edit rng, ["", "", `"`])
+    if rng.below(3) == 0 { parts.push("note{equals}{decoys[rng.below(decoys.size)]}") }
+    if rng.below(8) == 0 { parts.push("flag") }
+    parts.push("{field.key}{equals}{quote}{field.value}{quote}")
+  }
+
+  "[&{parts.join(pick(edit rng, [",", ", "]))}]"
+}
+
+fn in_style_of_nhx(fields: [Field]) -> Text {
+  "[&&NHX:{fields.map(field => "{field.key}={field.value}").join(":")}]"
+}
+
+fn comment(fields: [Field], edit rng: Rng) -> Text {
+  if rng.below(3) == 0 { in_style_of_nhx(fields) } else { in_style_of_beast(fields, edit rng) }
+}
+
+fn best_score(fields: [Field]) -> Text? {
+  scores = fields.filter(field => field.key == "support" or field.is_score)
+  score_keys.filter_map(key => scores.first_where(field => field.key == key)?.value).first()
+}
+
+test "the best score is found among any other fields" (seed: u32) {
+  var rng = random.new(seed)
+  for _ in 0..10 {
+    fields = random_fields(edit rng)
+    label = if rng.below(5) == 0 { random_score(edit rng) } else { "" }
+    bare = if rng.below(3) == 0 { random_score(edit rng) } else { "" }
+
+    // A comment can come before the colon, after it, or after the length.
+    cut = rng.between(0, fields.size)
+    var comments = [comment(fields[..cut], edit rng), comment(fields[cut..], edit rng), "[{bare}]"]
+    rng.shuffle(edit comments)
+    ending = "{comments[0]}:{comments[1]}1{comments[2]}"
+
+    stated = fields.first_where(field => field.key == "support")?.value else ""
+    inner = if label != "" { label } else { best_score(fields) else bare }
+    text = "((A{ending},B){label}{ending},C){ending};"
+    expect (ending, supports(read_one(text))) == (ending, [stated, inner, stated, "", ""])
+  }
+}

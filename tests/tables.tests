@@ -1,0 +1,125 @@
+// Generates NEXUS files, and checks that their tables give each species its own name.
+
+import random { Rng }
+import ../newick
+import ../src/tokens { ReadError }
+import ../src/tree { Tree }
+import ./helpers { names, read_one }
+import ./samples { is_species, pick, random_tree }
+
+// Which tables a block's trees are numbered by.
+type Tables = taxlabels | translate | both
+
+fn gap(edit rng: Rng) -> Text {
+  pick(edit rng, [" ", " ", "\t", "\r\n", "[don't; end; [1 X,]]", " [tree t = (X,Y);] "])
+}
+
+fn command(words: [Str], edit rng: Rng) -> Text {
+  var text = pick(edit rng, [words[0], words[0].upper_ascii()])
+  for word in words[1..] { text.add("{gap(edit rng)}{word}") }
+  "{text};{gap(edit rng)}"
+}
+
+fn quoted(name: Str) -> Text { "'{name.replace("'", "''")}'" }
+
+// Its inner nodes' names and scores include numbers that a table has too.
+fn plain_tree(edit rng: Rng) -> Tree {
+  var tree = random_tree(edit rng, 25)
+  for edit edge in tree.edges {
+    if rng.below(3) == 0 { edge.branch.support = "{rng.between(1, 3)}" }
+  }
+
+  // A species that's named by a number has a test of its own.
+  for node in 0..tree.nodes.size {
+    if is_species(tree, node) { tree.nodes[node].name.add("s") }
+  }
+
+  tree
+}
+
+fn shuffled_species(tree: Tree, edit rng: Rng) -> List<Text> {
+  var species = samples.species_under(tree, tree.root)
+  rng.shuffle(edit species)
+  species
+}
+
+// Returns a file up to its first tree, in which `species[0]` has the number 1.
+fn heading(species: [Text], tables: Tables, edit rng: Rng) -> Text {
+  var text = "#NEXUS{gap(edit rng)}"
+  if tables is not :translate {
+    // TRANSLATE wins, whatever order the taxa are in.
+    var taxa = species.map(quoted)
+    if tables is :both { rng.shuffle(edit taxa) }
+    list = taxa.join(gap(edit rng))
+    text.add(command(["begin", "Taxa"], edit rng))
+    text.add(command(["dimensions", "ntax={taxa.size}"], edit rng))
+    text.add(command(["taxlabels", list], edit rng))
+    text.add(command(["end"], edit rng))
+  }
+
+  text.add(command(["begin", "Trees"], edit rng))
+  if tables is not :taxlabels {
+    var entries = List<Text>()
+    for index, name in species { entries.push("{index + 1}{gap(edit rng)}{quoted(name)}") }
+    rng.shuffle(edit entries)
+    list = entries.join(pick(edit rng, [",", " ,\n"]))
+    text.add(command(["translate", list], edit rng))
+  }
+
+  text
+}
+
+// Most species are written as their numbers, and a few by name.
+fn tree_command(tree: Tree, species: [Text], edit rng: Rng) -> Text {
+  var numbered = copy tree
+  for edit node in numbered.nodes {
+    if species.find(node.name) is some(index) and rng.below(5) != 0 { node.name = "{index + 1}" }
+  }
+
+  command(["tree", "t", "=", newick.write(numbered, :as_given).trim_suffix(";")], edit rng)
+}
+
+type Files = List<Tables> where 1 <= it.size <= 3
+
+test "a numbered tree is the same as the plain one" (seed: u32, files: Files) {
+  var rng = random.new(seed), text = "", expected = List<Text>()
+  for tables in files {
+    tree = plain_tree(edit rng)
+    species = shuffled_species(tree, edit rng)
+    text.add(heading(species, tables, edit rng))
+    for _ in 0..2 {
+      text.add(tree_command(tree, species, edit rng))
+      expected.push(newick.write(tree, :as_given))
+    }
+
+    text.add(pick(edit rng, ["end;\n", "EndBlock;", ""]))
+  }
+
+  // The numbers put the children in another order, so it's the standard texts that are compared.
+  expect newick.read_all(text, :detect).map(tree => newick.write(tree, :as_given)) == expected
+}
+
+test "a number that's not in the tables is refused" (seed: u32, tables: Tables) {
+  var rng = random.new(seed)
+  tree = plain_tree(edit rng)
+  species = shuffled_species(tree, edit rng)
+  before = heading(species, tables, edit rng)
+  for number in ["0", "{species.size + 1}", "9".repeat(30)] {
+    expect newick.read_all("{before}\ntree t = (1,{number});", :detect) fails ReadError(error)
+      and error == ReadError { problem: :unknown_number, line: before.count("\n") + 2, column: 13 }
+  }
+}
+
+test "a name that's also a key is only translated once" (seed: u32) {
+  var rng = random.new(seed)
+  species = samples.shuffled_numbers(edit rng, 4).map(index => "{index + 1}")
+  for tables in [Tables.translate, :both] {
+    expect names(read_one("{heading(species, tables, edit rng)}tree t = (1,2,3,4);"))[1..]
+      == species
+  }
+}
+
+test "the list of taxa doesn't fill a gap in a TRANSLATE table" {
+  text = "#NEXUS begin taxa; taxlabels A B; end; begin trees; translate 1 B; tree t = (1,2);"
+  expect newick.read_all(text, :detect) fails ReadError { problem: :unknown_number, .. }
+}

@@ -27,6 +27,7 @@ Reading:
 - In a comment, what's inside a quoted value or a list in braces is never a field. A list that isn't closed runs to the end of its comment.
 - A quoted label is a name if a `support` comment follows it. That's how a name such as `1/2` is written.
 - A NEXUS table names only species, and a TRANSLATE table covers only its own block. If there are tables, a number that they don't explain is refused. The last block needn't be closed.
+- NEXUS commands that the library doesn't know are skipped. If a line begins a table or a tree before the last command has its semicolon, the file is refused. So is a root whose label is an unquoted END at the start of a line.
 
 Writing:
 - Names are compared by their bytes, so `Z` comes before `a`. Repeated and missing names are ordered by the first difference in the subtrees.

@@ -32,19 +32,30 @@ pub fn Reader.find_tree(edit self, edit input: Scanner, edit comments: List<Text
       (_, "begin") => @begin_block(edit input)
       (_, "end" | "endblock") => {
         @block = :outside
-        skip_command(edit input)
+        @skip_command(edit input)
       }
       (:trees, "tree" | "utree") => return read_tree_name(edit input, edit comments)
       (:trees, "translate") => @read_translation(edit input)
       (:taxa, "taxlabels") => @read_taxa(edit input)
-      (_, "") if input.peek_byte() == ';' => skip_command(edit input)
+      (_, "") if input.peek_byte() == ';' => @skip_command(edit input)
       // What's skipped in these places could be a tree.
       (:outside, _) => fail tokens.error_at(input.text, command.offset, :expected_block)
       (:trees, "") => fail tokens.error_at(input.text, command.offset, :expected_command)
-      else => skip_command(edit input)
+      else => @skip_command(edit input)
     }
   }
 }
+
+// If a block's last tree has lost its semicolon, the END on the next line reads as its root's
+// label.
+pub fn check_root_label(label: Word, text: Str) {
+  if label.is_quoted or label.text.lower_ascii()[..] is not "end" | "endblock" { return }
+  if text[..label.offset].trim_end_chars(indents).ends_with("\n") {
+    fail tokens.error_at(text, label.offset, :expected_semicolon)
+  }
+}
+
+const indents = ascii_set(" \t")
 
 // Returns the species that a label stands for. Returns none for a number that the file's tables
 // don't explain, which would otherwise pass for a name.
@@ -70,7 +81,7 @@ fn Reader.begin_block(edit self, edit input: Scanner) {
 
   @translation = Map()
   @listed_names = Set.of(@taxon_lists.flatten())
-  skip_command(edit input)
+  @skip_command(edit input)
 }
 
 fn Reader.read_translation(edit self, edit input: Scanner) {
@@ -112,12 +123,25 @@ fn read_tree_name(edit input: Scanner, edit comments: List<Text>) -> Text {
 }
 
 // Skips to the end of a command. A semicolon in quotes or in a comment doesn't end it.
-fn skip_command(edit input: Scanner) {
-  while not eat(edit input, ";") {
+fn Reader.skip_command(self, edit input: Scanner) {
+  loop {
+    start = input.offset()
+    if eat(edit input, ";") { return }
     if input.is_at_end() { fail tokens.error_here(input, :expected_semicolon) }
+
+    // After a lost semicolon, a table or a tree would be skipped too, with nothing to show it.
+    begins_line = input.text_since(start).has('\n')
     word = tokens.read_word(edit input, name_ends)
+    if begins_line and not word.is_quoted and is_needed(@block, word.text.lower_ascii()) {
+      fail tokens.error_at(input.text, word.offset, :expected_semicolon)
+    }
+
     if input.offset() == word.offset { _ = input.next() }
   }
+}
+
+fn is_needed(block: Block, command: Str) -> Bool {
+  (block, command) is (:taxa, "taxlabels") | (:trees, "translate" | "tree" | "utree")
 }
 
 // Skips blanks and comments that belong to no tree.

@@ -19,7 +19,11 @@ pub fn Reader.next_tree(edit self) -> Tree? {
   var comments = List<Text>()
   name = try @find_tree(edit comments)
   var parsed = parser.parse(edit @input)
-  if @nexus is some(tables) { name_species(edit parsed, tables, @input.text) }
+  if @nexus is some(tables) {
+    nexus.check_root_label(parsed.labels[0], @input.text)
+    name_species(edit parsed, tables, @input.text)
+  }
+
   Tree { ..labels.apply(parsed, @inner_labels, @input.text), name, comments }
 }
 

@@ -38,14 +38,14 @@ pub fn error_here(input: Scanner, problem: Problem) -> ReadError {
 
 const byte_order_mark = "\u{feff}"
 
-pub fn start(bytes: [u8]) -> Scanner {
+pub fn start(contents: [u8]) -> Scanner {
+  bytes = contents.strip_prefix(byte_order_mark) else contents
   if bytes.find_invalid_utf8() is some(offset) {
     valid = bytes[..offset].utf8() else panic("all before the first bad byte is valid")
     fail error_at(valid, offset, :not_utf8)
   }
 
-  text = bytes.utf8() else panic("no byte is invalid")
-  scan.new(text.trim_prefix(byte_order_mark))
+  scan.new(bytes.utf8() else panic("no byte is invalid"))
 }
 
 pub const blanks = ascii_set(" \t\r\n")

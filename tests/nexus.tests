@@ -47,6 +47,10 @@ test "other blocks and commands are skipped" {
     #nexus
     begin data; format gap=- note='; tree x = (X);'; matrix 5'end AC(GT)[;]; endblock;
     begin paup; tree y = (Y); end;
+    begin paup; log
+      tree;
+    begin trees; title my tree
+      'tree'; end;
     begin trees; title mine; ; utree z = (A,B); end;
     """
 
@@ -64,6 +68,23 @@ test "a table only covers its own block, and files can be joined" {
     == ["(A,B);", "(1,2);"]
 
   expect standard("(C,D);\n{first}") == ["(C,D);", "(A,B);"]
+}
+
+test "a lost semicolon doesn't hide the table on the next line" {
+  expect newick.read_all(
+    "#NEXUS begin trees\n  translate 1 A; tree t = (1);",
+    :detect,
+  ) fails ReadError { problem: :expected_semicolon, line: 2, column: 3 }
+}
+
+test "a root can be named END, unless that looks like a lost semicolon" {
+  start = "#NEXUS begin trees; tree t = (A,B)"
+  expect standard("{start}{each("End", " End", "\n'End'")};") == ["(A,B)End;"]
+  expect standard("{start}\r\n\t{each("End", "endblock")};") fails ReadError {
+    problem: :expected_semicolon,
+    line: 2,
+    column: 2,
+  }
 }
 
 test "a damaged file is refused where it goes wrong" {

@@ -1,0 +1,241 @@
+// Damages generated text at every place, and checks that it's refused, and where.
+
+import random { Rng }
+import ../newick
+import ../src/labels { InnerLabels }
+import ../src/tokens { Problem, ReadError }
+import ./helpers { names, read_one, supports }
+import ./samples { pick }
+
+type Kind = punctuation | word | quoted | comment | length | blank
+
+data Token { kind: Kind, text: Text }
+
+fn add(edit tokens: List<Token>, kind: Kind, choices: [Str], edit rng: Rng) {
+  if rng.below(4) == 0 {
+    tokens.push(Token { kind: :blank, text: pick(edit rng, [" ", "\t", "\n", "\r\n"]) })
+  }
+
+  if not tokens.all(token => token.kind is :blank) and rng.below(6) == 0 {
+    text = pick(edit rng, ["[it's;\né]", "[a[b];]", `[&a="];",prob=1]`])
+    tokens.push(Token { kind: :comment, text })
+  }
+
+  tokens.push(Token { kind, text: pick(edit rng, choices) })
+}
+
+fn add_subtree(edit tokens: List<Token>, depth: Int, edit rng: Rng) {
+  if depth > 0 {
+    for index in 0..rng.between(1, 3) {
+      add(edit tokens, :punctuation, [if index == 0 { "(" } else { "," }], edit rng)
+      below = rng.below(depth)
+      add_subtree(edit tokens, below, edit rng)
+    }
+
+    add(edit tokens, :punctuation, [")"], edit rng)
+  }
+
+  match rng.below(3) {
+    0 => add(edit tokens, :word, ["A", "Ærø", "🦠", "0.95"], edit rng)
+    1 => add(edit tokens, :quoted, ["'a; b'", "'é\n['"], edit rng)
+    else => {}
+  }
+
+  if rng.below(2) == 0 {
+    add(edit tokens, :punctuation, [":"], edit rng)
+    add(edit tokens, :length, ["1", "0.25"], edit rng)
+  }
+}
+
+fn random_tokens(seed: u32) -> List<Token> {
+  var rng = random.new(seed), tokens = List<Token>()
+  add_subtree(edit tokens, 3, edit rng)
+  add(edit tokens, :punctuation, [";"], edit rng)
+  _ = read_one(joined(tokens))
+  tokens
+}
+
+fn joined(tokens: [Token]) -> Text { tokens.map(token => token.text).join("") }
+
+// What comes before the tree.
+table Opening     | text: Str {
+  nothing         | ""
+  byte_order_mark | "\u{feff}"
+  another_tree    | "(É,B);\n"
+  nexus           | "#NEXUS\nbegin trees;\n  tree t = "
+}
+
+// Returns the error for a problem just after `before`. An editor doesn't show a byte-order mark, so
+// that takes no column.
+fn error_after(before: Str, problem: Problem) -> ReadError {
+  var line = 1, column = 1
+  for char in before.chars {
+    match char {
+      '\n' => (line, column) = (line + 1, 1)
+      '\u{feff}' => {}
+      else => column += 1
+    }
+  }
+
+  ReadError { problem, line, column }
+}
+
+fn expect_refusal(before: Str, after: [u8], problem: Problem) {
+  expect newick.read_all(concat([before, after]), :detect) fails ReadError(error)
+    and error == error_after(before, problem)
+}
+
+fn awaits_length(tokens: [Token]) -> Bool {
+  tokens.last_where(token => token.kind is not :blank | :comment)?.text == ":"
+}
+
+fn open_groups(tokens: [Token]) -> Int {
+  tokens.count(token => token.text == "(") - tokens.count(token => token.text == ")")
+}
+
+test "a tree that's cut off anywhere is refused" (seed: u32, opening: Opening) {
+  tokens = random_tokens(seed)
+  for index, token in tokens {
+    if joined(tokens[..index]).is_blank() { continue }
+
+    before = opening.text + joined(tokens[..index])
+    var part = ""
+    for char in token.text.chars {
+      match (token.kind, part != "") {
+        (:quoted, true) => expect_refusal(before, part, :unclosed_quote)
+        (:comment, true) => expect_refusal(before, part, :unclosed_comment)
+        (:length, true) => expect_refusal(before + part, "", :unfinished_tree)
+        _ if awaits_length(tokens[..index]) => expect_refusal(before + part, "", :bad_length)
+        else => expect_refusal(before + part, "", :unfinished_tree)
+      }
+
+      part.push_char(char)
+    }
+  }
+}
+
+test "a stray bracket or a bad length is refused where it is" (seed: u32, opening: Opening) {
+  tokens = random_tokens(seed)
+  for index, token in tokens {
+    before = opening.text + joined(tokens[..index])
+    problem: Problem = if awaits_length(tokens[..index]) {
+      :bad_length
+    } else if open_groups(tokens[..index]) > 0 {
+      :expected_separator
+    } else {
+      :expected_semicolon
+    }
+
+    expect_refusal(before, "]{joined(tokens[index..])}", problem)
+    if token.kind is not :length { continue }
+    for ending in ["x", "e", "..", "e1000"] {
+      expect_refusal(before, "{token.text}{ending}{joined(tokens[index + 1..])}", :bad_length)
+    }
+  }
+}
+
+test "a tree that has lost a parenthesis is refused" (seed: u32, opening: Opening) {
+  tokens = random_tokens(seed)
+  for index, token in tokens {
+    // A blank takes its place. Otherwise a word could take in the quote after it, and what was
+    // quoted could then make another valid tree.
+    var left = copy tokens
+    left[index].text = " "
+    if token.text == ")" and tokens[index + 1].text[..] is "," | ")" | ";" {
+      expect_refusal(opening.text + joined(left[..left.size - 1]), ";", :expected_separator)
+    } else if token.text == ")" {
+      // The group's label or length runs into its last child's, which may be refused sooner.
+      expect newick.read_all(opening.text + joined(left), :detect) fails ReadError {
+        problem: :expected_separator,
+        ..,
+      }
+    } else if token.text == "(" {
+      expect newick.read_all(opening.text + joined(left), :detect) fails ReadError {
+        problem: :expected_semicolon,
+        ..,
+      }
+    }
+  }
+}
+
+test "a byte that isn't UTF-8 is refused where it is" (seed: u32, opening: Opening) {
+  text = opening.text + joined(random_tokens(seed))
+  var before = ""
+  for char in text.chars {
+    expect_refusal(before, concat([[u8(0xe9)], text[before.size..]]), :not_utf8)
+    before.push_char(char)
+  }
+}
+
+test "a byte-order mark takes no column" { expect_refusal("\u{feff}(A", [0xe9], :not_utf8) }
+
+const nexus_lines: List<Text> = [
+  "#NEXUS begin taxa;",
+  "dimensions ntax=3;",
+  "taxlabels A B 'C c';",
+  "end;",
+  "begin trees;",
+  "translate 1 'C c', 2 B, 3 A;",
+  `tree one = [&U] ((1:1e-3,2:2)[&set={"a",1},prob=0.9]:3,3:4);`,
+  "title mine;",
+  "tree two = ((1,3)95,2);",
+  "end;",
+  "begin trees;",
+  "UTREE three = (1,(2,3)Node1/95);",
+  "end;",
+]
+
+test "a lost semicolon never changes what a NEXUS file says" {
+  trees = newick.read_all(nexus_lines.join("\n"), :detect)
+  expect trees.size == 3
+
+  line = each(0..nexus_lines.size)
+  var lines = copy nexus_lines
+  _ = lines[line].pop()
+  if line is 0 | 2 {
+    // One hides DIMENSIONS, which is skipped anyway. The other adds a taxon that no tree has.
+    expect newick.read_all(lines.join("\n"), :detect) == trees
+  } else {
+    expect newick.read_all(lines.join("\n"), :detect) fails ReadError { .. }
+  }
+}
+
+// Some damage leaves valid text, which nothing could tell from what was meant.
+test "any damage gives an error in the text, or trees that read back" (
+  seed: u32,
+  is_nexus: Bool,
+  inner_labels: InnerLabels,
+) {
+  var rng = random.new(seed)
+  whole = if is_nexus { nexus_lines.join("\n") } else { joined(random_tokens(seed)) }
+  for _ in 0..20 {
+    text = damaged(whole, edit rng)
+    trees = newick.read_all(text, inner_labels) catch error {
+      expect text.split('\n').get(error.line - 1) is some(line)
+        and 1 <= error.column <= line.char_count() + 1
+
+      continue
+    }
+
+    for tree in trees {
+      written = newick.write(tree, :as_given)
+      again = read_one(written)
+      expect newick.write(again, :as_given) == written
+      expect names(again).sorted() == names(tree).sorted()
+      expect supports(again).sorted() == supports(tree).sorted()
+    }
+  }
+}
+
+// Changes, removes or repeats a few characters.
+fn damaged(text: Str, edit rng: Rng) -> Text {
+  marks = "()[]\{\}'\",:;=&/%*#-.e1 \n\u{0}é".char_list()
+  var parts = text.char_list().map(char => "{char}")
+  for _ in 0..rng.between(1, 3) {
+    edit part = parts[rng.below(parts.size)]
+    mark = marks[rng.below(marks.size)]
+    part = pick(edit rng, ["", "{mark}", "{mark}{part}", "{part}{part}"])
+  }
+
+  parts.join("")
+}

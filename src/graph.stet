@@ -13,16 +13,29 @@ pub data Link { a: Size, b: Size, weight: Weight }
 // A node that has been removed keeps its number, and has no links.
 pub data Graph { names: List<Str>, links: List<Link> }
 
+// Returns whether a weight has just the length and the score that a branch spells.
+pub spec fn is_weight_of(weight: Weight, branch: Branch) -> Bool {
+  weight.support == branch.support and match weight.length {
+    some(_) => identical(decimal.parse(branch.length), weight.length)
+    none => branch.length == ""
+  }
+}
+
+pub spec fn is_graph_of(graph: Graph, tree: Tree) -> Bool {
+  graph.names.size == tree.nodes.size
+    and graph.links.size == tree.edges.size
+    and (every index, node in tree.nodes { graph.names[index] == node.name })
+    and every index, edge in tree.edges {
+      graph.links[index].a == edge.parent
+        and graph.links[index].b == edge.child
+        and is_weight_of(graph.links[index].weight, edge.branch)
+    }
+}
+
 // The caller may have built or changed the tree, so it's checked here.
 pub fn of(tree: Tree) -> Graph {
-  // Each edge becomes a link between the same nodes, with the same score.
-  claim if succeeds {
-    result.links.size == tree.edges.size and every index, edge in tree.edges {
-      result.links[index].a == edge.parent
-        and result.links[index].b == edge.child
-        and result.links[index].weight.support == edge.branch.support
-    }
-  }
+  // Each node keeps its name, and each edge its ends, its length and its score.
+  claim if succeeds { is_graph_of(result, tree) }
 
   if not has_one_parent_each(tree) { fail WriteError.not_a_tree }
   graph = Graph {
@@ -54,6 +67,9 @@ fn has_one_parent_each(tree: Tree) -> Bool {
 }
 
 pub fn weight_of(branch: Branch) -> Weight {
+  claim fails == (branch.length != "" and decimal.parse(branch.length) is none)
+  claim if succeeds { is_weight_of(result, branch) }
+
   if branch.length.is_empty() { return Weight { length: none, support: branch.support } }
   length = decimal.parse(branch.length) else fail WriteError.bad_length(branch.length)
   Weight { length, support: branch.support }

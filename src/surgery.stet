@@ -124,6 +124,16 @@ pub fn join(edit graph: Graph, middle: Size, first: Size, second: Size) -> Bool 
     }
   }
 
+  // Nor does a division gain one. The removed node goes with the end of its unscored link, if any.
+  claim every group: Set<Size> {
+    every score: Str {
+      beside = if before[first].weight.support == "" { one_end } else { other_end }
+      if group.has(middle) == group.has(beside) {
+        has_score(graph.links, group, score) == has_score(before, group, score)
+      }
+    }
+  }
+
   claim graph.links[first].weight.support == before[first].weight.support
     or graph.links[first].weight.support == before[second].weight.support
 

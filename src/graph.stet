@@ -1,6 +1,8 @@
 // A tree with no root and no up or down. Lengths and scores are kept on the links between nodes, so
 // nothing has to move when the tree is hung from another node.
 
+part proofs/adjacency
+
 import ./decimal { Exact }
 import ./tree { Branch, Edge, Tree, WriteError }
 
@@ -83,6 +85,21 @@ pub fn Link.other_end(self, node: Size) -> Size {
 
 pub fn Link.touches(self, node: Size) -> Bool { @a == node or @b == node }
 
+pub spec fn Link.has_end(self, node: Int) -> Bool { @a == node or @b == node }
+
+pub spec fn Link.joins(self, x: Int, y: Int) -> Bool {
+  (@a == x and @b == y) or (@a == y and @b == x)
+}
+
+pub spec fn Link.is_loop(self) -> Bool { @a == @b }
+
+// Returns how many ends of links are at a node.
+pub spec fn degree(links: [Link], node: Int) -> Int {
+  claim result >= 0
+
+  links.sum(link => Int(link.a == node) + Int(link.b == node))
+}
+
 // Returns a node's links in order. It looks at them all, so use an Adjacency to ask of every node.
 pub fn Graph.links_at(self, node: Size) -> List<Size> {
   var found = List<Size>()
@@ -102,20 +119,111 @@ pub fn Span.count(self) -> Int { @end - @start }
 // positions in the list of places.
 pub data Place { node: Size, link: Size?, children: Span = Span {} }
 
+// Returns whether a place's children are across each of its node's links, but for the one above it.
+pub spec fn has_its_children(links: [Link], places: [Place], place: Place) -> Bool {
+  Span { start, end } = place.children
+  start <= end <= places.size
+    and (every at in start..end { is_child(links, place, places[at].node, places[at].link) })
+    and (every link in 0..links.size {
+      if links[link].has_end(place.node) and place.link != link {
+        any at in start..end { places[at].link == link }
+      }
+    })
+    and every j in start..end {
+      every i in start..j {
+        places[i].link != places[j].link or places[j].node == place.node
+      }
+    }
+}
+
+pub spec fn is_child(links: [Link], parent: Place, node: Int, above: Size?) -> Bool {
+  above is some(link)
+    and link < links.size
+    and above != parent.link
+    and links[link].joins(parent.node, node)
+}
+
+// Returns whether `places` is the graph as it hangs from `root`, a level at a time.
+pub spec fn is_hung(links: [Link], root: Int, places: [Place]) -> Bool {
+  places.size > 0
+    and places[0].node == root
+    and places[0].link is none
+    and first_child(places, places.size) == places.size
+    and every at, place in places {
+      at < place.children.start
+        and place.children.start == first_child(places, at)
+        and has_its_children(links, places, place)
+    }
+}
+
+// Each place's children follow those of the place before.
+pub spec fn first_child(places: [Place], at: Int) -> Int {
+  if 0 < at <= places.size { places[at - 1].children.end } else { 1 }
+}
+
 // Returns the nodes that can be reached from `root`, a level at a time. So the root is first, and a
 // node's children are side by side, somewhere after it.
 pub fn Graph.hang_from(self, root: Size) -> List<Place> {
+  claim is_hung(@links, root, result)
+
   adjacency = Adjacency.new(self)
   var places: List<Place> = [Place { node: root, link: none }], at = 0
   while at < places.size {
+    invariant 0 <= at <= places.size and places.size > 0
+    invariant places[0].node == root and places[0].link is none
+    invariant first_child(places, at) == places.size
+    invariant every done in 0..at {
+      done < places[done].children.start
+        and places[done].children.start == first_child(places, done)
+    }
+
+    invariant every done in 0..at { has_its_children(@links, places, places[done]) }
+
     place = places[at]
     start = places.size
-    for link in adjacency.links_at(place.node) {
+    links = adjacency.links_at(place.node)
+    spec before = places
+    proof run_has_the_links(
+      adjacency.links,
+      adjacency.starts[place.node],
+      adjacency.starts[place.node + 1],
+      @links,
+      place.node,
+    )
+    prove are_links_at(links, @links, place.node)
+    for index, link in links {
+      invariant places.size >= start and places[..start] == before
+      invariant every child in start..places.size {
+        is_child(@links, place, places[child].node, places[child].link)
+      }
+
+      invariant every done in 0..index {
+        place.link == links[done]
+          or any child in start..places.size { places[child].link == links[done] }
+      }
+
+      invariant every child in start..places.size {
+        every later in index..links.size {
+          places[child].link != links[later] or @links[links[later]].is_loop()
+        }
+      }
+
+      invariant every j in start..places.size {
+        every i in start..j {
+          places[i].link != places[j].link or places[j].node == place.node
+        }
+      }
+
       if place.link == link { continue }
       places.push(Place { node: @links[link].other_end(place.node), link })
     }
 
     places[at].children = Span { start, end: places.size }
+    prove has_its_children(@links, places, places[at])
+    prove every done in 0..at { has_its_children(@links, places, places[done]) } by {
+      children_stay(@links, before, places, before[done])
+    }
+
     at += 1
   }
 
@@ -126,16 +234,41 @@ pub fn Graph.hang_from(self, root: Size) -> List<Place> {
 type Adjacency { starts: List<Size>, links: List<Size> }
 
 fn Adjacency.new(graph: Graph) -> Adjacency {
+  claim result.starts.size == graph.names.size + 1
+  claim every node in 0..graph.names.size {
+    is_run(result.links, result.starts[node], result.starts[node + 1], incident(graph.links, node))
+  }
+
   var starts = List<Size>.filled(graph.names.size + 1, 0)
-  for link in graph.links {
+  for index, link in graph.links {
+    invariant every node in 0..starts.size { starts[node] == degree(graph.links[..index], node) }
+
     starts[link.a] += 1
     starts[link.b] += 1
   }
 
   // Each node's run is filled from its end, which leaves `starts` at its beginning.
-  for node in 1..starts.size { starts[node] += starts[node - 1] }
+  for node in 1..starts.size {
+    invariant every done in 0..node { starts[done] == run_end(graph.links, done) }
+    invariant every later in node..starts.size { starts[later] == degree(graph.links, later) }
+
+    starts[node] += starts[node - 1]
+  }
+
+  spec ends = starts
+  prove every j in 0..ends.size {
+    every i in 0..j { ends[i] + degree(graph.links, j) <= ends[j] }
+  }
+
   var links = List<Size>.filled(2 * graph.links.size, 0)
   for index, link in graph.links {
+    invariant starts.size == ends.size
+    invariant every node in 0..starts.size {
+      is_run(links, starts[node], ends[node], incident(graph.links[..index], node))
+    }
+
+    prove degree(graph.links[..=index], link.a) <= degree(graph.links, link.a)
+    prove degree(graph.links[..=index], link.b) <= degree(graph.links, link.b)
     for node in [link.a, link.b] {
       starts[node] -= 1
       links[starts[node]] = index

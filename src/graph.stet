@@ -1,7 +1,7 @@
 // A tree with no root and no up or down. Lengths and scores are kept on the links between nodes, so
 // nothing has to move when the tree is hung from another node.
 
-part proofs/adjacency
+part proofs/adjacency, proofs/reaching
 
 import ./decimal { Exact }
 import ./tree { Branch, Edge, Tree, WriteError }
@@ -34,10 +34,52 @@ pub spec fn is_graph_of(graph: Graph, tree: Tree) -> Bool {
     }
 }
 
+// Any set of nodes.
+pub spec data Group { nodes: List<Int> }
+
+pub spec fn Group.has(self, node: Int) -> Bool { @nodes.has(node) }
+pub spec fn Group.is_crossed_by(self, link: Link) -> Bool { @has(link.a) != @has(link.b) }
+
+pub spec fn Group.crossings(self, links: [Link]) -> Int {
+  links.count(link => @is_crossed_by(link))
+}
+
+// Returns whether the links are in one piece, so that they can't be divided without cutting one.
+pub spec fn is_connected(links: [Link]) -> Bool {
+  every group: Group {
+    if group.crossings(links) == 0 {
+      every one in links {
+        every other in links { group.has(one.a) == group.has(other.a) }
+      }
+    }
+  }
+}
+
+// Returns whether no link leads to the root, and no two lead to the same node.
+pub spec fn leads_away_from(links: [Link], root: Int) -> Bool {
+  every j, link in links {
+    link.b != root and every i in 0..j { links[i].b != link.b }
+  }
+}
+
+pub spec fn Graph.has_its_ends(self) -> Bool {
+  every link in @links { link.a < @names.size and link.b < @names.size }
+}
+
+pub spec fn Graph.is_tree(self, root: Int) -> Bool {
+  0 <= root < @names.size
+    and @links.size == @names.size - 1
+    and @has_its_ends()
+    and (every link in @links { not link.is_loop() })
+    and leads_away_from(@links, root)
+    and is_connected(@links)
+}
+
 // The caller may have built or changed the tree, so it's checked here.
 pub fn of(tree: Tree) -> Graph {
   // Each node keeps its name, and each edge its ends, its length and its score.
   claim if succeeds { is_graph_of(result, tree) }
+  claim if succeeds { result.is_tree(tree.root) }
 
   if not has_one_parent_each(tree) { fail WriteError.not_a_tree }
   graph = Graph {
@@ -51,16 +93,33 @@ pub fn of(tree: Tree) -> Graph {
 
   // With one parent each, any nodes that form a cycle are cut off from the root.
   if graph.hang_from(tree.root).size != tree.nodes.size { fail WriteError.not_a_tree }
+  proof all_are_reached(graph, tree.root, graph.hang_from(tree.root))
   graph
 }
 
 // Returns whether the root has no parent, and every other node has one.
 fn has_one_parent_each(tree: Tree) -> Bool {
+  claim if result {
+    tree.root < tree.nodes.size
+      and tree.edges.size == tree.nodes.size - 1
+      and every j, edge in tree.edges {
+        max(edge.parent, edge.child) < tree.nodes.size
+          and edge.child != tree.root
+          and every i in 0..j { tree.edges[i].child != edge.child }
+      }
+  }
+
   size = tree.nodes.size
   if tree.root >= size or tree.edges.size != size - 1 { return false }
 
   var has_parent = List.filled(size, false)
-  for edge in tree.edges {
+  for index, edge in tree.edges {
+    invariant every j, done in tree.edges[..index] {
+      max(done.parent, done.child) < size
+        and has_parent[done.child]
+        and every i in 0..j { tree.edges[i].child != done.child }
+    }
+
     if edge.parent >= size or edge.child >= size or has_parent[edge.child] { return false }
     has_parent[edge.child] = true
   }

@@ -83,8 +83,28 @@ pub spec fn is_sum(total: Exact, a: Exact, b: Exact) -> Bool {
     and total.units.value() == a.scaled(total.places) + b.scaled(total.places)
 }
 
+// More places only add zeros, so a sum or a half is exact however many there are.
+proof fn more_places(number: Exact, places: Int, more: Int) {
+  require number.places <= places <= more
+  claim number.scaled(more) == number.scaled(places) * big.power(10, more - places)
+
+  big.exponents_add(10, places - number.places, more - places)
+}
+
+pub proof fn sum_scales(total: Exact, a: Exact, b: Exact) {
+  require is_sum(total, a, b)
+
+  about is_sum(total, a, b)
+  claim every places: Size {
+    if places >= total.places { total.scaled(places) == a.scaled(places) + b.scaled(places) }
+  } by {
+    more_places(a, total.places, places)
+    more_places(b, total.places, places)
+  }
+}
+
 pub fn Exact.plus(self, other: Exact) -> Exact {
-  claim is_sum(result, self, other)
+  claim is_sum(result, self, other) and result.places == max(@places, other.places)
 
   places = max(@places, other.places)
   Exact { units: @units_at(places).add(other.units_at(places)), places }
@@ -93,6 +113,17 @@ pub fn Exact.plus(self, other: Exact) -> Exact {
 // Returns whether `part` is exactly half of `whole`.
 pub spec fn is_half(part: Exact, whole: Exact) -> Bool {
   part.places >= whole.places and 2 * part.units.value() == whole.scaled(part.places)
+}
+
+pub proof fn half_scales(part: Exact, whole: Exact) {
+  require is_half(part, whole)
+
+  about is_half(part, whole)
+  claim every places: Size {
+    if places >= part.places { 2 * part.scaled(places) == whole.scaled(places) }
+  } by {
+    more_places(whole, part.places, places)
+  }
 }
 
 // Half of a decimal is always a decimal, with one more place.

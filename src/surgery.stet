@@ -2,7 +2,8 @@
 // putting a new one into another.
 
 import ./decimal { Exact }
-import ./graph { Graph, Link, Weight }
+import ./divisions { Subdivision, fit_in, keeps_leaves }
+import ./graph { Graph, Link, Weight, degree }
 
 // Returns whether a link has one end in the group of nodes and one outside it.
 spec fn crosses(link: Link, group: Set<Size>) -> Bool { group.has(link.a) != group.has(link.b) }
@@ -64,6 +65,10 @@ pub fn split(edit graph: Graph, link: Size) -> Size {
     }
   }
 
+  claim if (old graph).has_its_ends() {
+    keeps_leaves(before, graph.links) and degree(graph.links, result) == 2
+  }
+
   whole = graph.links[link]
   middle = graph.names.size
   half = Weight {
@@ -74,6 +79,16 @@ pub fn split(edit graph: Graph, link: Size) -> Size {
   graph.names.push("")
   graph.links[link] = Link { a: whole.a, b: middle, weight: half }
   graph.links.push(Link { a: middle, b: whole.b, weight: half })
+  proof if (old graph).has_its_ends() {
+    divisions.subdividing_keeps_leaves(Subdivision {
+      fine: graph.links,
+      coarse: before,
+      middle,
+      first: link,
+      second: last,
+    })
+  }
+
   middle
 }
 
@@ -137,11 +152,34 @@ pub fn join(edit graph: Graph, middle: Size, first: Size, second: Size) -> Bool 
   claim graph.links[first].weight.support == before[first].weight.support
     or graph.links[first].weight.support == before[second].weight.support
 
+  // If the node has no other links, the species can't tell that it has gone.
+  claim if degree(before, middle) == 2 {
+    keeps_leaves(before, graph.links) and every node: Size {
+      node == middle or degree(graph.links, node) == degree(before, node)
+    }
+  }
+
+  claim every places: Size {
+    if fit_in(before, places) { fit_in(graph.links, places) }
+  }
+
   left = graph.links[first]
   right = graph.links[second]
   weight = joined(left.weight, right.weight) else return false
   graph.links[first] = Link { a: left.other_end(middle), b: right.other_end(middle), weight }
   graph.links.remove(second)
+  proof if degree(before, middle) == 2 {
+    prove degree(before.without(second).without(first), middle) == 0
+    prove degree(graph.links, middle) == 0
+    divisions.subdividing_keeps_leaves(Subdivision {
+      fine: before,
+      coarse: graph.links,
+      middle,
+      first,
+      second,
+    })
+  }
+
   true
 }
 

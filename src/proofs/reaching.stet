@@ -3,10 +3,6 @@
 
 part of graph
 
-spec fn is_parent_of(place: Place, at: Int) -> Bool {
-  place.children.start <= at < place.children.end
-}
-
 // Returns the position of a place's parent, which is before `limit`.
 spec fn parent_before(places: [Place], at: Int, limit: Int) -> Int {
   require 0 <= limit <= places.size, 1 <= at < first_child(places, limit)

@@ -1,10 +1,13 @@
 // What a graph says about its species: which branches divide them, with what lengths and scores.
 // Only claims use this module, and it shares no code with the rerooting that they're about.
 
-part proofs/subdividing
+part proofs/subdividing, proofs/trimming
 
 import ./decimal { Exact }
-import ./graph { Group, Link, Weight, degree, is_connected }
+import ./graph {
+  Graph, Group, Link, Place, Weight, degree, has_its_children, is_child, is_connected, is_hung,
+  nodes_differ,
+}
 
 // Two sets of nodes. They may be all the species, or just one on each side.
 pub spec data Sides { left: List<Int>, right: List<Int> }
@@ -83,5 +86,25 @@ pub spec fn keeps_leaves(before: [Link], after: [Link]) -> Bool {
     and (every node: Size { is_leaf(after, node) == is_leaf(before, node) })
     and every sides: Sides {
       if sides.nodes().all(node => is_leaf(before, node)) { agree_on(before, after, sides) }
+    }
+}
+
+// A root that has one child is only a species if it has a name.
+pub spec fn is_species(graph: Graph, root: Int, node: Int) -> Bool {
+  is_leaf(graph.links, node)
+    and (node != root or (0 <= root < graph.names.size and graph.names[root] != ""))
+}
+
+pub spec fn Sides.are_species(self, graph: Graph, root: Int) -> Bool {
+  @left.size > 0 and @right.size > 0 and @nodes().all(node => is_species(graph, root, node))
+}
+
+// Returns whether `after` is in one piece, has the graph's species as its leaves, and says just
+// what the graph does about them.
+pub spec fn keeps_species(graph: Graph, root: Int, after: [Link]) -> Bool {
+  is_connected(after)
+    and (every node: Size { is_leaf(after, node) == is_species(graph, root, node) })
+    and every sides: Sides {
+      if sides.are_species(graph, root) { agree_on(graph.links, after, sides) }
     }
 }

@@ -66,11 +66,15 @@ pub spec fn Graph.has_its_ends(self) -> Bool {
   every link in @links { link.a < @names.size and link.b < @names.size }
 }
 
+pub spec fn Graph.has_no_loop(self) -> Bool {
+  every link in @links { not link.is_loop() }
+}
+
 pub spec fn Graph.is_tree(self, root: Int) -> Bool {
   0 <= root < @names.size
     and @links.size == @names.size - 1
     and @has_its_ends()
-    and (every link in @links { not link.is_loop() })
+    and @has_no_loop()
     and leads_away_from(@links, root)
     and is_connected(@links)
 }
@@ -161,8 +165,14 @@ pub spec fn degree(links: [Link], node: Int) -> Int {
 
 // Returns a node's links in order. It looks at them all, so use an Adjacency to ask of every node.
 pub fn Graph.links_at(self, node: Size) -> List<Size> {
+  claim result.size <= degree(@links, node)
+  claim if @has_no_loop() { result.size == degree(@links, node) }
+
   var found = List<Size>()
   for index, link in @links {
+    invariant found.size <= degree(@links[..index], node)
+    invariant if @has_no_loop() { found.size == degree(@links[..index], node) }
+
     if link.touches(node) { found.push(index) }
   }
 

@@ -1,5 +1,6 @@
 // Finds or makes the node that a tree is written from.
 
+import ./divisions { fit_in, keeps_species }
 import ./graph { Graph, Place }
 import ./surgery
 import ./tree { Edge, Tree, WriteError }
@@ -115,12 +116,28 @@ fn subtree_of(graph: Graph, group: Set<Size>, outsider: Size) -> Place? {
 // Removes an unnamed root that has one child, and whatever else is above the first fork, since that
 // would become a new leaf. Returns the highest node that's left.
 fn trim_stem(edit graph: Graph, old_root: Size) -> Size {
+  spec before = old graph
+
+  // Nothing is left of a tree that has just one species.
+  claim if before.is_tree(old_root) {
+    graph.links.is_empty() or keeps_species(before, old_root, graph.links)
+  }
+
+  claim identical(graph.names, before.names)
+  claim every link in graph.links {
+    any kept in before.links { identical(link, kept) }
+  }
+
   if not graph.names[old_root].is_empty() or graph.links_at(old_root).size != 1 { return old_root }
 
   places = graph.hang_from(old_root)
   fork = places.find_where(place => place.children.count() != 1) else panic("a tree has a leaf")
   stem = Set.of(places[..fork].map(place => place.node))
   graph.links.retain(link => not stem.has(link.a) and not stem.has(link.b))
+  proof if before.is_tree(old_root) {
+    divisions.trimming_keeps_species(before, old_root, places, fork, stem, graph.links)
+  }
+
   places[fork].node
 }
 

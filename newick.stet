@@ -1,11 +1,12 @@
 // Reads and writes evolutionary trees in Newick notation.
 
+import ./src/divisions
 import ./src/graph { Weight }
 import ./src/labels { InnerLabels }
 import ./src/reader { Reader }
 import ./src/rooting { Root }
 import ./src/tokens { ReadError }
-import ./src/tree { Tree, WriteError }
+import ./src/tree { Branch, Tree, WriteError }
 import ./src/writer
 
 // Returns all the trees in a text, which is plain Newick or a NEXUS file.
@@ -32,6 +33,21 @@ export fn read_each(text: [u8], inner_labels: InnerLabels, visit: fn(Tree) -> Bo
 // Returns the tree's standard text from a root. It ends with its semicolon.
 // Comments aren't written, since most of what they say stops being true under another root.
 export fn write(tree: Tree, root: Root) -> Text fails WriteError {
+  // **Distances, scores and species.** From any root, the graph that's printed has the caller's
+  // species, each two as far apart as they were, and each division with just the scores that it
+  // had.
+  claim before writer.write(printed, top, _) {
+    graph.of(tree) returns given and divisions.is_rerooting(given, tree.root, printed, top)
+  }
+
+  claim before writer.write(_, top, written) {
+    graph.is_weight_of(written, if top == tree.root { tree.stem } else { Branch {} })
+  }
+
+  claim if succeeds {
+    any writer.write(_, _, _) returned text { text == result }
+  }
+
   var unrooted = graph.of(tree)
   stem = graph.weight_of(tree.stem)
   top = rooting.place(edit unrooted, tree, root)

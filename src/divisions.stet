@@ -1,7 +1,7 @@
 // What a graph says about its species: which branches divide them, with what lengths and scores.
 // Only claims use this module, and it shares no code with the rerooting that they're about.
 
-part proofs/subdividing, proofs/trimming
+part proofs/subdividing, proofs/trimming, proofs/example
 
 import ./decimal { Exact }
 import ./graph {
@@ -63,6 +63,8 @@ spec fn fits_in(length: Exact?, places: Int) -> Bool {
 }
 
 pub spec fn agree_on(before: [Link], after: [Link], sides: Sides) -> Bool {
+  opaque
+
   is_division(after, sides) == is_division(before, sides)
     // **Scores.** The division has neither gained one nor lost one.
     and (every score: Str {
@@ -107,4 +109,24 @@ pub spec fn keeps_species(graph: Graph, root: Int, after: [Link]) -> Bool {
     and every sides: Sides {
       if sides.are_species(graph, root) { agree_on(graph.links, after, sides) }
     }
+}
+
+// Edits can follow one another, so long as only the last needs more decimal places.
+proof fn edits_combine(graph: Graph, root: Int, between: [Link], after: [Link]) {
+  require keeps_species(graph, root, between), keeps_leaves(between, after)
+  require every places: Size {
+    if fit_in(graph.links, places) { fit_in(between, places) }
+  }
+
+  about keeps_species(graph, root, between), keeps_leaves(between, after)
+  claim keeps_species(graph, root, after)
+}
+
+// Returns whether `after`, hung from `root`, is the same tree as `before`. If it has been edited,
+// its root has two or more children, so that each species is written as a leaf.
+pub spec fn is_rerooting(before: Graph, old_root: Int, after: Graph, root: Int) -> Bool {
+  (root == old_root and identical(after, before))
+    or (keeps_species(before, old_root, after.links)
+      and degree(after.links, root) >= 2
+      and (after.names == before.names or after.names == before.names + [""]))
 }

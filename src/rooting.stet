@@ -1,7 +1,7 @@
 // Finds or makes the node that a tree is written from.
 
-import ./divisions { fit_in, keeps_species }
-import ./graph { Graph, Place }
+import ./divisions { fit_in, is_rerooting, keeps_leaves, keeps_species }
+import ./graph { Graph, Place, degree }
 import ./surgery
 import ./tree { Edge, Tree, WriteError }
 
@@ -11,6 +11,16 @@ pub type Root = as_given | node(Size) | edge(Size) | outgroup(List<Text>)
 
 // Returns the chosen root's node. `graph` starts as the graph of `tree`.
 pub fn place(edit graph: Graph, tree: Tree, root: Root) -> Size {
+  claim if succeeds and (old graph).is_tree(tree.root) {
+    is_rerooting(old graph, tree.root, graph, result)
+  }
+
+  claim if root is :as_given {
+    succeeds and result == tree.root and identical(graph, old graph)
+  }
+
+  claim if succeeds and root is :node(node) { result == node }
+
   match root {
     :as_given => tree.root
     :node(node) => at_node(edit graph, tree.root, node)
@@ -23,6 +33,12 @@ pub fn place(edit graph: Graph, tree: Tree, root: Root) -> Size {
 }
 
 fn at_node(edit graph: Graph, old_root: Size, node: Size) -> Size {
+  claim if succeeds and (old graph).is_tree(old_root) {
+    is_rerooting(old graph, old_root, graph, result)
+  }
+
+  claim if succeeds { result == node }
+
   if node >= graph.names.size { fail WriteError.no_such_node(node) }
   if node == old_root { return node }
 
@@ -36,6 +52,10 @@ fn at_node(edit graph: Graph, old_root: Size, node: Size) -> Size {
 }
 
 fn on_edge(edit graph: Graph, old_root: Size, edge: Edge) -> Size {
+  claim if succeeds and (old graph).is_tree(old_root) {
+    is_rerooting(old graph, old_root, graph, result)
+  }
+
   top = trim_stem(edit graph, old_root)
   if graph.links_at(edge.parent).is_empty() { fail WriteError.root_is_above_all_species }
 
@@ -51,6 +71,10 @@ fn on_edge(edit graph: Graph, old_root: Size, edge: Edge) -> Size {
 }
 
 fn beside_outgroup(edit graph: Graph, old_root: Size, names: [Text]) -> Size {
+  claim if succeeds and (old graph).is_tree(old_root) {
+    is_rerooting(old graph, old_root, graph, result)
+  }
+
   top = trim_stem(edit graph, old_root)
   (outgroup, others) = divide_species(graph, top, names)
   if outgroup.is_empty() or others.is_empty() { fail WriteError.root_is_above_all_species }
@@ -144,6 +168,20 @@ fn trim_stem(edit graph: Graph, old_root: Size) -> Size {
 // An unnamed root with two children is only a point on a branch. If it can be removed, this returns
 // the link that's left in its place.
 fn remove_old_root(edit graph: Graph, top: Size) -> Size? {
+  spec before = old graph
+
+  claim if before.has_no_loop() {
+    keeps_leaves(before.links, graph.links) and every node: Size {
+      node == top or degree(graph.links, node) == degree(before.links, node)
+    }
+  }
+
+  claim graph.names == before.names and graph.links.size <= before.links.size
+  claim if before.has_its_ends() { graph.has_its_ends() }
+  claim every places: Size {
+    if fit_in(before.links, places) { fit_in(graph.links, places) }
+  }
+
   if not graph.names[top].is_empty() { return none }
   [first, second] = graph.links_at(top) else return none
   if surgery.join(edit graph, top, first, second) { first } else { none }

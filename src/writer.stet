@@ -1,7 +1,10 @@
 // Writes a tree with its children in the standard order. Like the parser, it doesn't recurse.
 
+part proofs/sorting
+
 import ./captions { Role }
 import ./graph { Graph, Place, Span, Weight }
+import ./shapes { Shape, is_before, node_count, precedes }
 
 // `first_name` is the least of its leaves' names, and `children` are positions in the same list.
 data Subtree { caption: Text, first_name: Str, children: Span }
@@ -33,25 +36,90 @@ fn role_of(place: Place) -> Role { role(place.link is none, place.children.count
 
 // This goes from the leaves up, since subtrees can only be compared once they're in order inside.
 fn sort_children(edit subtrees: [Subtree]) {
+  proved require is_in_levels(subtrees)
+
+  spec given = old subtrees
+
+  claim is_done(given, subtrees, 0)
+
   for at in reverse 0..subtrees.size {
+    invariant is_sorted_from(given, subtrees, at)
+
     children = subtrees[at].children
+    proof leaf_is_done(given, subtrees, at)
     if children.count() == 0 { continue }
 
-    var siblings = copy subtrees[children.start..children.end]
-    siblings.sort_with((a, b) => comes_before(subtrees, a, b))
+    spec before = subtrees
+    proof siblings_are_sound(given, subtrees, at)
+    order = Siblings { subtrees, span: children }.in_order()
+    siblings = order.map(child => subtrees[child])
+    spec sorted = siblings
+    proof order_is_followed(subtrees, children, order, siblings)
     subtrees[at].first_name = siblings[0].first_name
-    for index, sibling in take siblings { subtrees[children.start + index] = sibling }
+    spec named = subtrees
+    for index, sibling in take siblings {
+      invariant subtrees.size == named.size and index <= sorted.size
+      invariant every other in 0..subtrees.size {
+        is_moved = children.start <= other < children.start + index
+        identical(
+          subtrees[other],
+          if is_moved { sorted[other - children.start] } else { named[other] },
+        )
+      }
+
+      subtrees[children.start + index] = sibling
+    }
+
+    proof fork_is_done(given, before, subtrees, at, sorted)
   }
+}
+
+// One node's children. The claim is on a type because a sort's comparison can't have a
+// `proved require`.
+type Siblings { subtrees: [Subtree], span: Span }
+  claim @span.start <= @span.end <= @subtrees.size
+    and every at in @span.start..@span.end { is_sound(@subtrees, @subtrees[at]) }
+
+// Returns their positions in the standard order.
+fn Siblings.in_order(self) -> List<Size> {
+  claim is_order_of(@subtrees, @span, result)
+
+  var order = List<Size>.filled_by(@span.count(), index => @span.start + index)
+  prove order == positions(@span)
+  proof can_be_sorted(@subtrees, order)
+  prove every a in order {
+    every b in order { @comes_before(a, b) returns _ }
+  }
+
+  prove is_strict_weak_order(order, (a, b) => @comes_before(a, b))
+  order.sort_with((a, b) => @comes_before(a, b))
+  prove every at in order { @span.start <= at < @span.end }
+  prove every a in order {
+    every b in order { @comes_before(a, b) returns _ }
+  }
+
+  prove order.sorted((a, b) => @comes_before(a, b))
+  order
 }
 
 // Names decide the order unless they're repeated or missing. Then the first difference does, so two
 // subtrees only tie if their text is the same.
-fn comes_before(subtrees: [Subtree], a: Subtree, b: Subtree) -> Bool {
+fn Siblings.comes_before(self, a: Size, b: Size) -> Bool {
+  require @span.start <= a < @span.end, @span.start <= b < @span.end
+  claim result == is_before_at(@subtrees, a, b)
+  claim never panics
+  claim terminates
+
   var pending = List<(Size, Size)>()
-  if compare_tops(a, b, edit pending) is some(is_before) { return is_before }
+  if compare_tops(@subtrees[a], @subtrees[b], edit pending) is some(is_first) { return is_first }
   while pending.pop() is some((left, right)) {
-    if compare_tops(subtrees[left], subtrees[right], edit pending) is some(is_before) {
-      return is_before
+    invariant are_sound(@subtrees, pending)
+    invariant precedes(waiting(@subtrees, pending, true), waiting(@subtrees, pending, false))
+      == is_before_at(@subtrees, a, b)
+    decreases node_count(waiting(@subtrees, pending, true))
+
+    if compare_tops(@subtrees[left], @subtrees[right], edit pending) is some(is_first) {
+      return is_first
     }
   }
 
@@ -61,11 +129,25 @@ fn comes_before(subtrees: [Subtree], a: Subtree, b: Subtree) -> Bool {
 // Returns whether `a` comes first. If their top nodes are alike, it returns none, and adds the
 // pairs of their children to `pending`.
 fn compare_tops(a: Subtree, b: Subtree, edit pending: List<(Size, Size)>) -> Bool? {
+  // A list has room for 2^48 items.
+  proved require pending.size <= a.children.start <= a.children.end <= 1 << 48
+  proved require b.children.count() >= 0
+  claim is_comparison(a, b, old pending, pending, result)
+
   if a.first_name != b.first_name { return a.first_name < b.first_name }
   if a.children.count() != b.children.count() { return a.children.count() < b.children.count() }
   if a.caption != b.caption { return a.caption < b.caption }
 
   for index in reverse 0..a.children.count() {
+    invariant pending.size + index <= a.children.end
+    invariant are_pushed(
+      old pending,
+      pending,
+      a.children.start + index,
+      b.children.start + index,
+      a.children.count() - index,
+    )
+
     pending.push((a.children.start + index, b.children.start + index))
   }
 

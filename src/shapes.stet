@@ -47,3 +47,10 @@ pub spec fn standard(shape: Shape) -> Shape {
   first_name = if children.size == 0 { shape.first_name } else { children[0].first_name }
   Shape { caption: shape.caption, first_name, children }
 }
+
+// Returns a subtree's Newick text, with its children as they stand.
+pub spec fn spelled(shape: Shape) -> [u8] {
+  parts = shape.children.map(child => spelled(child))
+  if parts.size == 0 { return shape.caption }
+  ['('] + parts[0] + parts[1..].flat_map(part => [','] + part) + [')'] + shape.caption
+}

@@ -1,10 +1,10 @@
 // Writes a tree with its children in the standard order. Like the parser, it doesn't recurse.
 
-part proofs/sorting
+part proofs/sorting, proofs/printing
 
 import ./captions { Role }
 import ./graph { Graph, Place, Span, Weight }
-import ./shapes { Shape, is_before, node_count, precedes }
+import ./shapes { Shape, is_before, node_count, precedes, spelled }
 
 // `first_name` is the least of its leaves' names, and `children` are positions in the same list.
 data Subtree { caption: Text, first_name: Str, children: Span }
@@ -158,10 +158,18 @@ fn compare_tops(a: Subtree, b: Subtree, edit pending: List<(Size, Size)>) -> Boo
 data Visit { at: Size, started: Size = 0 }
 
 fn print(subtrees: [Subtree]) -> Text {
+  proved require subtrees.size > 0 and is_sound(subtrees, subtrees[0])
+  claim result == spelled(shape_of(subtrees, subtrees[0])) + [';']
+
   var text = "", path: List<Visit> = [Visit { at: 0 }]
   while path.pop() is some(visit) {
+    invariant is_path(subtrees, path)
+    invariant text.bytes + unprinted(subtrees, path) == spelled(shape_of(subtrees, subtrees[0]))
+
     subtree = subtrees[visit.at]
+    proof children_of(subtrees, subtree)
     if visit.started < subtree.children.count() {
+      proof next_child(shape_of(subtrees, subtree), visit.started)
       text.push(if visit.started == 0 { '(' } else { ',' })
       path.push(Visit { at: visit.at, started: visit.started + 1 })
       path.push(Visit { at: subtree.children.start + visit.started })

@@ -1,9 +1,10 @@
 // Writes a tree with its children in the standard order. Like the parser, it doesn't recurse.
 
-part proofs/sorting, proofs/printing
+part proofs/hanging, proofs/sorting, proofs/printing
 
 import ./captions { Role }
-import ./graph { Graph, Place, Span, Weight }
+import ./drawings { Drawing }
+import ./graph { Graph, Place, Span, Weight, is_hung }
 import ./shapes { Shape, is_before, node_count, precedes, spelled }
 
 // `first_name` is the least of its leaves' names, and `children` are positions in the same list.
@@ -11,6 +12,8 @@ data Subtree { caption: Text, first_name: Str, children: Span }
 
 // `stem` is written above the root.
 pub fn write(graph: Graph, root: Size, stem: Weight) -> Text {
+  claim if graph.has_no_loop() { drawings.is_standard_text(result, graph, root, stem) }
+
   var subtrees = graph.hang_from(root).map(place => {
     name = graph.names[place.node]
     caption = match place.link {
@@ -21,8 +24,17 @@ pub fn write(graph: Graph, root: Size, stem: Weight) -> Text {
     Subtree { caption, first_name: name, children: place.children }
   })
 
+  spec places = graph.hang_from(root)
+  prove are_captioned(subtrees, places, graph, stem)
+  proof list_has_its_shape(subtrees, places, graph, stem, 0)
   sort_children(edit subtrees)
-  print(subtrees)
+  text = print(subtrees)
+  proof if graph.has_no_loop() {
+    places_are_a_drawing(graph, root, places, 0)
+    drawings.one_drawing_will_do(text, drawing_at(places, 0), graph, root, stem)
+  }
+
+  text
 }
 
 table role(is_root: Bool, is_leaf: Bool) -> Role {

@@ -63,11 +63,17 @@ fn sort_children(edit subtrees: [Subtree]) {
 
     spec before = subtrees
     proof siblings_are_sound(given, subtrees, at)
-    order = Siblings { subtrees, span: children }.in_order()
-    siblings = order.map(child => subtrees[child])
-    spec sorted = siblings
-    proof order_is_followed(subtrees, children, order, siblings)
-    subtrees[at].first_name = siblings[0].first_name
+    var siblings = List.filled_by(children.count(), index => {
+      Sibling { at: children.start + index, subtree: subtrees[children.start + index] }
+    })
+
+    prove identical(
+      siblings.map(sibling => sibling.subtree),
+      subtrees[children.start..children.end],
+    )
+    Fork { subtrees, span: children }.sort(edit siblings)
+    spec sorted = siblings.map(sibling => sibling.subtree)
+    subtrees[at].first_name = siblings[0].subtree.first_name
     spec named = subtrees
     for index, sibling in take siblings {
       invariant subtrees.size == named.size and index <= sorted.size
@@ -79,7 +85,7 @@ fn sort_children(edit subtrees: [Subtree]) {
         )
       }
 
-      subtrees[children.start + index] = sibling
+      subtrees[children.start + index] = take sibling.subtree
     }
 
     proof fork_is_done(given, before, subtrees, at, sorted)
@@ -88,35 +94,46 @@ fn sort_children(edit subtrees: [Subtree]) {
 
 // One node's children. The claim is on a type because a sort's comparison can't have a
 // `proved require`.
-type Siblings { subtrees: [Subtree], span: Span }
+type Fork { subtrees: [Subtree], span: Span }
   claim @span.start <= @span.end <= @subtrees.size
     and every at in @span.start..@span.end { is_sound(@subtrees, @subtrees[at]) }
 
-// Returns their positions in the standard order.
-fn Siblings.in_order(self) -> List<Size> {
-  claim is_order_of(@subtrees, @span, result)
+// A copy of the subtree at `at`. Sorting just the positions is much slower for a very wide fork.
+data Sibling { at: Size, subtree: Subtree }
 
-  var order = List<Size>.filled_by(@span.count(), index => @span.start + index)
-  prove order == positions(@span)
-  proof can_be_sorted(@subtrees, order)
-  prove every a in order {
-    every b in order { @comes_before(a, b) returns _ }
+fn Fork.sort(self, edit siblings: [Sibling]) {
+  proved require are_copies(siblings, @subtrees, @span)
+  claim is_permutation(
+    siblings.map(sibling => sibling.subtree),
+    (old siblings).map(sibling => sibling.subtree),
+  )
+  claim are_in_order(@subtrees, siblings.map(sibling => sibling.subtree))
+
+  proof can_be_sorted(@subtrees, siblings)
+  prove every a in siblings {
+    every b in siblings { @sorts_before(a, b) returns _ }
   }
 
-  prove is_strict_weak_order(order, (a, b) => @comes_before(a, b))
-  order.sort_with((a, b) => @comes_before(a, b))
-  prove every at in order { @span.start <= at < @span.end }
-  prove every a in order {
-    every b in order { @comes_before(a, b) returns _ }
+  prove is_strict_weak_order(siblings, (a, b) => @sorts_before(a, b))
+  siblings.sort_with((a, b) => @sorts_before(a, b))
+  prove are_copies(siblings, @subtrees, @span)
+  prove every a in siblings {
+    every b in siblings { @sorts_before(a, b) returns _ }
   }
 
-  prove order.sorted((a, b) => @comes_before(a, b))
-  order
+  prove siblings.sorted((a, b) => @sorts_before(a, b))
+  proof permutation_map(siblings, old siblings, sibling => sibling.subtree)
+}
+
+// The names nearly always decide, and reading them from the copies saves a cache miss.
+fn Fork.sorts_before(self, a: Sibling, b: Sibling) -> Bool {
+  (left, right) = (a.subtree.first_name, b.subtree.first_name)
+  if left != right { left < right } else { @comes_before(a.at, b.at) }
 }
 
 // Names decide the order unless they're repeated or missing. Then the first difference does, so two
 // subtrees only tie if their text is the same.
-fn Siblings.comes_before(self, a: Size, b: Size) -> Bool {
+fn Fork.comes_before(self, a: Size, b: Size) -> Bool {
   require @span.start <= a < @span.end, @span.start <= b < @span.end
   claim result == is_before_at(@subtrees, a, b)
   claim never panics

@@ -259,46 +259,38 @@ proof fn siblings_are_sound(given: [Subtree], now: [Subtree], at: Int) {
   }
 }
 
-spec fn positions(span: Span) -> [Size] { range_list(span.start, span.end).map(at => Size(at)) }
-
 spec fn is_before_at(subtrees: [Subtree], a: Size, b: Size) -> Bool {
   max(a, b) < subtrees.size
     and is_before(shape_of(subtrees, subtrees[a]), shape_of(subtrees, subtrees[b]))
 }
 
-spec fn is_order_of(subtrees: [Subtree], span: Span, order: [Size]) -> Bool {
-  is_permutation(order, positions(span)) and order.sorted((a, b) => is_before_at(subtrees, a, b))
-}
-
-proof fn can_be_sorted(tops: [Subtree], order: [Size]) {
-  require every at in order { at < tops.size }
-  claim is_strict_weak_order(order, (a, b) => is_before_at(tops, a, b))
-
-  prove every a in order {
-    every b in order {
-      every c in order {
-        not (is_before_at(tops, a, b) and is_before_at(tops, b, a))
-          and if is_before_at(tops, a, c) { is_before_at(tops, a, b) or is_before_at(tops, b, c) }
-      }
-    }
-  } by {
-    shapes.order_is_total(shape_of(tops, tops[a]), shape_of(tops, tops[b]), shape_of(tops, tops[c]))
+spec fn are_copies(siblings: [Sibling], subtrees: [Subtree], span: Span) -> Bool {
+  every sibling in siblings {
+    span.start <= sibling.at < min(span.end, subtrees.size)
+      and identical(sibling.subtree, subtrees[sibling.at])
   }
 }
 
-proof fn order_is_followed(subtrees: [Subtree], span: Span, order: [Size], row: [Subtree]) {
-  require span.start < span.end <= subtrees.size, is_order_of(subtrees, span, order)
-  require row.size == order.size,
-    every index, at in order { at < subtrees.size and identical(row[index], subtrees[at]) }
-  claim row.size == span.count() and is_permutation(row, subtrees[span.start..span.end])
-  claim are_in_order(subtrees, row)
+proof fn can_be_sorted(tops: [Subtree], siblings: [Sibling]) {
+  require every sibling in siblings { sibling.at < tops.size }
+  claim is_strict_weak_order(siblings, (a, b) => is_before_at(tops, a.at, b.at))
 
-  permutation_map(order, positions(span), at => subtrees.get(at) else row[0])
-  prove identical(row, order.map(at => subtrees.get(at) else row[0]))
-  prove identical(
-    subtrees[span.start..span.end],
-    positions(span).map(at => subtrees.get(at) else row[0]),
-  )
+  prove every a in siblings {
+    every b in siblings {
+      every c in siblings {
+        not (is_before_at(tops, a.at, b.at) and is_before_at(tops, b.at, a.at))
+          and if is_before_at(tops, a.at, c.at) {
+            is_before_at(tops, a.at, b.at) or is_before_at(tops, b.at, c.at)
+          }
+      }
+    }
+  } by {
+    shapes.order_is_total(
+      shape_of(tops, tops[a.at]),
+      shape_of(tops, tops[b.at]),
+      shape_of(tops, tops[c.at]),
+    )
+  }
 }
 
 spec fn are_in_order(subtrees: [Subtree], row: [Subtree]) -> Bool {

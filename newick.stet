@@ -1,6 +1,7 @@
 // Reads and writes evolutionary trees in Newick notation.
 
 import ./src/divisions
+import ./src/drawings
 import ./src/graph { Weight }
 import ./src/labels { InnerLabels }
 import ./src/reader { Reader }
@@ -34,18 +35,27 @@ export fn read_each(text: [u8], inner_labels: InnerLabels, visit: fn(Tree) -> Bo
 // Comments aren't written, since most of what they say stops being true under another root.
 export fn write(tree: Tree, root: Root) -> Text fails WriteError {
   // **Distances, scores and species.** From any root, the graph that's printed has the caller's
-  // species, each two as far apart as they were, and each division with just the scores that it
-  // had.
+  // species, each two as far apart as they were, and each division with just its old scores.
+  // - Reading a length's digits, and spelling a node's label and length, are only tested.
   claim before writer.write(printed, top, _) {
     graph.of(tree) returns given and divisions.is_rerooting(given, tree.root, printed, top)
   }
 
+  // The stem is only written above the old root.
   claim before writer.write(_, top, written) {
     graph.is_weight_of(written, if top == tree.root { tree.stem } else { Branch {} })
   }
 
+  // **Order.** The text is that graph's, and is the same for any order of its children.
   claim if succeeds {
-    any writer.write(_, _, _) returned text { text == result }
+    any writer.write(printed, top, written) returned _ {
+      drawings.is_standard_text(result, printed, top, written)
+    }
+  }
+
+  // From its own root, it's the tree just as it was given.
+  claim if succeeds and root is :as_given {
+    drawings.is_standard_text(result, graph.of(tree), tree.root, graph.weight_of(tree.stem))
   }
 
   var unrooted = graph.of(tree)

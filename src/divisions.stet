@@ -6,7 +6,7 @@ part proofs/subdividing, proofs/trimming, proofs/example
 import ./decimal { Exact }
 import ./graph {
   Graph, Group, Link, Place, Weight, degree, has_its_children, is_child, is_connected, is_hung,
-  nodes_differ,
+  leads_away_from, links_lead_down, nodes_differ,
 }
 
 // Two sets of nodes. They may be all the species, or just one on each side.
@@ -127,6 +127,7 @@ proof fn edits_combine(graph: Graph, root: Int, between: [Link], after: [Link]) 
 pub spec fn is_rerooting(before: Graph, old_root: Int, after: Graph, root: Int) -> Bool {
   (root == old_root and identical(after, before))
     or (keeps_species(before, old_root, after.links)
+      and after.has_no_loop()
       and degree(after.links, root) >= 2
       and (after.names == before.names or after.names == before.names + [""]))
 }

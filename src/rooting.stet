@@ -1,7 +1,7 @@
 // Finds or makes the node that a tree is written from.
 
 import ./divisions { fit_in, is_rerooting, keeps_leaves, keeps_species }
-import ./graph { Graph, Place, degree }
+import ./graph { Graph, Place, degree, leads_away_from }
 import ./surgery
 import ./tree { Edge, Tree, WriteError }
 
@@ -147,6 +147,7 @@ fn trim_stem(edit graph: Graph, old_root: Size) -> Size {
     graph.links.is_empty() or keeps_species(before, old_root, graph.links)
   }
 
+  claim if before.is_tree(old_root) { leads_away_from(graph.links, result) }
   claim identical(graph.names, before.names)
   claim every link in graph.links {
     any kept in before.links { identical(link, kept) }
@@ -177,6 +178,7 @@ fn remove_old_root(edit graph: Graph, top: Size) -> Size? {
   }
 
   claim graph.names == before.names and graph.links.size <= before.links.size
+  claim if before.has_no_loop() and leads_away_from(before.links, top) { graph.has_no_loop() }
   claim if before.has_its_ends() { graph.has_its_ends() }
   claim every places: Size {
     if fit_in(before.links, places) { fit_in(graph.links, places) }

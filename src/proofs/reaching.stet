@@ -16,7 +16,7 @@ spec fn parent_before(places: [Place], at: Int, limit: Int) -> Int {
   }
 }
 
-proof fn links_lead_down(links: [Link], root: Int, places: [Place], at: Int) {
+pub proof fn links_lead_down(links: [Link], root: Int, places: [Place], at: Int) {
   require is_hung(links, root, places), leads_away_from(links, root), 0 < at < places.size
   decreases at
   claim places[at].link is some(link)

@@ -263,6 +263,7 @@ pub proof fn trimming_keeps_species(
     graph.links.filter(link => not gone.has(link.a) and not gone.has(link.b)),
   )
   claim after.size == 0 or keeps_species(graph, root, after)
+  claim leads_away_from(after, places[fork].node)
 
   stem = stem_above(places, fork)
   prove every at in 0..fork {
@@ -285,6 +286,8 @@ pub proof fn trimming_keeps_species(
     link => not gone.has(link.a) and not gone.has(link.b),
   )
   prove stem.is_trimmed(graph.links, after)
+  if fork > 0 { links_lead_down(graph.links, root, places, fork) }
+  prove every link in after { link.b != stem.fork }
   fork_is_no_leaf(graph, root, places, fork, after)
   if after.size > 0 { trimming_keeps_leaves(graph, root, stem, after) }
 }

@@ -12,6 +12,10 @@ import ./src/writer
 
 // Returns all the trees in a text, which is plain Newick or a NEXUS file.
 export fn read_all(text: [u8], inner_labels: InnerLabels) -> List<Tree> fails ReadError {
+  // **Bad input.** No text can crash the reader, overflow its stack or keep it running forever.
+  claim never panics
+  claim terminates
+
   var trees = List<Tree>()
   read_each(text, inner_labels, tree => {
     trees.push(tree)
@@ -27,6 +31,8 @@ export fn read_each(text: [u8], inner_labels: InnerLabels, visit: fn(Tree) -> Bo
     fails ReadError {
   var trees = Reader.new(text, inner_labels)
   while trees.next_tree() is some(tree) {
+    decreases trees.unread()
+
     if not visit(tree) { return }
   }
 }

@@ -45,6 +45,8 @@ fn fields(comment: Str) -> List<Field> {
   }
 
   while not input.is_at_end() {
+    decreases input.rest.size
+
     key = input.eat_chars_while(char => char != '=' and char != Char(separator)).trim()
     if input.eat("=") {
       found.push(Field { key, value: read_value(edit input, separator) })
@@ -69,9 +71,15 @@ const list_marks = ascii_set("\{}\"")
 
 // Reads a list in braces, whose commas don't begin new fields. It may hold lists and quoted values.
 fn read_list(edit input: Scanner) -> Text {
+  claim input.rest.size <= old input.rest.size
+
   start = input.offset()
   var depth = 0, last_mark = start
   loop {
+    invariant input.rest.size <= old input.rest.size
+    invariant input.text == old input.text and depth.abs() <= input.offset() - start
+    decreases input.rest.size
+
     _ = input.eat_until_one_of(list_marks)
     before = input.text_since(last_mark)
     last_mark = input.offset()

@@ -14,6 +14,8 @@ pub type InnerLabels = detect | names | scores
 
 // Returns the tree with its names and scores. `text` is all that's being read, to place an error.
 pub fn apply(take parsed: Parsed, requested: InnerLabels, text: Str) -> Tree {
+  proved require parsed.is_numbered()
+
   is_species = parsed.species_flags()
   Parsed { tree: unlabeled, labels } = take parsed
   inner_labels = if requested is :detect { detect(labels, is_species, text) } else { requested }

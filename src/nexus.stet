@@ -23,7 +23,12 @@ pub fn Reader.new() -> Reader { Reader {} }
 // Reads up to the next tree's first parenthesis, and returns its name. Returns none at the end of
 // the text, even inside a block, since a sampler that's still running hasn't closed its own.
 pub fn Reader.find_tree(edit self, edit input: Scanner, edit comments: List<Text>) -> Text? {
+  claim input.rest.size <= old input.rest.size
+
   loop {
+    invariant input.rest.size <= old input.rest.size
+    decreases input.rest.size
+
     skip(edit input)
     if input.is_at_end() { return none }
     command = tokens.read_word(edit input, name_ends)
@@ -50,7 +55,7 @@ pub fn Reader.find_tree(edit self, edit input: Scanner, edit comments: List<Text
 // label.
 pub fn check_root_label(label: Word, text: Str) {
   if label.is_quoted or label.text.lower_ascii()[..] is not "end" | "endblock" { return }
-  if text[..label.offset].trim_end_chars(indents).ends_with("\n") {
+  if text.first_bytes(label.offset).trim_end_chars(indents).ends_with("\n") {
     fail tokens.error_at(text, label.offset, :expected_semicolon)
   }
 }
@@ -85,7 +90,12 @@ fn Reader.begin_block(edit self, edit input: Scanner) {
 }
 
 fn Reader.read_translation(edit self, edit input: Scanner) {
+  claim input.rest.size <= old input.rest.size
+
   while not eat(edit input, ";") {
+    invariant input.rest.size <= old input.rest.size
+    decreases input.rest.size
+
     key = read_entry(edit input)
     name = read_entry(edit input)
     if @translation.has(key.text) { fail tokens.error_at(input.text, key.offset, :repeated_key) }
@@ -98,6 +108,8 @@ fn Reader.read_translation(edit self, edit input: Scanner) {
 }
 
 fn Reader.read_taxa(edit self, edit input: Scanner) {
+  claim input.rest.size <= old input.rest.size
+
   var taxa = List<Text>()
   while not eat(edit input, ";") { taxa.push(read_entry(edit input).text) }
   @taxon_lists.push(taxa)
@@ -124,7 +136,13 @@ fn read_tree_name(edit input: Scanner, edit comments: List<Text>) -> Text {
 
 // Skips to the end of a command. A semicolon in quotes or in a comment doesn't end it.
 fn Reader.skip_command(self, edit input: Scanner) {
+  claim input.rest.size <= old input.rest.size
+  claim if succeeds { input.rest.size < old input.rest.size }
+
   loop {
+    invariant input.rest.size <= old input.rest.size
+    decreases input.rest.size
+
     start = input.offset()
     if eat(edit input, ";") { return }
     if input.is_at_end() { fail tokens.error_here(input, :expected_semicolon) }

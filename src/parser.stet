@@ -8,15 +8,30 @@ import ./tree { Edge, Node, Tree }
 // A tree whose nodes have no names yet, and each node's label, which may be a name or a score.
 pub data Parsed { tree: Tree, labels: List<Word> }
 
+// Returns whether a parent comes before its children, and edge `i` leads to node `i + 1`.
+pub spec fn Parsed.is_numbered(self) -> Bool {
+  @labels.size == @tree.nodes.size
+    and @tree.edges.size == @tree.nodes.size - 1
+    and every index, edge in @tree.edges { edge.parent < edge.child and edge.child == index + 1 }
+}
+
 const no_label = Word { text: "", is_quoted: false, offset: 0 }
 
 // Reads up to and including the semicolon. Without one, the text may have been cut short.
 pub fn parse(edit input: Scanner) -> Parsed {
+  claim if succeeds {
+    result.is_numbered() and input.rest.size < old input.rest.size
+  }
+
   var parsed = Parsed { tree: Tree { nodes: [Node {}], edges: [] }, labels: [no_label] }
   var node = parsed.open_groups(edit input, 0)
   parsed.read_ending(edit input, node)
 
   while node != 0 {
+    invariant input.rest.size <= old input.rest.size
+    invariant parsed.is_numbered() and node < parsed.labels.size
+    decreases input.rest.size
+
     parent = parsed.tree.edges[node - 1].parent
     if input.eat(",") {
       sibling = parsed.add_child(parent)
@@ -41,6 +56,9 @@ fn unexpected(input: Scanner, problem: Problem) -> ReadError {
 // Returns which nodes are species. Those are the leaves, and a root that has a label and only one
 // child, which is how Newick writes a tree that's rooted on a species.
 pub fn Parsed.species_flags(self) -> List<Bool> {
+  proved require @is_numbered()
+  claim result.size == @labels.size
+
   var is_species = List.filled(@labels.size, true)
   for edge in @tree.edges { is_species[edge.parent] = false }
   if not @labels[0].text.is_empty() and @tree.edges.count(edge => edge.parent == 0) == 1 {
@@ -60,8 +78,16 @@ fn Parsed.add_child(edit self, parent: Size) -> Size {
 
 // Reads the opening parentheses at the start of a subtree, and returns its first leaf.
 fn Parsed.open_groups(edit self, edit input: Scanner, top: Size) -> Size {
+  proved require @is_numbered(), top < @labels.size
+  claim input.rest.size <= old input.rest.size
+  claim if succeeds { @is_numbered() and result < @labels.size }
+
   var node = top
   loop {
+    invariant input.rest.size <= old input.rest.size
+    invariant @is_numbered() and node < @labels.size
+    decreases input.rest.size
+
     tokens.skip_blanks(edit input, edit @tree.nodes[node].comments)
     if not input.eat("(") { return node }
     node = @add_child(node)
@@ -70,6 +96,10 @@ fn Parsed.open_groups(edit self, edit input: Scanner, top: Size) -> Size {
 
 // Reads the label, length and comments that end a node.
 fn Parsed.read_ending(edit self, edit input: Scanner, node: Size) {
+  proved require @is_numbered(), node < @labels.size
+  claim input.rest.size <= old input.rest.size
+  claim @is_numbered() and @labels.size == old @labels.size
+
   tokens.skip_blanks(edit input, edit @tree.nodes[node].comments)
   @labels[node] = tokens.read_word(edit input)
   tokens.skip_blanks(edit input, edit @tree.nodes[node].comments)

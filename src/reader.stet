@@ -14,8 +14,12 @@ pub fn Reader.new(text: [u8], inner_labels: InnerLabels) -> Reader {
   Reader { input: tokens.start(text), inner_labels }
 }
 
+pub spec fn Reader.unread(self) -> Int { @input.rest.size }
+
 // Returns none at the end of the text.
 pub fn Reader.next_tree(edit self) -> Tree? {
+  claim if succeeds and result is not none { @unread() < (old self).unread() }
+
   var comments = List<Text>()
   name = try @find_tree(edit comments)
   var parsed = parser.parse(edit @input)
@@ -41,6 +45,8 @@ fn Reader.find_tree(edit self, edit comments: List<Text>) -> Text? {
 
 // Only species are looked up, since a score of 1 or 100 is likely to be in the table too.
 fn name_species(edit parsed: Parsed, tables: nexus.Reader, text: Str) {
+  proved require parsed.is_numbered()
+
   for node, is_species in parsed.species_flags() {
     if not is_species { continue }
     edit label = parsed.labels[node]

@@ -53,8 +53,13 @@ const comment_marks = ascii_set("[]\"")
 
 // Skips blanks and comments, and adds the comments to a list without their brackets.
 pub fn skip_blanks(edit input: Scanner, edit comments: List<Text>) {
+  claim input.rest.size <= old input.rest.size
+
   input.skip_while(blanks)
   while input.peek_byte() == '[' {
+    invariant input.rest.size <= old input.rest.size
+    decreases input.rest.size
+
     comments.push(read_comment(edit input))
     input.skip_while(blanks)
   }
@@ -62,10 +67,18 @@ pub fn skip_blanks(edit input: Scanner, edit comments: List<Text>) {
 
 // Comments can be nested. In one that begins with "&", a value in double quotes can hold a bracket.
 fn read_comment(edit input: Scanner) -> Text {
+  proved require input.peek_byte() == '['
+  claim input.rest.size <= old input.rest.size
+  claim if succeeds { input.rest.size < old input.rest.size }
+
   opening = input.offset()
   has_values = input.rest.starts_with("[&")
   var depth = 0
   loop {
+    invariant input.text == old input.text and 0 <= depth <= input.offset() - opening
+    invariant if depth == 0 { input.peek_byte() == '[' }
+    decreases input.rest.size
+
     before = input.eat_until_one_of(comment_marks)
     if has_values and skip_quoted_value(edit input, before) { continue }
 
@@ -75,7 +88,9 @@ fn read_comment(edit input: Scanner) -> Text {
       else => {}
     }
 
-    if depth == 0 { return input.text[opening + 1..input.offset() - 1] }
+    if depth == 0 {
+      return input.text_since(opening).trim_prefix("[").trim_suffix("]")
+    }
   }
 }
 
@@ -89,10 +104,17 @@ pub fn skip_quoted_value(edit input: Scanner, before: Str) -> Bool {
 // Reads text between quotes, in which a doubled quote stands for one. Returns none if there's no
 // opening quote, or at the end of the input if there's no closing one.
 pub fn read_quoted(edit input: Scanner, quote: Str) -> Text? {
+  require not quote.is_empty()
+  claim input.rest.size <= old input.rest.size
+  claim input.text == old input.text
+
   if not input.eat(quote) { return none }
 
   var text = ""
   loop {
+    invariant input.rest.size <= old input.rest.size
+    decreases input.rest.size
+
     text.add(input.eat_until_text(quote))
     if not input.eat(quote) { return none }
     if not input.eat(quote) { return text }

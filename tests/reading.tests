@@ -28,6 +28,7 @@ test "a comment is kept with its tree, node or branch" {
   expect tree.comments == ["&R"]
   expect tree.nodes.map(node => node.comments.join("+")) == ["f", "a+b", "e", "don't [nest]", ""]
   expect tree.edges[0].branch == Branch { length: "1", comments: ["c", "d"] }
+  expect read_one("[[é]][]A;").comments == ["[é]", ""]
 }
 
 test "blanks, line breaks and a byte-order mark are skipped" {

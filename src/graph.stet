@@ -117,13 +117,7 @@ fn has_one_parent_each(tree: Tree) -> Bool {
   if tree.root >= size or tree.edges.size != size - 1 { return false }
 
   var has_parent = List.filled(size, false)
-  for index, edge in tree.edges {
-    invariant every j, done in tree.edges[..index] {
-      max(done.parent, done.child) < size
-        and has_parent[done.child]
-        and every i in 0..j { tree.edges[i].child != done.child }
-    }
-
+  for edge in tree.edges {
     if edge.parent >= size or edge.child >= size or has_parent[edge.child] { return false }
     has_parent[edge.child] = true
   }
@@ -171,7 +165,6 @@ pub fn Graph.links_at(self, node: Size) -> List<Size> {
   var found = List<Size>()
   for index, link in @links {
     invariant found.size <= degree(@links[..index], node)
-    invariant if @has_no_loop() { found.size == degree(@links[..index], node) }
 
     if link.touches(node) { found.push(index) }
   }
@@ -238,13 +231,7 @@ pub fn Graph.hang_from(self, root: Size) -> List<Place> {
   adjacency = Adjacency.new(self)
   var places: List<Place> = [Place { node: root, link: none }], at = 0
   while at < places.size {
-    invariant 0 <= at <= places.size and places.size > 0
-    invariant places[0].node == root and places[0].link is none
     invariant first_child(places, at) == places.size
-    invariant every done in 0..at {
-      done < places[done].children.start
-        and places[done].children.start == first_child(places, done)
-    }
 
     invariant every done in 0..at { has_its_children(@links, places, places[done]) }
 
@@ -259,9 +246,7 @@ pub fn Graph.hang_from(self, root: Size) -> List<Place> {
       @links,
       place.node,
     )
-    prove are_links_at(links, @links, place.node)
     for index, link in links {
-      invariant places.size >= start and places[..start] == before
       invariant every child in start..places.size {
         is_child(@links, place, places[child].node, places[child].link)
       }
@@ -274,12 +259,6 @@ pub fn Graph.hang_from(self, root: Size) -> List<Place> {
       invariant every child in start..places.size {
         every later in index..links.size {
           places[child].link != links[later] or @links[links[later]].is_loop()
-        }
-      }
-
-      invariant every j in start..places.size {
-        every i in start..j {
-          places[i].link != places[j].link or places[j].node == place.node
         }
       }
 

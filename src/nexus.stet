@@ -140,7 +140,6 @@ fn Reader.skip_command(self, edit input: Scanner) {
   claim if succeeds { input.rest.size < old input.rest.size }
 
   loop {
-    invariant input.rest.size <= old input.rest.size
     decreases input.rest.size
 
     start = input.offset()

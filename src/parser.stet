@@ -84,8 +84,6 @@ fn Parsed.open_groups(edit self, edit input: Scanner, top: Size) -> Size {
 
   var node = top
   loop {
-    invariant input.rest.size <= old input.rest.size
-    invariant @is_numbered() and node < @labels.size
     decreases input.rest.size
 
     tokens.skip_blanks(edit input, edit @tree.nodes[node].comments)

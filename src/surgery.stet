@@ -170,7 +170,6 @@ pub fn join(edit graph: Graph, middle: Size, first: Size, second: Size) -> Bool 
   graph.links.remove(second)
   proof if degree(before, middle) == 2 {
     prove degree(before.without(second).without(first), middle) == 0
-    prove degree(graph.links, middle) == 0
     divisions.subdividing_keeps_leaves(Subdivision {
       fine: before,
       coarse: graph.links,

@@ -25,7 +25,6 @@ pub fn write(graph: Graph, root: Size, stem: Weight) -> Text {
   })
 
   spec places = graph.hang_from(root)
-  prove are_captioned(subtrees, places, graph, stem)
   proof list_has_its_shape(subtrees, places, graph, stem, 0)
   sort_children(edit subtrees)
   text = print(subtrees)
@@ -58,11 +57,9 @@ fn sort_children(edit subtrees: [Subtree]) {
     invariant is_sorted_from(given, subtrees, at)
 
     children = subtrees[at].children
-    proof leaf_is_done(given, subtrees, at)
     if children.count() == 0 { continue }
 
     spec before = subtrees
-    proof siblings_are_sound(given, subtrees, at)
     var siblings = List.filled_by(children.count(), index => {
       Sibling { at: children.start + index, subtree: subtrees[children.start + index] }
     })
@@ -74,19 +71,7 @@ fn sort_children(edit subtrees: [Subtree]) {
     Fork { subtrees, span: children }.sort(edit siblings)
     spec sorted = siblings.map(sibling => sibling.subtree)
     subtrees[at].first_name = siblings[0].subtree.first_name
-    spec named = subtrees
-    for index, sibling in take siblings {
-      invariant subtrees.size == named.size and index <= sorted.size
-      invariant every other in 0..subtrees.size {
-        is_moved = children.start <= other < children.start + index
-        identical(
-          subtrees[other],
-          if is_moved { sorted[other - children.start] } else { named[other] },
-        )
-      }
-
-      subtrees[children.start + index] = take sibling.subtree
-    }
+    for index, sibling in take siblings { subtrees[children.start + index] = take sibling.subtree }
 
     proof fork_is_done(given, before, subtrees, at, sorted)
   }
@@ -109,6 +94,7 @@ fn Fork.sort(self, edit siblings: [Sibling]) {
   )
   claim are_in_order(@subtrees, siblings.map(sibling => sibling.subtree))
 
+  // The sort only promises an order if its comparison is known to return, and to be consistent.
   proof can_be_sorted(@subtrees, siblings)
   prove every a in siblings {
     every b in siblings { @sorts_before(a, b) returns _ }
@@ -168,15 +154,6 @@ fn compare_tops(a: Subtree, b: Subtree, edit pending: List<(Size, Size)>) -> Boo
   if a.caption != b.caption { return a.caption < b.caption }
 
   for index in reverse 0..a.children.count() {
-    invariant pending.size + index <= a.children.end
-    invariant are_pushed(
-      old pending,
-      pending,
-      a.children.start + index,
-      b.children.start + index,
-      a.children.count() - index,
-    )
-
     pending.push((a.children.start + index, b.children.start + index))
   }
 

@@ -51,9 +51,6 @@ spec fn are_links_at(found: [Size], links: [Link], node: Int) -> Bool {
 proof fn run_has_the_links(slots: [Size], start: Int, end: Int, links: [Link], node: Int) {
   require is_run(slots, start, end, incident(links, node)), 0 <= start <= end <= slots.size
   claim are_links_at(slots[start..end], links, node)
-
-  run = incident(links, node)
-  prove every k in 0..run.size { slots[start..end][run.size - 1 - k] == run[k] }
 }
 
 proof fn children_stay(links: [Link], before: [Place], after: [Place], place: Place) {

@@ -36,5 +36,4 @@ pub proof fn four_species(
   prove cuts_off(links, links[1], a_to_c, Group { nodes: [2] })
   prove cuts_off(links, links[3], a_to_c, Group { nodes: [0, 1, 2, 3, 5] })
   prove not divides(links, links[2], a_to_c) and not divides(links, links[4], a_to_c)
-  prove every index in 1..5 { not divides(links, links[index], ab_cd) }
 }

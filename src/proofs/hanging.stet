@@ -47,7 +47,6 @@ proof fn places_are_a_drawing(graph: Graph, root: Size, places: [Place], at: Int
     child.node == places[start + index].node and child.above == places[start + index].link
   }
 
-  prove every child in start..end { drawing.children[child - start].above == places[child].link }
   prove drawing.has_its_children(graph.links)
   prove every index, child in drawing.children { child.follows(graph.links) } by {
     places_are_a_drawing(graph, root, places, start + index)
@@ -90,9 +89,4 @@ proof fn list_has_its_shape(
   } by {
     list_has_its_shape(subtrees, places, graph, stem, child)
   }
-
-  prove identical(
-    shape_of(subtrees, subtrees[at]).children,
-    drawing_at(places, at).shape(graph, stem).children,
-  )
 }

@@ -19,12 +19,7 @@ proof fn one_comes_first(a: [Shape], b: [Shape]) {
   claim not (precedes(a, b) and precedes(b, a))
   claim precedes(a, b) or precedes(b, a) or identical(a, b)
 
-  if a.size > 0 and have_same_top(a[0], b[0]) {
-    one_comes_first(opened(a), opened(b))
-    prove if identical(opened(a), opened(b)) {
-      identical(a[0].children, b[0].children) and identical(a[1..], b[1..])
-    }
-  }
+  if a.size > 0 and have_same_top(a[0], b[0]) { one_comes_first(opened(a), opened(b)) }
 }
 
 proof fn order_is_transitive(a: [Shape], b: [Shape], c: [Shape]) {
@@ -87,5 +82,6 @@ pub proof fn only_one_order(sorted: [Shape], shapes: [Shape]) {
     order_is_total(sorted[at - 1], sorted[at], sorted[at])
   }
 
+  // With no ties between different subtrees, two sorted lists of the same ones are equal.
   permutation_sorted(in_order(shapes), sorted, is_before)
 }

@@ -2,7 +2,7 @@
 
 part of drawings
 
-// Returns whether each of `some` has a match in `others`, under the same link.
+// Returns whether each of `row` has a match in `others`, under the same link.
 spec fn have_matches(row: [Drawing], others: [Drawing], graph: Graph, stem: Weight) -> Bool {
   every one in row {
     any other in others {
@@ -29,7 +29,6 @@ proof fn matches_are_a_reordering(a: [Drawing], b: [Drawing], graph: Graph, stem
 
   if a.size == 0 { return }
   at = b.find_where(other => other.above == a[0].above) else 0
-  prove at < b.size and identical(form(a[0], graph, stem), form(b[at], graph, stem))
   matches_are_a_reordering(a[1..], b.without(at), graph, stem)
   prove identical(forms(b.without(at), graph, stem), forms(b, graph, stem).without(at))
   prove identical(forms(a, graph, stem), [forms(b, graph, stem)[at]] + forms(a[1..], graph, stem))

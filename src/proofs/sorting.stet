@@ -163,7 +163,6 @@ proof fn one_comparison(
   }
 
   children_of(subtrees, a)
-  children_of(subtrees, b)
   if answer is none {
     pushed_pairs_wait(
       subtrees,
@@ -204,7 +203,6 @@ proof fn levels_are_sound(subtrees: [Subtree], at: Int) {
   prove every child in start..end {
     subtrees[child].children.start >= end and is_sound(subtrees, subtrees[child])
   } by {
-    children_are_further_on(subtrees, at, child)
     levels_are_sound(subtrees, child)
   }
 }
@@ -228,7 +226,6 @@ proof fn shape_stays(before: [Subtree], after: [Subtree], top: Subtree) {
   }
 
   children_of(before, top)
-  children_of(after, top)
 }
 
 // Returns whether the subtree at `at` is in order inside, and hasn't been moved.
@@ -245,18 +242,6 @@ spec fn is_sorted_from(given: [Subtree], now: [Subtree], at: Int) -> Bool {
     and 0 <= at <= now.size
     and (every earlier in 0..at { identical(now[earlier], given[earlier]) })
     and every done in at..frontier(given, at) { is_done(given, now, done) }
-}
-
-proof fn leaf_is_done(given: [Subtree], now: [Subtree], at: Int) {
-  require is_sorted_from(given, now, at + 1), at >= 0
-  claim if now[at].children.count() == 0 { is_sorted_from(given, now, at) }
-}
-
-proof fn siblings_are_sound(given: [Subtree], now: [Subtree], at: Int) {
-  require is_sorted_from(given, now, at + 1), at >= 0
-  claim every child in given[at].children.start..given[at].children.end {
-    is_done(given, now, child) and is_sound(now, now[child])
-  }
 }
 
 spec fn is_before_at(subtrees: [Subtree], a: Size, b: Size) -> Bool {
@@ -326,18 +311,10 @@ proof fn fork_is_done(
       and is_sound(after, before[done])
       and identical(shape_of(after, before[done]), shape_of(before, before[done]))
   } by {
-    prove is_done(given, before, done)
     children_are_further_on(given, at, done)
     shape_stays(before, after, before[done])
   }
 
-  permutation_all(
-    siblings,
-    before[start..end],
-    top => top.children.start >= end
-      and is_sound(after, top)
-      and identical(shape_of(after, top), shape_of(before, top)),
-  )
   prove every top in siblings {
     top.children.start >= end
       and is_sound(after, top)
@@ -346,17 +323,12 @@ proof fn fork_is_done(
 
   levels_are_sound(given, at)
   children_of(given, given[at])
-  children_of(after, after[at])
 
   unsorted = shapes_of(before, before[start..end])
-  prove every child in start..end { is_done(given, before, child) }
   prove identical(
     unsorted,
     shape_of(given, given[at]).children.map(child => shapes.standard(child)),
   )
-  permutation_map(siblings, before[start..end], top => shape_of(before, top))
   shapes.only_one_order(shapes_of(before, siblings), unsorted)
   prove identical(shape_of(after, after[at]).children, shapes_of(before, siblings))
-  prove is_done(given, after, at)
-  prove every done in at + 1..start { is_done(given, before, done) and is_done(given, after, done) }
 }

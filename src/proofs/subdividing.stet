@@ -67,14 +67,6 @@ proof fn count_crossings(change: Subdivision, group: Group) {
       + Int(group.is_crossed_by(change.fine[change.second]))
 }
 
-proof fn coarse_cut(change: Subdivision, index: Int, sides: Sides, group: Group) {
-  require change.is_valid(), 0 <= index < change.fine.size
-  require cuts_off(change.fine, change.fine[index], sides, group)
-  claim cuts_off(change.coarse, change.coarse[change.merged(index)], sides, group)
-
-  count_crossings(change, group)
-}
-
 // The middle node goes with one end, so that it's the wanted half that's cut.
 proof fn fine_cut(change: Subdivision, index: Int, sides: Sides, group: Group) {
   require change.is_valid(), 0 <= index < change.fine.size, not sides.nodes().has(change.middle)
@@ -84,7 +76,6 @@ proof fn fine_cut(change: Subdivision, index: Int, sides: Sides, group: Group) {
   whole = change.coarse[change.first]
   wider = moved(group, [change.middle], if index == change.first { whole.b } else { whole.a })
   count_same(change.coarse, link => wider.is_crossed_by(link), link => group.is_crossed_by(link))
-  count_crossings(change, wider)
   prove cuts_off(change.fine, change.fine[index], sides, wider)
 }
 
@@ -95,11 +86,6 @@ proof fn divides_alike(change: Subdivision, index: Int, sides: Sides) {
 
   Subdivision { fine, coarse, .. } = change
   merged = coarse[change.merged(index)]
-  prove every group: Group {
-    if cuts_off(fine, fine[index], sides, group) { divides(coarse, merged, sides) }
-  } by {
-    coarse_cut(change, index, sides, group)
-  }
 
   prove every group: Group {
     if cuts_off(coarse, merged, sides, group) { divides(fine, fine[index], sides) }
@@ -161,19 +147,11 @@ proof fn coarse_is_connected(change: Subdivision, group: Group) {
   wider = moved(group, [change.middle], change.coarse[change.first].a)
   count_crossings(change, wider)
   prove wider.crossings(change.fine) == 0
-  prove every link in change.fine { wider.has(link.a) == wider.has(change.middle) }
 }
 
 proof fn fine_is_connected(change: Subdivision, group: Group) {
   require change.is_valid(), is_connected(change.coarse), group.crossings(change.fine) == 0
   claim every link in change.fine { group.has(link.a) == group.has(change.middle) }
-
-  count_crossings(change, group)
-  prove group.crossings(change.coarse) == 0
-  prove every link in change.coarse { group.has(link.a) == group.has(change.middle) }
-  prove every index in 0..change.fine.size {
-    group.has(change.coarse[change.merged(index)].a) == group.has(change.middle)
-  }
 }
 
 pub proof fn subdividing_keeps_leaves(change: Subdivision) {
@@ -205,7 +183,6 @@ pub proof fn subdividing_keeps_leaves(change: Subdivision) {
     fine_is_connected(change, group)
   }
 
-  prove is_connected(fine) == is_connected(coarse)
   prove every sides: Sides {
     if not sides.nodes().has(middle) {
       agree_on(fine, coarse, sides) and agree_on(coarse, fine, sides)

@@ -37,8 +37,6 @@ proof fn rest_is_connected(stem: Stem, before: [Link], after: [Link], group: Gro
   claim group.has(node) == group.has(stem.fork)
 
   stem_goes_with_fork(stem, before, after, group)
-  wider = moved(group, stem.nodes, stem.fork)
-  prove wider.has(node) == wider.has(stem.fork)
 }
 
 spec fn Stem.is_apart_from(self, links: [Link], sides: Sides) -> Bool {
@@ -71,6 +69,7 @@ proof fn trimmed_cut(
     rest_is_connected(stem, before, after, group, sides.nodes()[sides.left.size])
   }
 
+  // A cut of what's left was a cut of the whole, with the stem on the fork's side.
   prove if stem.misses(link) and cuts_off(after, link, sides, group) {
     cuts_off(before, link, sides, moved(group, stem.nodes, stem.fork))
   }
@@ -97,7 +96,6 @@ proof fn trimmed_agrees(stem: Stem, before: [Link], after: [Link], sides: Sides)
     divides(before, link, sides) == (stem.misses(link) and divides(after, link, sides))
   }
 
-  prove is_division(after, sides) == is_division(before, sides)
   prove has_gap(after, sides) == has_gap(before, sides)
   prove every score: Str {
     has_score(after, sides, score) == has_score(before, sides, score)
@@ -162,10 +160,6 @@ proof fn stem_is_a_chain(graph: Graph, root: Int, places: [Place], fork: Int, at
       places[at + 1].link else 0,
       _ => true,
     )
-  }
-
-  prove every index, link in graph.links {
-    if link.has_end(places[at].node) { places[at].link == index or places[at + 1].link == index }
   }
 }
 

@@ -21,6 +21,11 @@ pub fn place(edit graph: Graph, tree: Tree, root: Root) -> Size {
 
   claim if succeeds and root is :node(node) { result == node }
 
+  // These roots are on a branch. That it's the chosen one is only tested.
+  claim if succeeds and (old graph).is_tree(tree.root) and root is :edge(_) | :outgroup(_) {
+    degree(graph.links, result) == 2
+  }
+
   match root {
     :as_given => tree.root
     :node(node) => at_node(edit graph, tree.root, node)
@@ -53,7 +58,7 @@ fn at_node(edit graph: Graph, old_root: Size, node: Size) -> Size {
 
 fn on_edge(edit graph: Graph, old_root: Size, edge: Edge) -> Size {
   claim if succeeds and (old graph).is_tree(old_root) {
-    is_rerooting(old graph, old_root, graph, result)
+    is_rerooting(old graph, old_root, graph, result) and degree(graph.links, result) == 2
   }
 
   top = trim_stem(edit graph, old_root)
@@ -72,7 +77,7 @@ fn on_edge(edit graph: Graph, old_root: Size, edge: Edge) -> Size {
 
 fn beside_outgroup(edit graph: Graph, old_root: Size, names: [Text]) -> Size {
   claim if succeeds and (old graph).is_tree(old_root) {
-    is_rerooting(old graph, old_root, graph, result)
+    is_rerooting(old graph, old_root, graph, result) and degree(graph.links, result) == 2
   }
 
   top = trim_stem(edit graph, old_root)

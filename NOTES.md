@@ -6,6 +6,7 @@
 - **Is a root with a label and only one child a species?** It's taken for one, as in Newick's own example of a tree rooted on a leaf, so it becomes a leaf under another root. If it names a group, clear its name before rerooting.
 - **Is `'95'`, in quotes, a name?** It's taken for one. If a program quotes its scores, read its files with `scores`.
 - **Is an underscore a blank?** The old standard says so, but today's inference tools keep it, and so does this library. `Homo_sapiens` and `'Homo sapiens'` are different names.
+- **Should a NEXUS command or block that the library doesn't know be refused?** It's skipped, as the standard asks. So if `tree` or `trees` is misspelled, those trees go missing with no error.
 
 ## Rules that must always hold
 1. **Distances.** Whichever root I choose, every two species are exactly as far apart as they were, to the last decimal digit.
@@ -27,14 +28,14 @@ Reading:
 - In a comment, what's inside a quoted value or a list in braces is never a field. A list that isn't closed runs to the end of its comment.
 - A quoted label is a name if a `support` comment follows it. That's how a name such as `1/2` is written.
 - A NEXUS table names only species, and a TRANSLATE table covers only its own block. If there are tables, a number that they don't explain is refused. The last block needn't be closed.
-- NEXUS commands that the library doesn't know are skipped. If a line begins a table or a tree before the last command has its semicolon, the file is refused. So is a root whose label is an unquoted END at the start of a line.
+- If a line of a NEXUS file begins a table or a tree before the last command has its semicolon, the file is refused. So is a root whose label is an unquoted END at the start of a line.
 
 Writing:
 - Names are compared by their bytes, so `Z` comes before `a`. Repeated and missing names are ordered by the first difference in the subtrees.
 - Scores are written and compared as text, so `100` and `100.0` differ.
 - The old root is removed if it has no name and two children, and nothing would be lost. Its two edges then count as one, when a root is put in the middle.
 - A missing length is unknown. It isn't joined with a known one, other than 0, and both its halves are missing.
-- The root's own length and score are only written from that root. Under another, an unnamed root with one child is dropped too, with all else that's above the first fork.
-- A species can't be chosen as the root node. Choose its edge, or name it as the outgroup.
+- The root's own length and score are only written from that root, which an outgroup may lead back to. Under another, an unnamed root with one child is dropped too, with all else that's above the first fork.
+- A species can't be chosen as the root node, unless it's the root already. Choose its edge, or name it as the outgroup.
 - An outgroup has to be exactly one side of a branch, and a repeated name stands for all that have it. The root goes in the middle of that branch, unless a node with just two edges is already on it.
 - A tree of one node has its name in quotes. A tree's own name isn't written.

@@ -57,12 +57,26 @@ Plain Newick. Children are ordered by the first name among their species, and le
 NOTES.md has the finer rules. A tree of a million species takes about 4 seconds and 1.7 GB to read, reroot and write.
 
 ## What's proved, and what's tested
-**Proved,** for all inputs:
-- Each edge's two nodes and its score are carried unchanged into the graph that's rerooted.
-- Putting a new root in a branch gives two branches of exactly half its length, and no division gains or loses a score.
-- Taking the old root out gives one branch that's exactly as long as the two were. No division loses a score, and the new branch has no score but theirs. It's refused only if the two have different scores, or if one has no length and the other has a length that isn't 0.
-- Neither step changes any other branch, or any name.
+**Proved of `write`,** for every tree and root, whenever it returns a text. The claims are in newick.stet and proved.stet, and src/divisions.stet, src/drawings.stet and src/shapes.stet define their terms.
+- **Distances.** In the tree that's printed, every two species are exactly as far apart as in yours. Their path lacks a length just if it did before.
+- **Scores.** Its branches divide the species in the same ways, and each division has just the scores that it had.
+- **Species.** It has the same species under the same names, all in one piece.
+- **Order.** The text has that tree's nodes, nested as they are in the tree, with their children in the standard order. Two trees that differ only in the order of their children, or in their numbering, give the same text from their own roots.
+- Edges that don't make a tree are never written.
 
-**Only tested:** reading and printing, including decimals and telling names from scores; choosing where those two steps are made; dropping what's above the first fork; the standard order; and the C++ code. So the three rules in SPEC.md are tested as a whole, and not proved. Generated trees are written from every node, edge and outgroup, read back, and compared with a plain model's distances and divisions, and they're written again with their children shuffled. test/hosts.sh runs the C++ tests, and trees of a million species on a 256 KB stack. The samples of other programs' output were written by hand.
+**Proved of reading:** whatever the text, the library's `read_all` comes to an end with trees or a `ReadError`. It can't panic and doesn't recurse, though it could run out of memory.
+
+**Where the proofs stop.** These are only tested:
+
+| What | How |
+|-|-|
+| Turning a length's digits into a number, and spelling each node's name, score and length so that they read back | tests/model.tests writes generated trees from every node, edge and outgroup, reads them back, and compares them with a plain model. They have odd names, any numbering, lengths of up to 90 digits and exponents of up to 999. |
+| That the root is on the edge or beside the outgroup that you chose, and that `write` returns a text whenever it should | The same model, and tests/rooting.tests |
+| That two orders of one tree still give the same text from a new root | tests/order.tests shuffles generated trees, and tries every node and edge, and each side of each edge as an outgroup. |
+| That the trees which are read are what the text says | tests/tables.tests generates NEXUS files, and tests/comments.tests generates score comments. Telling names from scores has hand-picked cases. |
+| That damaged text is refused, with its line and column | tests/damage.tests cuts generated trees off at every character, and damages them at every token. Damage that leaves valid text can't be noticed. |
+| The C++ code, speed, and the stack that writing needs | test/hosts.sh runs the C++ tests, and trees of a million species on a 256 KB stack. |
+
+The samples of other programs' output were written by hand or generated. None is a real file.
 
 **Checked at run time:** that the edges you pass make a tree, and that its lengths are decimals. If a call runs out of memory or meets a bug, it throws `newick::Error`.

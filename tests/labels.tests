@@ -31,6 +31,11 @@ test "a species is never a score" {
   expect names(read_one("((1,2)95)3;", each(:detect, :scores))) == ["3", "", "1", "2"]
 }
 
+test "a score on a root with one child isn't a species" {
+  tree = read_one("(((A,B)95,C,D)80)100;", each(:detect, :scores))
+  expect newick.write(tree, :outgroup(["A"])) == "(A,(B,(C,D)95));"
+}
+
 test "one tree can have both names and scores" {
   tree = read_one("((A,B)95,(C,D)Apes)root;")
   expect names(tree) == ["root", "", "A", "B", "Apes", "C", "D"]

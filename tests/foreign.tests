@@ -1,0 +1,58 @@
+// Generates trees as other programs write them, with a score as the label of every inner node.
+
+import random { Rng }
+import ../newick
+import ../src/tree { Branch, Tree }
+import ./helpers { read_one }
+import ./samples { children, is_species, pick, random_tree }
+
+// No whole number here is small enough to pass for a node's own number.
+fn random_score(edit rng: Rng) -> Text {
+  number = rng.between(50, 100)
+  pick(edit rng, ["{number}", "0.{number}", "1.00", "{number}%", "{number}/100"])
+}
+
+// Its root may have one child, and is then sometimes a species.
+fn scored_tree(edit rng: Rng) -> Tree {
+  var tree = random_tree(edit rng, 8)
+  for node in 0..tree.nodes.size {
+    tree.nodes[node].name = if is_species(tree, node) { "s{node}" } else { "" }
+  }
+
+  tree.stem = Branch {}
+  if not is_species(tree, tree.root) { tree.stem.support = random_score(edit rng) }
+  for index in 0..tree.edges.size {
+    support = if is_species(tree, tree.edges[index].child) { "" } else { random_score(edit rng) }
+    tree.edges[index].branch = Branch { support }
+  }
+
+  tree
+}
+
+// `labels` has the spelling of each node that's a species.
+fn spelled(tree: Tree, node: Size, score: Str, labels: [Text]) -> Text {
+  parts = children(tree, node).map(edge => spelled(tree, edge.child, edge.branch.support, labels))
+  group = if parts.is_empty() { "" } else { "({parts.join(",")})" }
+  if is_species(tree, node) { group + labels[node] } else { group + score }
+}
+
+test "each label is read as the species or the score that it was" (seed: u32) {
+  var rng = random.new(seed)
+  tree = scored_tree(edit rng)
+  names = helpers.names(tree)
+  plain = "{spelled(tree, tree.root, tree.stem.support, names)};"
+
+  var entries = List<Text>(), labels = List<Text>()
+  for node, name in names {
+    if name != "" { entries.push("{node} {name}") }
+    labels.push(pick(edit rng, ["{node}", name]))
+  }
+
+  numbered = spelled(tree, tree.root, tree.stem.support, labels)
+  nexus = "#NEXUS begin trees; translate {entries.join(",")}; tree t = {numbered};"
+  for text in [plain, nexus] {
+    for found in [read_one(text, :detect), read_one(text, :scores)] {
+      expect (text, newick.write(found, :as_given)) == (text, newick.write(tree, :as_given))
+    }
+  }
+}

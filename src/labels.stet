@@ -13,10 +13,9 @@ import ./tree { Tree }
 pub type InnerLabels = detect | names | scores
 
 // Returns the tree with its names and scores. `text` is all that's being read, to place an error.
-pub fn apply(take parsed: Parsed, requested: InnerLabels, text: Str) -> Tree {
-  proved require parsed.is_numbered()
+pub fn apply(take parsed: Parsed, is_species: [Bool], requested: InnerLabels, text: Str) -> Tree {
+  proved require parsed.is_numbered(), is_species.size == parsed.labels.size
 
-  is_species = parsed.species_flags()
   Parsed { tree: unlabeled, labels } = take parsed
   inner_labels = if requested is :detect { detect(labels, is_species, text) } else { requested }
 

@@ -65,14 +65,20 @@ const indents = ascii_set(" \t")
 // Returns the species that a label stands for. Returns none for a number that the file's tables
 // don't explain, which would otherwise pass for a name.
 pub fn Reader.species_name(self, label: Str) -> Text? {
+  if @look_up(label) is some(name) { return name }
+  if @has_table() and decimal.is_whole_number(label) { none } else { label }
+}
+
+pub fn Reader.has_table(self) -> Bool { not @listed_names.is_empty() }
+
+// Returns the name that the tables have for a label.
+pub fn Reader.look_up(self, label: Str) -> Text? {
   if @translation.get(label) is some(name) { return name }
-  if @listed_names.is_empty() or @listed_names.has(label) or not decimal.is_whole_number(label) {
-    return label
-  }
+  if @listed_names.has(label) { return label }
 
   // With no TRANSLATE table, a number is a position in the list of taxa, if there's just one list.
   [taxa] = @taxon_lists else return none
-  if not @translation.is_empty() { return none }
+  if not @translation.is_empty() or not decimal.is_whole_number(label) { return none }
   taxa.get(try label.to_int() - 1)
 }
 

@@ -53,21 +53,6 @@ fn unexpected(input: Scanner, problem: Problem) -> ReadError {
   tokens.error_here(input, if input.is_at_end() { :unfinished_tree } else { problem })
 }
 
-// Returns which nodes are species. Those are the leaves, and a root that has a label and only one
-// child, which is how Newick writes a tree that's rooted on a species.
-pub fn Parsed.species_flags(self) -> List<Bool> {
-  proved require @is_numbered()
-  claim result.size == @labels.size
-
-  var is_species = List.filled(@labels.size, true)
-  for edge in @tree.edges { is_species[edge.parent] = false }
-  if not @labels[0].text.is_empty() and @tree.edges.count(edge => edge.parent == 0) == 1 {
-    is_species[0] = true
-  }
-
-  is_species
-}
-
 fn Parsed.add_child(edit self, parent: Size) -> Size {
   child = @tree.nodes.size
   @tree.nodes.push(Node {})

@@ -1,10 +1,12 @@
 // Reads one tree after another from a text, which is either plain Newick or a NEXUS file.
 
 import scan { Scanner }
+import ./decimal
 import ./labels { InnerLabels }
 import ./nexus
 import ./parser { Parsed }
-import ./tokens
+import ./scores
+import ./tokens { Word }
 import ./tree { Tree }
 
 // `nexus` is none until a NEXUS header has been seen.
@@ -23,12 +25,13 @@ pub fn Reader.next_tree(edit self) -> Tree? {
   var comments = List<Text>()
   name = try @find_tree(edit comments)
   var parsed = parser.parse(edit @input)
+  is_species = @species_flags(parsed)
   if @nexus is some(tables) {
     nexus.check_root_label(parsed.labels[0], @input.text)
-    name_species(edit parsed, tables, @input.text)
+    name_species(edit parsed, is_species, tables, @input.text)
   }
 
-  Tree { ..labels.apply(parsed, @inner_labels, @input.text), name, comments }
+  Tree { ..labels.apply(parsed, is_species, @inner_labels, @input.text), name, comments }
 }
 
 // Reads up to the start of the next tree, and returns its name.
@@ -43,12 +46,45 @@ fn Reader.find_tree(edit self, edit comments: List<Text>) -> Text? {
   if @input.is_at_end() { none } else { "" }
 }
 
-// Only species are looked up, since a score of 1 or 100 is likely to be in the table too.
-fn name_species(edit parsed: Parsed, tables: nexus.Reader, text: Str) {
+// Returns which nodes are species. Those are the leaves, and a root that has a name and only one
+// child, which is how Newick writes a tree that's rooted on a species.
+fn Reader.species_flags(self, parsed: Parsed) -> List<Bool> {
   proved require parsed.is_numbered()
+  claim result.size == parsed.labels.size
 
-  for node, is_species in parsed.species_flags() {
-    if not is_species { continue }
+  var is_species = List.filled(parsed.labels.size, true)
+  for edge in parsed.tree.edges { is_species[edge.parent] = false }
+
+  root = parsed.labels[0]
+  if not root.text.is_empty() and parsed.tree.edges.count(edge => edge.parent == 0) == 1 {
+    var leaves = List<Str>()
+    for node, label in parsed.labels {
+      if is_species[node] { leaves.push(label.text) }
+    }
+
+    is_species[0] = @names_a_species(root, leaves)
+  }
+
+  is_species
+}
+
+// Judges the label of a root that has one child. A number there is a score, unless the species are
+// numbered too and no leaf has that one.
+fn Reader.names_a_species(self, root: Word, leaves: [Str]) -> Bool {
+  if @inner_labels is :names or root.is_quoted or not scores.is_score(root.text) { return true }
+  if leaves.has(root.text) { return false }
+  if @nexus is some(tables) and tables.has_table() { return tables.look_up(root.text) is not none }
+
+  is_whole = decimal.is_whole_number(root.text)
+  leaves.any(leaf => scores.is_score(leaf) and decimal.is_whole_number(leaf) == is_whole)
+}
+
+// Only species are looked up, since a score of 1 or 100 is likely to be in the table too.
+fn name_species(edit parsed: Parsed, is_species: [Bool], tables: nexus.Reader, text: Str) {
+  proved require parsed.is_numbered(), is_species.size == parsed.labels.size
+
+  for node in 0..is_species.size {
+    if not is_species[node] { continue }
     edit label = parsed.labels[node]
     label.text =
       tables.species_name(label.text) else fail tokens.error_at(text, label.offset, :unknown_number)

@@ -34,6 +34,9 @@ test "a species is never a score" {
 test "a score on a root with one child isn't a species" {
   tree = read_one("(((A,B)95,C,D)80)100;", each(:detect, :scores))
   expect newick.write(tree, :outgroup(["A"])) == "(A,(B,(C,D)95));"
+  expect names(read_one("((1,2)1){each("1", "0.98")};")) == ["", "", "1", "2"]
+  expect names(read_one("((A,B)95)'100';")) == ["100", "", "A", "B"]
+  expect names(read_one("((A,B))100;", :names)) == ["100", "", "A", "B"]
 }
 
 test "one tree can have both names and scores" {

@@ -60,6 +60,7 @@ test "damaged text is refused where it goes wrong" {
     ("(É,B]);", Problem.expected_separator, 1, 5),
     ("(A:1:2,B);", Problem.expected_separator, 1, 5),
     ("(A,'B);", Problem.unclosed_quote, 1, 4),
+    (`(A[&n="x],B[&n="y"]);`, Problem.unclosed_quote, 1, 7),
     ("(A,B[[x]);", Problem.unclosed_comment, 1, 5),
     ("(A:,B);", Problem.bad_length, 1, 4),
     ("(A:nan,B);", Problem.bad_length, 1, 4),

@@ -6,7 +6,7 @@ import ./decimal
 pub table Problem    | message: Str {
   not_utf8           | "the text isn't UTF-8"
   unclosed_comment   | "this comment has no closing bracket"
-  unclosed_quote     | "this name has no closing quote"
+  unclosed_quote     | "this name or value has no closing quote"
   unfinished_tree    | "the text ends in the middle of a tree"
   expected_separator | "expected ',' or ')' (a name that has blanks or punctuation needs quotes)"
   expected_semicolon | "expected ';'"
@@ -80,7 +80,14 @@ fn read_comment(edit input: Scanner) -> Text {
     decreases input.rest.size
 
     before = input.eat_until_one_of(comment_marks)
-    if has_values and skip_quoted_value(edit input, before) { continue }
+    mark = input.offset()
+    if has_values and skip_quoted_value(edit input, before) {
+      if has_run_on(input.text_since(mark), input.rest) {
+        fail error_at(input.text, mark, :unclosed_quote)
+      }
+
+      continue
+    }
 
     match input.next() else fail error_at(input.text, opening, :unclosed_comment) {
       '[' => depth += 1
@@ -92,6 +99,16 @@ fn read_comment(edit input: Scanner) -> Text {
       return input.text_since(opening).trim_prefix("[").trim_suffix("]")
     }
   }
+}
+
+const value_ends = ascii_set(",:}]")
+
+// A value that has lost its closing quote runs on to the start of the next one, and would hide any
+// fields and species between. A value that only has unescaped quotes inside it is harmless.
+fn has_run_on(value: Str, after: Str) -> Bool {
+  (value.has('=') or value.has(']'))
+    and after.trim_start().bytes.first() is some(next)
+    and not value_ends.has(next)
 }
 
 // Skips a value in double quotes, and returns whether there was one. `before` is the text that was

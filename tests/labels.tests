@@ -92,6 +92,8 @@ test "a score in a comment belongs to the branch" {
     (`[&note = "],posterior=7,", prob = "0.5"]`, "0.5"),
     (`[&prob=0.5,unclosed={a,posterior=7]`, "0.5"),
     (`[&&NHX:S={:B=87]`, "87"),
+    (`[&"a,prob=7,b"=1,{a,prob=7,b}]`, ""),
+    (`[&"prob"=0.5]`, "0.5"),
   )
 
   tree = read_one("((A,B){ending},C,D);")

@@ -28,7 +28,7 @@ fn random_fields(edit rng: Rng) -> List<Field> {
   fields
 }
 
-// Each of these is one value, though it seems to hold a score or to end the comment.
+// Each of these is one key or value, though it seems to hold a score or to end the comment.
 const decoys: List<Text> = [
   `{1.5,2.5}`,
   `{{1,2},{3,4}}`,
@@ -49,9 +49,12 @@ fn in_style_of_beast(fields: [Field], edit rng: Rng) -> Text {
   for field in fields {
     equals = pick(edit rng, ["=", "=", " = "])
     quote = pick(edit rng, ["", "", `"`])
-    if rng.below(3) == 0 { parts.push("note{equals}{decoys[rng.below(decoys.size)]}") }
+    key = pick(edit rng, [field.key, field.key, "\"{field.key}\""])
+    decoy = decoys[rng.below(decoys.size)]
+    if rng.below(3) == 0 { parts.push("note{equals}{decoy}") }
+    if rng.below(6) == 0 { parts.push(pick(edit rng, [decoy, "{decoy}{equals}1"])) }
     if rng.below(8) == 0 { parts.push("flag") }
-    parts.push("{field.key}{equals}{quote}{field.value}{quote}")
+    parts.push("{key}{equals}{quote}{field.value}{quote}")
   }
 
   "[&{parts.join(pick(edit rng, [",", ", "]))}]"

@@ -27,7 +27,7 @@ Reading:
 - If every inner node, even the root, has a different whole number, those are names when they run on from 0, from 1 or from the count of species. Failing that, the tree is refused if one is over 100, and the caller has to say which they are.
 - A score in a label wins over one in a comment. There the keys are tried in the order `support`, `posterior`, `prob`, `bootstrap`, `B`, `label`, and then a bare number. Only `support` can score a species or the root.
 - In a comment, what's inside a quoted value or a list in braces is never a field. A list that isn't closed runs to the end of its comment.
-- A quoted value that holds `=` or `]` has to end its field or its item in a list. Otherwise it's refused, as one that has lost its closing quote.
+- A quoted value that holds `=` or `]` has to be a whole key, value or item of a list. Otherwise it's refused, as one that has lost its closing quote.
 - A quoted label is a name if a `support` comment follows it. That's how a name such as `1/2` is written.
 - A NEXUS table names only species, and a TRANSLATE table covers only its own block. If there are tables, a number that they don't explain is refused. The last block needn't be closed.
 - If a line of a NEXUS file begins a table or a tree before the last command has its semicolon, the file is refused. So is a root whose label is an unquoted END at the start of a line.

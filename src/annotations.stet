@@ -47,9 +47,13 @@ fn fields(comment: Str) -> List<Field> {
   while not input.is_at_end() {
     decreases input.rest.size
 
-    key = input.eat_chars_while(char => char != '=' and char != Char(separator)).trim()
+    key = read_enclosed(edit input, separator)
+      else input.eat_chars_while(char => char != '=' and char != Char(separator)).trim()
+
+    input.skip_while(tokens.blanks)
     if input.eat("=") {
-      found.push(Field { key, value: read_value(edit input, separator) })
+      value = read_enclosed(edit input, separator) else input.eat_until(separator).trim()
+      found.push(Field { key, value })
     }
 
     _ = input.eat_until(separator)
@@ -59,12 +63,13 @@ fn fields(comment: Str) -> List<Field> {
   found
 }
 
-fn read_value(edit input: Scanner, separator: Ascii) -> Text {
+// Reads a key or a value if it's in quotes or braces.
+fn read_enclosed(edit input: Scanner, separator: Ascii) -> Text? {
   input.skip_while(tokens.blanks)
 
   // NHX has no lists, so a brace there only means itself.
   if separator == ',' and input.peek_byte() == '{' { return read_list(edit input) }
-  tokens.read_quoted(edit input, "\"") else input.eat_until(separator).trim()
+  tokens.read_quoted(edit input, "\"")
 }
 
 const list_marks = ascii_set("\{}\"")

@@ -101,7 +101,7 @@ fn read_comment(edit input: Scanner) -> Text {
   }
 }
 
-const value_ends = ascii_set(",:}]")
+const value_ends = ascii_set(",:=}]")
 
 // A value that has lost its closing quote runs on to the start of the next one, and would hide any
 // fields and species between. A value that only has unescaped quotes inside it is harmless.
@@ -114,8 +114,8 @@ fn has_run_on(value: Str, after: Str) -> Bool {
 // Skips a value in double quotes, and returns whether there was one. `before` is the text that was
 // just read. A quote that isn't at the start of a value, as in `size=5"`, only means itself.
 pub fn skip_quoted_value(edit input: Scanner, before: Str) -> Bool {
-  if before.trim_end().bytes.last() is not some('=' | '{' | ',') { return false }
-  read_quoted(edit input, "\"") is not none
+  is_at_start = before.trim() == "&" or before.trim_end().bytes.last() is some('=' | '{' | ',')
+  is_at_start and read_quoted(edit input, "\"") is not none
 }
 
 // Reads text between quotes, in which a doubled quote stands for one. Returns none if there's no

@@ -77,6 +77,18 @@ test "a lost semicolon doesn't hide the table on the next line" {
   ) fails ReadError { problem: :expected_semicolon, line: 2, column: 3 }
 }
 
+test "a table or a tree isn't skipped as part of an unknown command" {
+  text = each(
+    "begin taxa; taxlabels A B C; end; begin trees translate 1 C, 2 B, 3 A; tree t = ((1,2),3);",
+    "begin taxa; taxlabel A B; end; begin trees; tree t = (1,2);",
+    "begin trees; translat 1 A, 2 B; tree t = (1,2);",
+    "begin trees; tre t = (A,B);",
+    "begin trees; tree t = (A,B)\n[last] end;",
+  )
+
+  expect newick.read_all("#NEXUS {text}", :detect) fails ReadError { .. }
+}
+
 test "a root can be named END, unless that looks like a lost semicolon" {
   start = "#NEXUS begin trees; tree t = (A,B)"
   expect standard("{start}{each("End", " End", "\n'End'")};") == ["(A,B)End;"]

@@ -200,6 +200,24 @@ test "a lost semicolon never changes what a NEXUS file says" {
   }
 }
 
+test "a slip in a command is refused or changes nothing, in any layout" {
+  gap = each(" ", "\n", "\r", "\r\n", "\n[note] ", "[note]")
+  trees = newick.read_all(nexus_lines.join(gap), :detect)
+  expect trees.size == 3
+
+  for index, line in nexus_lines {
+    // The line loses its semicolon, or one letter of its command.
+    var places = List.filled_by(line.trim_suffix(";").cut(' ').0.size, at => at)
+    places.push(line.size - 1)
+    for at in places {
+      var lines = copy nexus_lines
+      lines[index] = line[..at] + line[at + 1..]
+      found = newick.read_all(lines.join(gap), :detect) catch _ { continue }
+      expect (lines[index], found) == (lines[index], trees)
+    }
+  }
+}
+
 test "a comment that has lost a character never hides a species" (seed: u32) {
   var rng = random.new(seed)
   comments = List.filled_by(4, _ => pick(edit rng, [

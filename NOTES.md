@@ -6,7 +6,7 @@
 - **Is a root with a label and only one child a species?** It's taken for one, as in Newick's own example of a tree rooted on a leaf, so it becomes a leaf under another root. If it names a group, clear its name before rerooting.
 - **Is `'95'`, in quotes, a name?** It's taken for one. If a program quotes its scores, read its files with `scores`.
 - **Is an underscore a blank?** The old standard says so, but today's inference tools keep it, and so does this library. `Homo_sapiens` and `'Homo sapiens'` are different names.
-- **Should a NEXUS command or block that the library doesn't know be refused?** It's skipped, as the standard asks. So if `tree` or `trees` is misspelled, those trees go missing with no error.
+- **Should a NEXUS block that the library doesn't know be refused?** It's skipped, as the standard asks, since programs keep their own scripts in such blocks. So if the name after `begin` is misspelled, its trees or its list of taxa go missing with no error.
 
 ## Rules that must always hold
 1. **Distances.** Whichever root I choose, every two species are exactly as far apart as they were, to the last decimal digit.
@@ -29,8 +29,9 @@ Reading:
 - In a comment, what's inside a quoted value or a list in braces is never a field. A list that isn't closed runs to the end of its comment.
 - A quoted value that holds `=` or `]` has to be a whole key, value or item of a list. Otherwise it's refused, as one that has lost its closing quote.
 - A quoted label is a name if a `support` comment follows it. That's how a name such as `1/2` is written.
-- A NEXUS table names only species, and a TRANSLATE table covers only its own block. If there are tables, a number that they don't explain is refused. The last block needn't be closed.
-- If a line of a NEXUS file begins a table or a tree before the last command has its semicolon, the file is refused. So is a root whose label is an unquoted END at the start of a line.
+- A NEXUS table names only species, and a TRANSLATE table covers only its own block. If there's a table or a TAXA block, a number that no table explains is refused. The last block needn't be closed.
+- If a line of a NEXUS file begins a table or a tree before the last command has its semicolon, the file is refused. So is a root whose label is an unquoted END, unless that comes straight after its parenthesis.
+- A NEXUS command that the library doesn't know is skipped. But in a TREES block, one with an unquoted comma is refused, since it may be a table or a tree.
 
 Writing:
 - Names are compared by their bytes, so `Z` comes before `a`. Repeated and missing names are ordered by the first difference in the subtrees.

@@ -13,6 +13,7 @@ type Block = outside | taxa | trees | other
 
 pub type Reader {
   block: Block = :outside,
+  has_taxa_block: Bool = false,
   translation: Map<Text, Text> = Map(),  // The TRANSLATE table of this block.
   taxon_lists: List<List<Text>> = [],    // Each TAXLABELS command so far.
   listed_names: Set<Text> = Set(),       // The names in either kind of table.
@@ -51,16 +52,13 @@ pub fn Reader.find_tree(edit self, edit input: Scanner, edit comments: List<Text
   }
 }
 
-// If a block's last tree has lost its semicolon, the END on the next line reads as its root's
-// label.
+// If a block's last tree has lost its semicolon, the END reads as its root's label.
 pub fn check_root_label(label: Word, text: Str) {
   if label.is_quoted or label.text.lower_ascii()[..] is not "end" | "endblock" { return }
-  if text.first_bytes(label.offset).trim_end_chars(indents).ends_with("\n") {
+  if not text.first_bytes(label.offset).ends_with(")") {
     fail tokens.error_at(text, label.offset, :expected_semicolon)
   }
 }
-
-const indents = ascii_set(" \t")
 
 // Returns the species that a label stands for. Returns none for a number that the file's tables
 // don't explain, which would otherwise pass for a name.
@@ -69,7 +67,8 @@ pub fn Reader.species_name(self, label: Str) -> Text? {
   if @has_table() and decimal.is_whole_number(label) { none } else { label }
 }
 
-pub fn Reader.has_table(self) -> Bool { not @listed_names.is_empty() }
+// A TAXA block counts even if its list was skipped, as a misspelled one would be.
+pub fn Reader.has_table(self) -> Bool { @has_taxa_block or not @listed_names.is_empty() }
 
 // Returns the name that the tables have for a label.
 pub fn Reader.look_up(self, label: Str) -> Text? {
@@ -90,6 +89,7 @@ fn Reader.begin_block(edit self, edit input: Scanner) {
     else => :other
   }
 
+  if @block is :taxa { @has_taxa_block = true }
   @translation = Map()
   @listed_names = Set.of(@taxon_lists.flatten())
   @skip_command(edit input)
@@ -151,6 +151,9 @@ fn Reader.skip_command(self, edit input: Scanner) {
     start = input.offset()
     if eat(edit input, ";") { return }
     if input.is_at_end() { fail tokens.error_here(input, :expected_semicolon) }
+
+    // Among the commands of a TREES block, only tables and trees have commas.
+    if @block is :trees and input.peek_byte() == ',' { fail tokens.error_here(input, :stray_comma) }
 
     // After a lost semicolon, a table or a tree would be skipped too, with nothing to show it.
     begins_line = input.text_since(start).has('\n')

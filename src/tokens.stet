@@ -18,6 +18,7 @@ pub table Problem    | message: Str {
   bad_table          | "this isn't a valid entry in a table of names"
   repeated_key       | "the table already has a name for this"
   unknown_number     | "no table gives this number a name"
+  stray_comma        | "this is in no tree or table, so a command is misspelled or a ';' is missing"
 }
 
 // Lines and columns count from 1, and a column counts characters.

@@ -51,7 +51,7 @@ test "other blocks and commands are skipped" {
       tree;
     begin trees; title my tree
       'tree'; end;
-    begin trees; title mine; ; utree z = (A,B); end;
+    begin trees; title 'mine, all'[a,b]; title mine; ; utree z = (A,B); end;
     """
 
   expect standard(text) == ["(A,B);"]
@@ -91,7 +91,8 @@ test "a table or a tree isn't skipped as part of an unknown command" {
 
 test "a root can be named END, unless that looks like a lost semicolon" {
   start = "#NEXUS begin trees; tree t = (A,B)"
-  expect standard("{start}{each("End", " End", "\n'End'")};") == ["(A,B)End;"]
+  expect standard("{start}{each("End", "\n'End'")};") == ["(A,B)End;"]
+  expect standard("{start} End;") fails ReadError { problem: :expected_semicolon, column: 36, .. }
   expect standard("{start}\r\n\t{each("End", "endblock")};") fails ReadError {
     problem: :expected_semicolon,
     line: 2,
@@ -115,6 +116,7 @@ test "a damaged file is refused where it goes wrong" {
     ("begin trees; tree t ", "(A,B);", Problem.expected_equals),
     ("begin trees; tree t = (A,", "", Problem.unfinished_tree),
     ("begin trees; ", "(A,B);", Problem.expected_command),
+    ("begin trees; tre t = (A", ",B);", Problem.stray_comma),
     ("begin trees; end; ", "(A,B);", Problem.expected_block),
     ("begin data; matrix A", "", Problem.expected_semicolon),
   )

@@ -62,6 +62,11 @@ test "a number is a position in the list of taxa, unless it's a name there" {
     == ["((1,C),A);"]
 }
 
+test "a taxon that lacks its quotes doesn't shift the others" {
+  taxa = "begin taxa; dimensions ntax=3; taxlabels Homo sapiens Pan Gorilla; end;"
+  expect standard("#NEXUS {taxa} begin trees; tree t = ((1,2),3);") fails ReadError { .. }
+}
+
 test "a table only covers its own block, and files can be joined" {
   first = "#NEXUS\nbegin trees; translate 1 A, 2 B; tree t = (1,2); end;\n"
   expect standard("{first}{each("", "#NEXUS\n")}begin trees; tree t = (1,2); end;")

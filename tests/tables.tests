@@ -110,6 +110,22 @@ test "a number that's not in the tables is refused" (seed: u32, tables: Tables) 
   }
 }
 
+test "a list of taxa is read just if it has as many as the file says" (seed: u32) {
+  var rng = random.new(seed)
+  stated = rng.between(1, 5)
+  for count in 1..=6 {
+    var text = "#NEXUS begin taxa;"
+    text.add(command(["dimensions", pick(edit rng, ["ntax", "NTax"]), "=", "{stated}"], edit rng))
+    text.add(command(["taxlabels", List.filled_by(count, at => "s{at}").join(" ")], edit rng))
+    text.add("end; begin trees; tree t = ({count});")
+    if count == stated {
+      expect names(read_one(text)) == ["", "s{count - 1}"]
+    } else {
+      expect newick.read_all(text, :detect) fails ReadError { .. }
+    }
+  }
+}
+
 test "a name that's also a key is only translated once" (seed: u32) {
   var rng = random.new(seed)
   species = samples.shuffled_numbers(edit rng, 4).map(index => "{index + 1}")

@@ -14,6 +14,7 @@ type Block = outside | taxa | trees | other
 pub type Reader {
   block: Block = :outside,
   has_taxa_block: Bool = false,
+  taxon_count: Int? = none,              // The NTAX of this block.
   translation: Map<Text, Text> = Map(),  // The TRANSLATE table of this block.
   taxon_lists: List<List<Text>> = [],    // Each TAXLABELS command so far.
   listed_names: Set<Text> = Set(),       // The names in either kind of table.
@@ -42,6 +43,7 @@ pub fn Reader.find_tree(edit self, edit input: Scanner, edit comments: List<Text
       }
       (:trees, "tree" | "utree") => return read_tree_name(edit input, edit comments)
       (:trees, "translate") => @read_translation(edit input)
+      (:taxa, "dimensions") => @read_dimensions(edit input)
       (:taxa, "taxlabels") => @read_taxa(edit input)
       (_, "") if input.peek_byte() == ';' => @skip_command(edit input)
       // What's skipped in these places could be a tree.
@@ -90,6 +92,7 @@ fn Reader.begin_block(edit self, edit input: Scanner) {
   }
 
   if @block is :taxa { @has_taxa_block = true }
+  @taxon_count = none
   @translation = Map()
   @listed_names = Set.of(@taxon_lists.flatten())
   @skip_command(edit input)
@@ -113,11 +116,27 @@ fn Reader.read_translation(edit self, edit input: Scanner) {
   }
 }
 
+fn Reader.read_dimensions(edit self, edit input: Scanner) {
+  skip(edit input)
+  if tokens.read_word(edit input, name_ends).text.lower_ascii() == "ntax" and eat(edit input, "=") {
+    @taxon_count = read_entry(edit input).text.to_int()
+  }
+
+  @skip_command(edit input)
+}
+
 fn Reader.read_taxa(edit self, edit input: Scanner) {
   claim input.rest.size <= old input.rest.size
 
+  start = input.offset()
   var taxa = List<Text>()
   while not eat(edit input, ";") { taxa.push(read_entry(edit input).text) }
+
+  // With one too many or too few, each later number would get another species' name.
+  if @taxon_count is some(count) and count != taxa.size {
+    fail tokens.error_at(input.text, start, :wrong_taxon_count)
+  }
+
   @taxon_lists.push(taxa)
 }
 

@@ -19,6 +19,7 @@ pub table Problem    | message: Str {
   repeated_key       | "the table already has a name for this"
   unknown_number     | "no table gives this number a name"
   stray_comma        | "this is in no tree or table, so a command is misspelled or a ';' is missing"
+  wrong_taxon_count  | "this list's size isn't NTAX (a name that has blanks needs single quotes)"
 }
 
 // Lines and columns count from 1, and a column counts characters.

@@ -192,8 +192,8 @@ test "a lost semicolon never changes what a NEXUS file says" {
   line = each(0..nexus_lines.size)
   var lines = copy nexus_lines
   _ = lines[line].pop()
-  if line is 0 | 2 {
-    // One hides DIMENSIONS, which is skipped anyway. The other adds a taxon that no tree has.
+  if line == 0 {
+    // This hides DIMENSIONS, which is only a check.
     expect newick.read_all(lines.join("\n"), :detect) == trees
   } else {
     expect newick.read_all(lines.join("\n"), :detect) fails ReadError { .. }

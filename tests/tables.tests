@@ -121,7 +121,7 @@ test "a list of taxa is read just if it has as many as the file says" (seed: u32
     if count == stated {
       expect names(read_one(text)) == ["", "s{count - 1}"]
     } else {
-      expect newick.read_all(text, :detect) fails ReadError { .. }
+      expect newick.read_all(text, :detect) fails ReadError { problem: :wrong_taxon_count, .. }
     }
   }
 }

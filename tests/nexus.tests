@@ -75,6 +75,13 @@ test "a table only covers its own block, and files can be joined" {
   expect standard("(C,D);\n{first}") == ["(C,D);", "(A,B);"]
 }
 
+test "a byte-order mark doesn't hide the start of a joined file" {
+  unfinished = "#NEXUS\nbegin trees; translate 1 A, 2 B; tree t = (1,2);\n"
+  expect standard("{unfinished}\u{feff}#NEXUS\nbegin trees; tree t = (1,2);")
+    == ["(A,B);", "(1,2);"]
+  expect standard("(A,B);\n\u{feff}(C,D);") == ["(A,B);", "(C,D);"]
+}
+
 test "a lost semicolon doesn't hide the table on the next line" {
   expect newick.read_all(
     "#NEXUS begin trees\n  translate 1 A; tree t = (1);",

@@ -86,6 +86,7 @@ test "a numbered tree is the same as the plain one" (seed: u32, files: Files) {
   for tables in files {
     tree = plain_tree(edit rng)
     species = shuffled_species(tree, edit rng)
+    text.add(pick(edit rng, ["", "\u{feff}"]))
     text.add(heading(species, tables, edit rng))
     for _ in 0..2 {
       text.add(tree_command(tree, species, edit rng))

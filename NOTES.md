@@ -18,7 +18,7 @@
 
 ## Other rules
 Reading:
-- Text has to be UTF-8. A byte-order mark and stray semicolons are skipped, and a text with no trees isn't an error.
+- Text has to be UTF-8. Byte-order marks and stray semicolons between trees or commands are skipped, and a text with no trees isn't an error.
 - A tree needs its semicolon, and a name with a blank needs its quotes. Otherwise a cut-off file or a lost comma would go unnoticed.
 - Species may have no name or the same name, and a node may have any number of children.
 - A length may be negative and have any number of digits. Its exponent is at most 999 either way, since lengths are written out in full.

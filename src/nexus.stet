@@ -33,6 +33,7 @@ pub fn Reader.find_tree(edit self, edit input: Scanner, edit comments: List<Text
 
     skip(edit input)
     if input.is_at_end() { return none }
+    if input.eat(tokens.byte_order_mark) { continue }
     command = tokens.read_word(edit input, name_ends)
     match (@block, command.text.lower_ascii()[..]) {
       (_, "#nexus") => self = Reader {}  // Files may have been joined end to end.

@@ -38,7 +38,10 @@ pub fn Reader.next_tree(edit self) -> Tree? {
 fn Reader.find_tree(edit self, edit comments: List<Text>) -> Text? {
   if @nexus is none {
     tokens.skip_blanks(edit @input, edit comments)
-    while @input.eat(";") { tokens.skip_blanks(edit @input, edit comments) }
+    while @input.eat(";") or @input.eat(tokens.byte_order_mark) {
+      tokens.skip_blanks(edit @input, edit comments)
+    }
+
     if nexus.is_at_header(@input) { @nexus = nexus.Reader.new() }
   }
 

@@ -38,7 +38,8 @@ pub fn error_here(input: Scanner, problem: Problem) -> ReadError {
   error_at(input.text, input.offset(), problem)
 }
 
-const byte_order_mark = "\u{feff}"
+// Each file that was joined into a text may begin with one.
+pub const byte_order_mark = "\u{feff}"
 
 pub fn start(contents: [u8]) -> Scanner {
   bytes = contents.strip_prefix(byte_order_mark) else contents

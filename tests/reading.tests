@@ -57,6 +57,7 @@ test "damaged text is refused where it goes wrong" {
     ("(A,B));", Problem.expected_semicolon, 1, 6),
     ("(A,B)\n(C,D);", Problem.expected_semicolon, 2, 1),
     ("(É,\n Homo sapiens);", Problem.expected_separator, 2, 7),
+    ("(A,\rB,\rC D);", Problem.expected_separator, 3, 3),
     ("(É,B]);", Problem.expected_separator, 1, 5),
     ("(A:1:2,B);", Problem.expected_separator, 1, 5),
     ("(A,'B);", Problem.unclosed_quote, 1, 4),

@@ -13,7 +13,7 @@ data Token { kind: Kind, text: Text }
 
 fn add(edit tokens: List<Token>, kind: Kind, choices: [Str], edit rng: Rng) {
   if rng.below(4) == 0 {
-    tokens.push(Token { kind: :blank, text: pick(edit rng, [" ", "\t", "\n", "\r\n"]) })
+    tokens.push(Token { kind: :blank, text: pick(edit rng, [" ", "\t", "\n", "\r", "\r\n"]) })
   }
 
   if not tokens.all(token => token.kind is :blank) and rng.below(6) == 0 {
@@ -62,22 +62,20 @@ table Opening     | text: Str {
   nothing         | ""
   byte_order_mark | "\u{feff}"
   another_tree    | "(É,B);\n"
+  joined_file     | "(É,B);\r\u{feff}"
   nexus           | "#NEXUS\nbegin trees;\n  tree t = "
 }
 
-// Returns the error for a problem just after `before`. An editor doesn't show a byte-order mark, so
-// that takes no column.
-fn error_after(before: Str, problem: Problem) -> ReadError {
-  var line = 1, column = 1
-  for char in before.chars {
-    match char {
-      '\n' => (line, column) = (line + 1, 1)
-      '\u{feff}' => {}
-      else => column += 1
-    }
-  }
+// Returns a text's lines as an editor shows them, which is without any byte-order mark.
+fn shown_lines(text: Str) -> List<Text> {
+  shown = text.replace("\r\n", "\n").replace("\r", "\n")
+  shown.split('\n').map(line => line.replace("\u{feff}", ""))
+}
 
-  ReadError { problem, line, column }
+// Returns the error for a problem just after `before`.
+fn error_after(before: Str, problem: Problem) -> ReadError {
+  lines = shown_lines(before)
+  ReadError { problem, line: lines.size, column: lines[lines.size - 1].char_count() + 1 }
 }
 
 fn expect_refusal(before: Str, after: [u8], problem: Problem) {
@@ -256,7 +254,7 @@ test "any damage gives an error in the text, or trees that read back" (
   for _ in 0..20 {
     text = damaged(whole, edit rng)
     trees = newick.read_all(text, inner_labels) catch error {
-      expect text.split('\n').get(error.line - 1) is some(line)
+      expect shown_lines(text).get(error.line - 1) is some(line)
         and 1 <= error.column <= line.char_count() + 1
 
       continue

@@ -176,7 +176,7 @@ fn Reader.skip_command(self, edit input: Scanner) {
     if @block is :trees and input.peek_byte() == ',' { fail tokens.error_here(input, :stray_comma) }
 
     // After a lost semicolon, a table or a tree would be skipped too, with nothing to show it.
-    begins_line = input.text_since(start).has('\n')
+    begins_line = input.text_since(start).bytes.any(byte => byte is '\n' | '\r')
     word = tokens.read_word(edit input, name_ends)
     if begins_line and not word.is_quoted and is_needed(@block, word.text.lower_ascii()) {
       fail tokens.error_at(input.text, word.offset, :expected_semicolon)

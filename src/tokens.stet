@@ -29,10 +29,19 @@ ReadError is Shown {
   fn text(self) -> Text { "line {@line}, column {@column}: {@problem.message}" }
 }
 
+// A line ends with LF, CR LF or, in files from old Mac programs, just CR.
 pub fn error_at(text: Str, offset: Size, problem: Problem) -> ReadError {
-  position = scan.position(text, offset)
-  ReadError { problem, line: position.line, column: position.column }
+  before = text.first_bytes(offset)
+  breaks = before.count("\n") + before.count("\r") - before.count("\r\n")
+  line = after_last(after_last(before, '\n'), '\r')
+  ReadError {
+    problem,
+    line: breaks + 1,
+    column: line.char_count() - line.count(byte_order_mark) + 1,
+  }
 }
+
+fn after_last(text: Str, mark: Ascii) -> Str { text.cut_last(mark).1 else text }
 
 pub fn error_here(input: Scanner, problem: Problem) -> ReadError {
   error_at(input.text, input.offset(), problem)

@@ -13,6 +13,13 @@ test "scores stay with their branches, and names with their nodes" {
     == "(A:1,B:2,(C:4,(D:6,E:7)z:5)y:3)x;"
 }
 
+test "ASTRAL's scores, and those with a part that's not a number, stay with their branches" {
+  expect rerooted("((A,B)'[pp1=0.9;pp2=0.1;pp3=0]',C,D);", :node(1))
+    == `(A,B,(C,D)[&support="[pp1=0.9;pp2=0.1;pp3=0]"]);`
+
+  expect rerooted("((A,B)95/nan,C,D);", :node(1)) == "(A,B,(C,D)95/nan);"
+}
+
 test "a root on an edge halves its length, and both halves have its score" {
   expect rerooted("((A:1,B:2)90:0.3,C:4,D:5);", :edge(0)) == "((A:1,B:2)90:0.15,(C:4,D:5)90:0.15);"
   expect rerooted("((A,B)90,C,D);", :edge(0)) == "((A,B)90,(C,D)90);"

@@ -56,3 +56,30 @@ test "each label is read as the species or the score that it was" (seed: u32) {
     }
   }
 }
+
+// Returns several measures of one branch, joined by slashes or in ASTRAL's brackets.
+fn random_measures(edit rng: Rng) -> Text {
+  var values = List<Text>()
+  for _ in 0..rng.between(1, 3) {
+    values.push(pick(edit rng, ["100", "1.2E-4", "", "-", "NA", "nan", "-nan", "NaN"]))
+  }
+
+  at = rng.between(0, values.size)
+  number = "0.{rng.below(100)}"
+  if rng.below(2) == 0 {
+    values.insert(at, number)
+    return values.join("/")
+  }
+
+  var fields = values.map(value => "{pick(edit rng, ["pp2", "q3", "f1", "EN"])}={value}")
+  fields.insert(at, "{pick(edit rng, ["pp1", "q1"])}={number}")
+  "[{fields.join(";")}]"
+}
+
+test "a label with several measures scores its branch, from any root" (seed: u32) {
+  var rng = random.new(seed)
+  score = random_measures(edit rng)
+  rerooted = read_one(newick.write(read_one("((A,B)'{score}',C,D);"), :node(1)))
+  expect helpers.names(rerooted) == ["", "A", "B", "", "C", "D"]
+  expect helpers.supports(rerooted) == ["", "", "", score, "", ""]
+}

@@ -48,7 +48,7 @@ A `ReadError` has a line and a column. A `WriteError` says what's wrong with the
 
 ## What it reads
 - Plain Newick with any number of trees, or NEXUS with its TRANSLATE and TAXLABELS tables. Names can be quoted, and comments can be nested.
-- Scores as inner labels: `95`, `0.98`, `95%`, `95.2/100`, `Node2/95` and `'95.0:g__Bacillus'`. Other labels are names, and so are numbers that count the inner nodes. To decide for yourself, pass `InnerLabels::names` or `InnerLabels::scores`.
+- Scores as inner labels: `95`, `0.98`, `95%`, `95.2/100`, `95/nan`, `Node2/95`, `'95.0:g__Bacillus'` and ASTRAL's `'[q1=0.8;pp1=0.9]'`. Other labels are names, and so are numbers that count the inner nodes. To decide for yourself, pass `InnerLabels::names` or `InnerLabels::scores`.
 - Scores in comments: `[&posterior=0.98]`, `[&prob=0.98]`, `[&&NHX:B=95]` and `[95]`.
 
 ## What it writes

@@ -73,6 +73,7 @@ test "numbers that may be ids are refused until the caller says what they are" {
 test "the caller can make any label a score" {
   tree = read_one("((A,B)'[pp1=0.9;pp2=0.1]',C,D);", :scores)
   expect tree.nodes[1].name == "" and tree.edges[0].branch.support == "[pp1=0.9;pp2=0.1]"
+  expect supports(read_one("((A,B)high,C);", :scores)) == ["", "high", "", "", ""]
 }
 
 test "a score in a comment belongs to the branch" {

@@ -54,7 +54,8 @@ test "any name and score read back" (name: Text, support: Text) {
 
 test "names and scores that look like something else read back" {
   spellings = [
-    "", "1", "1/2", "5%", "Node1/2", "9:g__X", "[q1=1]", "'", "\"", " ", "]", "[", "a,prob=1", "=\"[",
+    "", "1", "1/2", "5%", "Node1/2", "9:g__X", "[q1=1]", "'", "\"", " ", "]", "[", "a,prob=1",
+    "=\"[",
   ]
   expect_to_read_back(labeled_everywhere(each(spellings), each(spellings)))
 }

@@ -6,8 +6,9 @@ stet build --lib c newick.stet -o dist/c
 make -s -j4 -f hosts/cpp/Makefile
 dist/tests
 
-# With a stack this small, any recursion over a tree would fail.
-(ulimit -s 256 && dist/large 1000000)
+# With a stack this small, any recursion over a tree would fail. The CPU time is over ten times what's
+# needed, and quadratic work would take far more.
+(ulimit -s 256 && ulimit -t 120 && dist/large 1000000)
 
 # Usage: expect INPUT STATUS OUTPUT ARGS...
 expect() {

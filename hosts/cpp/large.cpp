@@ -78,6 +78,15 @@ void many_samples(int size) {
               repeated("((A:0.1,B:0.2)0.9:0.15,(C:0.4,D:0.5)0.9:0.15);", size / 4));
 }
 
+// Beginning a block mustn't take longer for all the taxa that came before.
+void many_blocks(int size) {
+  std::string taxa;
+  for (int i = 0; i < size / 4 + 1; i++) taxa += " " + species(i);
+  std::string blocks = repeated("begin trees; tree t = (2,1); end;\n", size / 4);
+  expect_text("many blocks", "#NEXUS begin taxa; taxlabels" + taxa + "; end;" + blocks, {},
+              repeated("(" + species(0) + "," + species(1) + ");", size / 4));
+}
+
 void long_length(int size) {
   std::string half = "0." + repeated("1", size);
   expect_text("a long length", "(A:0." + repeated("2", size) + ",B:0);", newick::Root::edge(0),
@@ -97,5 +106,6 @@ int main(int argc, char **argv) {
   star_with_a_table(size);
   unnamed_twins(size);
   many_samples(size);
+  many_blocks(size);
   long_length(size);
 }

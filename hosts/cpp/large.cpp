@@ -87,6 +87,19 @@ void many_blocks(int size) {
               repeated("(" + species(0) + "," + species(1) + ");", size / 4));
 }
 
+// Everything else that a text can have any number of.
+void many_repeats(int size) {
+  auto many = [&](const char *text) { return repeated(text, size / 4); };
+  std::string trees = "begin trees; tree t = (B,A);";
+  expect_text("many lists", "#NEXUS " + many("begin taxa; taxlabels A B;") + trees, {}, "(A,B);");
+  expect_text("many tables", "#NEXUS " + many("begin trees; translate 1 A;") + trees, {}, "(A,B);");
+  expect_text("many files", many("#NEXUS begin trees; tree t = (B,A);"), {}, many("(A,B);"));
+  expect_text("many commands", "#NEXUS " + trees + many("title t;\n"), {}, "(A,B);");
+  expect_text("many words", "#NEXUS " + trees + many("row 'a'[b]\n") + ";", {}, "(A,B);");
+  expect_text("many comments", "((B,A)" + many("[&a=1]") + ",C);", {}, "((A,B),C);");
+  expect_text("many fields", "((B,A)[&" + many("a={\"=\"},") + "],C);", {}, "((A,B),C);");
+}
+
 void long_length(int size) {
   std::string half = "0." + repeated("1", size);
   expect_text("a long length", "(A:0." + repeated("2", size) + ",B:0);", newick::Root::edge(0),
@@ -107,5 +120,6 @@ int main(int argc, char **argv) {
   unnamed_twins(size);
   many_samples(size);
   many_blocks(size);
+  many_repeats(size);
   long_length(size);
 }

@@ -12,12 +12,16 @@ pub fn is_at_header(input: Scanner) -> Bool { input.rest.bytes.starts_with_no_ca
 type Block = outside | taxa | trees | other
 
 pub type Reader {
+  // These cover just the current block.
   block: Block = :outside,
+  taxon_count: Int? = none,              // Its NTAX.
+  translation: Map<Text, Text> = Map(),  // Its TRANSLATE table.
+  translated_names: Set<Text> = Set(),
+
+  // These cover the file so far.
   has_taxa_block: Bool = false,
-  taxon_count: Int? = none,              // The NTAX of this block.
-  translation: Map<Text, Text> = Map(),  // The TRANSLATE table of this block.
-  taxon_lists: List<List<Text>> = [],    // Each TAXLABELS command so far.
-  listed_names: Set<Text> = Set(),       // The names in either kind of table.
+  taxon_lists: List<List<Text>> = [],  // Each TAXLABELS command.
+  listed_names: Set<Text> = Set(),
 }
 
 pub fn Reader.new() -> Reader { Reader {} }
@@ -71,12 +75,12 @@ pub fn Reader.species_name(self, label: Str) -> Text? {
 }
 
 // A TAXA block counts even if its list was skipped, as a misspelled one would be.
-pub fn Reader.has_table(self) -> Bool { @has_taxa_block or not @listed_names.is_empty() }
+pub fn Reader.has_table(self) -> Bool { @has_taxa_block or not @translation.is_empty() }
 
 // Returns the name that the tables have for a label.
 pub fn Reader.look_up(self, label: Str) -> Text? {
   if @translation.get(label) is some(name) { return name }
-  if @listed_names.has(label) { return label }
+  if @translated_names.has(label) or @listed_names.has(label) { return label }
 
   // With no TRANSLATE table, a number is a position in the list of taxa, if there's just one list.
   [taxa] = @taxon_lists else return none
@@ -95,7 +99,7 @@ fn Reader.begin_block(edit self, edit input: Scanner) {
   if @block is :taxa { @has_taxa_block = true }
   @taxon_count = none
   @translation = Map()
-  @listed_names = Set.of(@taxon_lists.flatten())
+  @translated_names = Set()
   @skip_command(edit input)
 }
 
@@ -110,7 +114,7 @@ fn Reader.read_translation(edit self, edit input: Scanner) {
     name = read_entry(edit input)
     if @translation.has(key.text) { fail tokens.error_at(input.text, key.offset, :repeated_key) }
     @translation[key.text] = name.text
-    @listed_names.add(name.text)
+    @translated_names.add(name.text)
     if not eat(edit input, ",") and input.peek_byte() != ';' {
       fail tokens.error_here(input, :bad_table)
     }
@@ -138,6 +142,7 @@ fn Reader.read_taxa(edit self, edit input: Scanner) {
     fail tokens.error_at(input.text, start, :wrong_taxon_count)
   }
 
+  @listed_names.extend(taxa)
   @taxon_lists.push(taxa)
 }
 

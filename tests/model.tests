@@ -7,7 +7,7 @@ import ../newick
 import ../src/rooting { Root }
 import ../src/tree { Branch, Tree, WriteError }
 import ./helpers { read_one }
-import ./samples { is_species, random_tree, species_under }
+import ./samples { children, is_species, random_tree, species_under }
 
 // This is enough for half of any generated length.
 const places = 1050
@@ -73,11 +73,23 @@ fn scored_divisions(tree: Tree) -> Set<(List<Text>, Text)> {
   Set.of(scored.map(division => (division.side, division.branch.support)))
 }
 
+// Returns each named node, with the divisions around it. Those above the first fork have none.
+fn named_nodes(tree: Tree) -> Map<Text, List<List<Text>>> {
+  var found = Map<Text, List<List<Text>>>()
+  for index, node in tree.nodes {
+    if node.name != "" { found[node.name] = sides_at(tree, index) }
+  }
+
+  found.retain((_, sides) => not sides.is_empty())
+  found
+}
+
 // Returns the tree that was written, once it's been found to say what the original does.
 fn checked_rerooting(tree: Tree, root: Root) -> Tree {
   text = newick.write(tree, root)
   written = read_one(text)
   expect species_under(written, 0) == species_under(tree, tree.root)
+  expect named_nodes(written) == named_nodes(tree)
   expect distances(written) == distances(tree)
   expect scored_divisions(written) == scored_divisions(tree)
   expect Set.of(divisions(written).map(d => d.side)) == Set.of(divisions(tree).map(d => d.side))
@@ -120,6 +132,14 @@ test "rerooting at any node keeps distances and scores" (seed: u32) {
   }
 }
 
+// An unnamed old root's two edges may count as one. rooting.tests checks when they do.
+fn may_be_joined(tree: Tree, edge: Size) -> Bool {
+  parent = tree.edges[edge].parent
+  tree.nodes[parent].name == ""
+    and children(tree, parent).size == 2
+    and species_under(tree, parent) == species_under(tree, tree.root)
+}
+
 test "rerooting on any edge keeps distances and scores" (seed: u32) {
   var rng = random.new(seed)
   tree = random_tree(edit rng, 10)
@@ -129,10 +149,25 @@ test "rerooting on any edge keeps distances and scores" (seed: u32) {
     side = far_side(all, species_under(tree, edge.child))
     if side.is_empty() {
       expect newick.write(tree, :edge(index)) fails WriteError.root_is_above_all_species
-    } else {
-      expect sides_at(checked_rerooting(tree, :edge(index)), 0) == [side, side]
+      continue
+    }
+
+    written = checked_rerooting(tree, :edge(index))
+    expect sides_at(written, 0) == [side, side]
+    halves = children(written, 0).map(half => scaled(half.branch.length))
+    expect halves[0] == halves[1]
+
+    if not may_be_joined(tree, index) {
+      expect halves[0].map(half => half.mul_int(2)) == scaled(edge.branch.length)
     }
   }
+}
+
+fn edges_dividing(tree: Tree, side: [Text]) -> List<Size> {
+  all = species_under(tree, tree.root)
+  List<Size>
+    .filled_by(tree.edges.size, index => index)
+    .filter(index => far_side(all, species_under(tree, tree.edges[index].child)) == side)
 }
 
 test "any species that a branch divides from the rest are an outgroup" (seed: u32) {
@@ -145,7 +180,17 @@ test "any species that a branch divides from the rest are an outgroup" (seed: u3
     group = all.filter(name => all.find(name) is some(index) and (mask >> index) % 2 == 1)
     side = far_side(all, group)
     if sides.has(side) {
-      expect sides_at(checked_rerooting(tree, :outgroup(group)), 0) == [side, side]
+      written = checked_rerooting(tree, :outgroup(group))
+      expect sides_at(written, 0) == [side, side]
+
+      // The root is in the middle of the branch, unless there's a node on it already.
+      edges = edges_dividing(tree, side)
+      if edges is [only] {
+        expect written == read_one(newick.write(tree, :edge(only)))
+      } else {
+        lost = edges.size - edges_dividing(written, side).size
+        expect lost == 0 or (lost == 1 and edges.any(edge => may_be_joined(tree, edge)))
+      }
     } else {
       expect newick.write(tree, :outgroup(group)) fails WriteError.outgroup_is_not_a_branch
     }

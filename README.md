@@ -64,18 +64,18 @@ NOTES.md has the finer rules. A tree of a million species takes about 4 seconds 
 - **Order.** The text has that tree's nodes, nested as they are in the tree, with their children in the standard order. Two trees that differ only in the order of their children, or in their numbering, give the same text from their own roots.
 - Edges that don't make a tree are never written.
 
-**Proved of reading:** whatever the text, the library's `read_all` comes to an end with trees or a `ReadError`. It can't panic and doesn't recurse, though it could run out of memory.
+**Proved of reading:** whatever the text, `read_all` in newick.stet comes to an end with trees or a `ReadError`. It can't panic and doesn't recurse, though it could run out of memory. The C++ calls run that same reader, but their own code for taking each tree is only tested. So is which texts are accepted.
 
 **Where the proofs stop.** These are only tested:
 
 | What | How |
 |-|-|
 | Turning a length's digits into a number, and spelling each node's name, score and length so that they read back | tests/model.tests writes generated trees from every node, edge and outgroup, reads them back, and compares them with a plain model. They have odd names, any numbering, lengths of up to 90 digits and exponents of up to 999. |
-| That the root is on the edge or beside the outgroup that you chose, and that `write` returns a text whenever it should | The same model, and tests/rooting.tests |
+| That the root is in the middle of the edge or beside the outgroup that you chose, that a group's name stays with its node, and that `write` returns a text whenever it should | The same model, and tests/rooting.tests |
 | That two orders of one tree still give the same text from a new root | tests/order.tests shuffles generated trees, and tries every node and edge, and each side of each edge as an outgroup. |
-| That the trees which are read are what the text says | tests/tables.tests generates NEXUS files, and tests/comments.tests generates score comments. Telling names from scores has hand-picked cases. |
-| That damaged text is refused, with its line and column | tests/damage.tests cuts generated trees off at every character, and damages them at every token. Damage that leaves valid text can't be noticed. |
-| The C++ code, speed, and the stack that writing needs | test/hosts.sh runs the C++ tests, and trees of a million species on a 256 KB stack. |
+| That the trees which are read are what the text says | tests/tables.tests generates NEXUS files, and tests/comments.tests generates score comments. tests/foreign.tests generates trees with a score on every inner node, and checks that none is taken for a name or a species. The other rules for telling names from scores have hand-picked cases. |
+| That damaged text is refused, with its line and column | tests/damage.tests cuts generated trees off at every character, and damages them at every token. It also drops characters from NEXUS commands and from comments. Damage that leaves valid text can't be noticed. |
+| The C++ code, speed, and the stack that writing needs | test/hosts.sh runs the C++ tests, and then trees of a million species and files of many blocks, on a 256 KB stack and with a limit on CPU time. |
 
 The samples of other programs' output were written by hand or generated. None is a real file.
 

@@ -3,10 +3,14 @@
 ## Open questions
 - **Should comments be written?** They're returned, but apart from a score they aren't written. A pipeline that needs its NHX or BEAST annotations in the output would have to say which belong to nodes and which to branches.
 - **What if the old root's two branches have different scores,** as in a BEAST summary tree? They're one division, so choosing would lose a score. The old root stays, as a node with one child, and both are kept. Some programs refuse such nodes.
-- **Is a root with a label and only one child a species?** It's taken for one, as in Newick's own example of a tree rooted on a leaf, so it becomes a leaf under another root. If it names a group, clear its name before rerooting.
+- **Is a root with a name and only one child a species?** It's taken for one, as in Newick's own example of a tree rooted on a leaf, so it becomes a leaf under another root. So is the `100` of `((1,2)95)100;`, where the species are numbered too. If it names a group or is a score, clear its name before rerooting.
 - **Is `'95'`, in quotes, a name?** It's taken for one. If a program quotes its scores, read its files with `scores`.
+- **Does the lab have scores with other spellings?** `Apes/95`, `95|100`, `95/*` and a bare `nan` are taken for names, so they stay with their nodes under a new root. Read such files with `scores`.
+- **Can a name be in double quotes?** As in the standard, only single quotes count. So `("A,B",C);` has three species.
 - **Is an underscore a blank?** The old standard says so, but today's inference tools keep it, and so does this library. `Homo_sapiens` and `'Homo sapiens'` are different names.
 - **Should a NEXUS block that the library doesn't know be refused?** It's skipped, as the standard asks, since programs keep their own scripts in such blocks. So if the name after `begin` is misspelled, its trees or its list of taxa go missing with no error.
+- **Should a DATA block number the species?** Only a TAXA block or a TRANSLATE table does. With neither, `(1,2)` has species named `1` and `2`, whatever the rows of the matrix are called.
+- **Should a TRANSLATE table name inner nodes?** It doesn't, since a score of 1 or 100 is likely to be in the table too. So an inner node's number is read as a score even if the table has it.
 
 ## Rules that must always hold
 1. **Distances.** Whichever root I choose, every two species are exactly as far apart as they were, to the last decimal digit.

@@ -37,7 +37,7 @@ fn add_subtree(edit tokens: List<Token>, depth: Int, edit rng: Rng) {
 
   match rng.below(3) {
     0 => add(edit tokens, :word, ["A", "Ærø", "🦠", "0.95"], edit rng)
-    1 => add(edit tokens, :quoted, ["'a; b'", "'é\n['"], edit rng)
+    1 => add(edit tokens, :quoted, ["'a; b'", "'é\n['", `"it's (a,b);"`], edit rng)
     else => {}
   }
 

@@ -5,6 +5,8 @@ import ../src/tree { Branch, Edge, Node, Tree }
 
 pub fn pick(edit rng: Rng, choices: [Str]) -> Text { choices[rng.below(choices.size)] }
 
+pub fn quoted(name: Str, quote: Str) -> Text { quote + name.replace(quote, quote + quote) + quote }
+
 // Returns the numbers below `size`, in any order.
 pub fn shuffled_numbers(edit rng: Rng, size: Size) -> List<Size> {
   var numbers = List<Size>.filled_by(size, number => number)
@@ -51,7 +53,8 @@ fn random_branch(edit rng: Rng) -> Branch {
 
 // Each node gets a different name, which may need quotes or look like a score.
 fn random_name(edit rng: Rng, node: Size) -> Text {
-  prefix = pick(edit rng, ["n", "n", "n", "Z", "", "1/", "Node1/", "it's ", "(a:b,[c];", "É\n"])
+  prefix =
+    pick(edit rng, ["n", "n", "n", "Z", "", "1/", "Node1/", "it's ", `"`, "(a:b,[c];", "É\n"])
   "{prefix}{node}"
 }
 

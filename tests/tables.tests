@@ -20,7 +20,7 @@ fn command(words: [Str], edit rng: Rng) -> Text {
   "{text};{gap(edit rng)}"
 }
 
-fn quoted(name: Str) -> Text { "'{name.replace("'", "''")}'" }
+fn quoted(name: Str, edit rng: Rng) -> Text { samples.quoted(name, pick(edit rng, ["'", `"`])) }
 
 // Its inner nodes' names and scores include numbers that a table has too.
 fn plain_tree(edit rng: Rng) -> Tree {
@@ -48,7 +48,7 @@ fn heading(species: [Text], tables: Tables, edit rng: Rng) -> Text {
   var text = "#NEXUS{gap(edit rng)}"
   if tables is not :translate {
     // TRANSLATE wins, whatever order the taxa are in.
-    var taxa = species.map(quoted)
+    var taxa = species.map(name => quoted(name, edit rng))
     if tables is :both { rng.shuffle(edit taxa) }
     list = taxa.join(gap(edit rng))
     text.add(command(["begin", "Taxa"], edit rng))
@@ -60,7 +60,10 @@ fn heading(species: [Text], tables: Tables, edit rng: Rng) -> Text {
   text.add(command(["begin", "Trees"], edit rng))
   if tables is not :taxlabels {
     var entries = List<Text>()
-    for index, name in species { entries.push("{index + 1}{gap(edit rng)}{quoted(name)}") }
+    for index, name in species {
+      entries.push("{index + 1}{gap(edit rng)}{quoted(name, edit rng)}")
+    }
+
     rng.shuffle(edit entries)
     list = entries.join(pick(edit rng, [",", " ,\n"]))
     text.add(command(["translate", list], edit rng))

@@ -6,7 +6,6 @@
 - **Is a root with a name and only one child a species?** It's taken for one, as in Newick's own example of a tree rooted on a leaf, so it becomes a leaf under another root. So is the `100` of `((1,2)95)100;`, where the species are numbered too. If it names a group or is a score, clear its name before rerooting.
 - **Is `'95'`, in quotes, a name?** It's taken for one. If a program quotes its scores, read its files with `scores`.
 - **Does the lab have scores with other spellings?** `Apes/95`, `95|100`, `95/*` and a bare `nan` are taken for names, so they stay with their nodes under a new root. Read such files with `scores`.
-- **Can a name be in double quotes?** As in the standard, only single quotes count. So `("A,B",C);` has three species.
 - **Is an underscore a blank?** The old standard says so, but today's inference tools keep it, and so does this library. `Homo_sapiens` and `'Homo sapiens'` are different names.
 - **Should a NEXUS block that the library doesn't know be refused?** It's skipped, as the standard asks, since programs keep their own scripts in such blocks. So if the name after `begin` is misspelled, its trees or its list of taxa go missing with no error.
 - **Should a DATA block number the species?** Only a TAXA block or a TRANSLATE table does. With neither, `(1,2)` has species named `1` and `2`, whatever the rows of the matrix are called.
@@ -16,14 +15,16 @@
 1. **Distances.** Whichever root I choose, every two species are exactly as far apart as they were, to the last decimal digit.
 2. **Scores.** A score divides the species into the same two groups after I change the root. It's never moved, lost or made up.
 3. **Order.** Two trees that differ only in the order of their children give me the same text.
-4. **Species.** No species is lost, added or renamed, whatever characters its name has.
-5. **Reading back.** What the library writes, it reads back as the same tree, with names still names and scores still scores.
+4. **Species.** No species is lost, added or renamed, whatever characters its name has, and whichever quotes it's in.
+5. **Reading back.** What the library writes, it reads back as the same tree, with names still names and scores still scores, whatever quotes are in its names.
 6. **Bad input.** Damaged text is refused with its line and column, and no tree is too deep or too wide for my program's stack.
 
 ## Other rules
 Reading:
 - Text has to be UTF-8. Byte-order marks and stray semicolons between trees or commands are skipped, and a text with no trees isn't an error.
 - A tree needs its semicolon, and a name with a blank needs its quotes. Otherwise a cut-off file or a lost comma would go unnoticed.
+- A species, an inner label, a tree's name, or an entry in TAXLABELS or TRANSLATE means the same in double quotes as in single ones. A doubled quote inside stands for one, and a word that's never closed is refused at its opening quote. A quote later in a word means itself.
+- In the rest of a NEXUS file, such as a block's name, NTAX or a command that's skipped, only single quotes enclose a word.
 - Species may have no name or the same name, and a node may have any number of children.
 - A length may be negative and have any number of digits. Its exponent is at most 999 either way, since lengths are written out in full.
 - A root with one child and a bare score as its label isn't a species, unless no leaf has that label, and a NEXUS table explains it or the leaves are such numbers too.
@@ -40,6 +41,7 @@ Reading:
 
 Writing:
 - Names are compared by their bytes, so `Z` comes before `a`. Repeated and missing names are ordered by the first difference in the subtrees.
+- A name that needs quotes gets single ones. A double quote only makes it need them as its first character.
 - Scores are written and compared as text, so `100` and `100.0` differ.
 - The old root is removed if it has no name and two children, and nothing would be lost. Its two edges then count as one, when a root is put in the middle.
 - A missing length is unknown. It isn't joined with a known one, other than 0, and both its halves are missing.

@@ -47,7 +47,7 @@ int main() {
 A `ReadError` has a line and a column. A `WriteError` says what's wrong with the tree or the root.
 
 ## What it reads
-- Plain Newick with any number of trees, or NEXUS with its TRANSLATE and TAXLABELS tables. Names can be quoted, and comments can be nested.
+- Plain Newick with any number of trees, or NEXUS with its TRANSLATE and TAXLABELS tables. Names can be in single or double quotes, and comments can be nested.
 - Scores as inner labels: `95`, `0.98`, `95%`, `95.2/100`, `95/nan`, `Node2/95`, `'95.0:g__Bacillus'` and ASTRAL's `'[q1=0.8;pp1=0.9]'`. Other labels are names, and so are numbers that count the inner nodes. To decide for yourself, pass `InnerLabels::names` or `InnerLabels::scores`.
 - Scores in comments: `[&posterior=0.98]`, `[&prob=0.98]`, `[&&NHX:B=95]` and `[95]`.
 
@@ -73,7 +73,7 @@ NOTES.md has the finer rules. A tree of a million species takes about 4 seconds 
 | Turning a length's digits into a number, and spelling each node's name, score and length so that they read back | tests/model.tests writes generated trees from every node, edge and outgroup, reads them back, and compares them with a plain model. They have odd names, any numbering, lengths of up to 90 digits and exponents of up to 999. |
 | That the root is in the middle of the edge or beside the outgroup that you chose, that a group's name stays with its node, and that `write` returns a text whenever it should | The same model, and tests/rooting.tests |
 | That two orders of one tree still give the same text from a new root | tests/order.tests shuffles generated trees, and tries every node and edge, and each side of each edge as an outgroup. |
-| That the trees which are read are what the text says | tests/tables.tests generates NEXUS files, and tests/comments.tests generates score comments. tests/foreign.tests generates trees with a score on every inner node, and checks that none is taken for a name or a species. The other rules for telling names from scores have hand-picked cases. |
+| That the trees which are read are what the text says | tests/tables.tests generates NEXUS files, and tests/comments.tests generates score comments. tests/quotes.tests puts short names of awkward characters in both kinds of quotes, in every place that a name can be. tests/foreign.tests generates trees with a score on every inner node, and checks that none is taken for a name or a species. The other rules for telling names from scores have hand-picked cases. |
 | That damaged text is refused, with its line and column | tests/damage.tests cuts generated trees off at every character, and damages them at every token. It also drops characters from NEXUS commands and from comments. Damage that leaves valid text can't be noticed. |
 | The C++ code, speed, and the stack that writing needs | test/hosts.sh runs the C++ tests, and then trees of a million species and files of many blocks, on a 256 KB stack and with a limit on CPU time. |
 

@@ -21,6 +21,7 @@ fn label(name: Str, support: Str, role: Role) -> Text {
   is_group = role is :inner | :root
   needs_quotes = role is :only_node  // Bare, it could be taken for no tree, or for a header.
     or name.bytes.any(byte => tokens.word_ends.has(byte) or byte == '\'')
+    or name.starts_with("\"")
     or (is_group and scores.meaning_of(name, false).name != name)
 
   spelled = if needs_quotes { quoted(name, "'") } else { name }

@@ -124,7 +124,10 @@ fn Reader.read_translation(edit self, edit input: Scanner) {
 fn Reader.read_dimensions(edit self, edit input: Scanner) {
   skip(edit input)
   if tokens.read_word(edit input, name_ends).text.lower_ascii() == "ntax" and eat(edit input, "=") {
-    @taxon_count = read_entry(edit input).text.to_int()
+    skip(edit input)
+    count = tokens.read_word(edit input)
+    if input.offset() == count.offset { fail tokens.error_here(input, :bad_table) }
+    @taxon_count = count.text.to_int()
   }
 
   @skip_command(edit input)
@@ -148,7 +151,7 @@ fn Reader.read_taxa(edit self, edit input: Scanner) {
 
 fn read_entry(edit input: Scanner) -> Word {
   skip(edit input)
-  word = tokens.read_word(edit input)
+  word = tokens.read_name(edit input)
   if input.offset() == word.offset { fail tokens.error_here(input, :bad_table) }
   word
 }
@@ -158,7 +161,7 @@ const name_ends = ascii_set_where(byte => tokens.word_ends.has(byte) or byte == 
 fn read_tree_name(edit input: Scanner, edit comments: List<Text>) -> Text {
   tokens.skip_blanks(edit input, edit comments)
   if input.eat("*") { tokens.skip_blanks(edit input, edit comments) }  // It marks the default tree.
-  name = tokens.read_word(edit input, name_ends)
+  name = tokens.read_name(edit input, name_ends)
   tokens.skip_blanks(edit input, edit comments)
   if not input.eat("=") { fail tokens.error_here(input, :expected_equals) }
   tokens.skip_blanks(edit input, edit comments)

@@ -84,7 +84,7 @@ fn Parsed.read_ending(edit self, edit input: Scanner, node: Size) {
   claim @is_numbered() and @labels.size == old @labels.size
 
   tokens.skip_blanks(edit input, edit @tree.nodes[node].comments)
-  @labels[node] = tokens.read_word(edit input)
+  @labels[node] = tokens.read_name(edit input)
   tokens.skip_blanks(edit input, edit @tree.nodes[node].comments)
   if not input.eat(":") { return }
 

@@ -19,7 +19,7 @@ pub table Problem    | message: Str {
   repeated_key       | "the table already has a name for this"
   unknown_number     | "no table gives this number a name"
   stray_comma        | "this is in no tree or table, so a command is misspelled or a ';' is missing"
-  wrong_taxon_count  | "this list's size isn't NTAX (a name that has blanks needs single quotes)"
+  wrong_taxon_count  | "this list's size isn't NTAX (a name that has blanks needs quotes)"
 }
 
 // Lines and columns count from 1, and a column counts characters.
@@ -153,17 +153,28 @@ pub fn read_quoted(edit input: Scanner, quote: Str) -> Text? {
 
 pub data Word { text: Text, is_quoted: Bool, offset: Size }
 
-// An apostrophe isn't one of these, since in the middle of a word it can only mean itself.
+// A quote isn't one of these, since in the middle of a word it can only mean itself.
 pub const word_ends = ascii_set_where(byte => byte <= ' ' or "()[]:;,".has(byte))
 
-// Reads a word in single quotes, or else up to the next byte in `ends`. It may be empty.
-pub fn read_word(edit input: Scanner, ends: AsciiSet = word_ends) -> Word {
-  offset = input.offset()
-  if input.peek_byte() != '\'' {
-    return Word { text: input.eat_until_one_of(ends), is_quoted: false, offset }
-  }
+// Reads a label, a tree's name or an entry in a table, which may be in either kind of quotes.
+pub fn read_name(edit input: Scanner, ends: AsciiSet = word_ends) -> Word {
+  if input.peek_byte() == '"' { return read_quoted_word(edit input, "\"") }
+  read_word(edit input, ends)
+}
 
-  text = read_quoted(edit input, "'") else fail error_at(input.text, offset, :unclosed_quote)
+// Reads a word in single quotes, or else up to the next byte in `ends`. It may be empty. A double
+// quote only means itself here, so a stray one in a command that's skipped can't hide a tree.
+pub fn read_word(edit input: Scanner, ends: AsciiSet = word_ends) -> Word {
+  if input.peek_byte() == '\'' { return read_quoted_word(edit input, "'") }
+  offset = input.offset()
+  Word { text: input.eat_until_one_of(ends), is_quoted: false, offset }
+}
+
+fn read_quoted_word(edit input: Scanner, quote: Str) -> Word {
+  require not quote.is_empty()
+
+  offset = input.offset()
+  text = read_quoted(edit input, quote) else fail error_at(input.text, offset, :unclosed_quote)
   Word { text, is_quoted: true, offset }
 }
 

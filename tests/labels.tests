@@ -39,6 +39,14 @@ test "a score on a root with one child isn't a species" {
   expect names(read_one("((A,B))100;", :names)) == ["100", "", "A", "B"]
 }
 
+test "with scores, a number on a root with one child is a score among numbered species too" {
+  scored = read_one("((1:1,2:1,3:1)95:1)100;", :scores)
+  expect newick.write(scored, :outgroup(["1"])) == "(1:0.5,(2:1,3:1):0.5);"
+
+  named = read_one("((1:1,2:1,3:1):1)'4';", :scores)
+  expect newick.write(named, :outgroup(["1"])) == "(1:0.5,(2:1,3:1,4:1):0.5);"
+}
+
 test "one tree can have both names and scores" {
   tree = read_one("((A,B)95,(C,D)Apes)root;")
   expect names(tree) == ["root", "", "A", "B", "Apes", "C", "D"]

@@ -57,6 +57,25 @@ test "each label is read as the species or the score that it was" (seed: u32) {
   }
 }
 
+test "with scores, what the species are called never makes one of a score" (seed: u32) {
+  var rng = random.new(seed)
+  for _ in 0..10 {
+    var tree = scored_tree(edit rng)
+    for edit node in tree.nodes {
+      if node.name != "" and rng.below(4) != 0 { node.name = random_score(edit rng) }
+    }
+
+    // Only its quotes can show that the root is a species.
+    var labels = helpers.names(tree)
+    labels[tree.root] = samples.quoted(labels[tree.root], pick(edit rng, ["'", `"`]))
+    plain = "{spelled(tree, tree.root, tree.stem.support, labels)};"
+    for text in [plain, "#NEXUS begin trees; tree t = {plain}"] {
+      found = read_one(text, :scores)
+      expect (text, newick.write(found, :as_given)) == (text, newick.write(tree, :as_given))
+    }
+  }
+}
+
 // Returns several measures of one branch, joined by slashes or in ASTRAL's brackets.
 fn random_measures(edit rng: Rng) -> Text {
   var values = List<Text>()

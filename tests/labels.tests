@@ -47,6 +47,13 @@ test "with scores, a number on a root with one child is a score among numbered s
   expect newick.write(named, :outgroup(["1"])) == "(1:0.5,(2:1,3:1,4:1):0.5);"
 }
 
+test "a number on a root with one child is a species if a table has it and no leaf does" {
+  tables = each("begin taxa; taxlabels A B C; begin trees;", "begin trees; translate 1 A,2 B,3 C;")
+  (label, name, support) = each(("3", "C", ""), ("1", "", "1"), ("100", "", "100"))
+  tree = read_one("#NEXUS {tables} tree t = ((1,2)95){label};", each(:detect, :scores))
+  expect names(tree) == [name, "", "A", "B"] and tree.stem.support == support
+}
+
 test "one tree can have both names and scores" {
   tree = read_one("((A,B)95,(C,D)Apes)root;")
   expect names(tree) == ["root", "", "A", "B", "Apes", "C", "D"]

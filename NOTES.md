@@ -27,7 +27,7 @@ Reading:
 - In the rest of a NEXUS file, such as a block's name, NTAX or a command that's skipped, only single quotes enclose a word.
 - Species may have no name or the same name, and a node may have any number of children.
 - A length may be negative and have any number of digits. Its exponent is at most 999 either way, since lengths are written out in full.
-- A root with one child and a bare score as its label isn't a species, unless no leaf has that label, and a NEXUS table explains it or the leaves are such numbers too.
+- Under `detect` and `scores`, a root with one child and an unquoted score as its label isn't a species, unless no leaf has that label and a NEXUS table explains it. Under `detect` with no table, it's enough that the leaves are other such numbers, so the `100` of `((1,2)95)100;` is a species.
 - A species' label is always a name. Each inner label is judged alone, so a tree can have both names and scores.
 - If every inner node, even the root, has a different whole number, those are names when they run on from 0, from 1 or from the count of species. Failing that, the tree is refused if one is over 100, and the caller has to say which they are.
 - A score in a label wins over one in a comment. There the keys are tried in the order `support`, `posterior`, `prob`, `bootstrap`, `B`, `label`, and then a bare number. Only `support` can score a species or the root.

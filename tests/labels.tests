@@ -28,7 +28,8 @@ test "a species is never a score" {
   tree = read_one("((1,2)95,3/4)100;", each(:detect, :scores))
   expect names(tree) == ["", "", "1", "2", "3/4"]
   expect supports(tree) == ["100", "95", "", "", ""]
-  expect names(read_one("((1,2)95)3;", each(:detect, :scores))) == ["3", "", "1", "2"]
+  expect names(read_one("((1,2)95)3;")) == ["3", "", "1", "2"]
+  expect names(read_one("((1,2)95)100;")) == ["100", "", "1", "2"]
 }
 
 test "a score on a root with one child isn't a species" {
@@ -42,6 +43,7 @@ test "a score on a root with one child isn't a species" {
 test "with scores, a number on a root with one child is a score among numbered species too" {
   scored = read_one("((1:1,2:1,3:1)95:1)100;", :scores)
   expect newick.write(scored, :outgroup(["1"])) == "(1:0.5,(2:1,3:1):0.5);"
+  expect supports(read_one("((1,2)95)3;", :scores)) == ["3", "95", "", ""]
 
   named = read_one("((1:1,2:1,3:1):1)'4';", :scores)
   expect newick.write(named, :outgroup(["1"])) == "(1:0.5,(2:1,3:1,4:1):0.5);"

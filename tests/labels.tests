@@ -118,6 +118,12 @@ test "a score in a comment belongs to the branch" {
   expect tree.nodes[1].name == "" and tree.edges[0].branch.support == support
 }
 
+test "blanks don't hide a score in a comment" {
+  tree = read_one("((A:1,B:1):1[ 95 ],C:1,D:1);")
+  expect newick.write(tree, :outgroup(["A"])) == "(A:0.5,(B:1,(C:1,D:1)95:1):0.5);"
+  expect tree.edges[0].branch.comments == [" 95 "]
+}
+
 test "only the library's own key scores a species or the root" {
   expect supports(read_one("(A[&prob=1],B:1[7],C[&support=95])[0.5];")) == ["", "", "", "95"]
 }

@@ -16,6 +16,11 @@ fn random_score(edit rng: Rng) -> Text {
   pick(edit rng, ["{number}", "0.{number}", "9.{number}e-01", "{number}%", "{number}/NA/80"])
 }
 
+fn padded(text: Str, edit rng: Rng) -> Text {
+  blanks = ["", "", "", " ", "\t", "\n", "\r", " \r\n\t "]
+  "{pick(edit rng, blanks)}{text}{pick(edit rng, blanks)}"
+}
+
 fn random_fields(edit rng: Rng) -> List<Field> {
   count = rng.below(7)
   var fields = List<Field>()
@@ -54,18 +59,23 @@ fn in_style_of_beast(fields: [Field], edit rng: Rng) -> Text {
     if rng.below(3) == 0 { parts.push("note{equals}{decoy}") }
     if rng.below(6) == 0 { parts.push(pick(edit rng, [decoy, "{decoy}{equals}1"])) }
     if rng.below(8) == 0 { parts.push("flag") }
-    parts.push("{key}{equals}{quote}{field.value}{quote}")
+    value = padded("{quote}{field.value}{quote}", edit rng)
+    parts.push("{key}{equals}{value}")
   }
 
   "[&{parts.join(pick(edit rng, [",", ", "]))}]"
 }
 
-fn in_style_of_nhx(fields: [Field]) -> Text {
-  "[&&NHX:{fields.map(field => "{field.key}={field.value}").join(":")}]"
+fn in_style_of_nhx(fields: [Field], edit rng: Rng) -> Text {
+  "[&&NHX:{fields.map(field => "{field.key}={padded(field.value, edit rng)}").join(":")}]"
 }
 
 fn comment(fields: [Field], edit rng: Rng) -> Text {
-  if rng.below(3) == 0 { in_style_of_nhx(fields) } else { in_style_of_beast(fields, edit rng) }
+  if rng.below(3) == 0 {
+    in_style_of_nhx(fields, edit rng)
+  } else {
+    in_style_of_beast(fields, edit rng)
+  }
 }
 
 fn best_score(fields: [Field]) -> Text? {
@@ -82,13 +92,20 @@ test "the best score is found among any other fields" (seed: u32) {
 
     // A comment can come before the colon, after it, or after the length.
     cut = rng.between(0, fields.size)
-    var comments = [comment(fields[..cut], edit rng), comment(fields[cut..], edit rng), "[{bare}]"]
+    var comments = [
+      comment(fields[..cut], edit rng),
+      comment(fields[cut..], edit rng),
+      "[{padded(bare, edit rng)}]",
+    ]
     rng.shuffle(edit comments)
     ending = "{comments[0]}:{comments[1]}1{comments[2]}"
 
     stated = fields.first_where(field => field.key == "support")?.value else ""
     inner = if label != "" { label } else { best_score(fields) else bare }
-    text = "((A{ending},B){label}{ending},C){ending};"
-    expect (ending, supports(read_one(text))) == (ending, [stated, inner, stated, "", ""])
+    tree = read_one("((A{ending},B){label}{ending},C){ending};")
+    expect (ending, supports(tree)) == (ending, [stated, inner, stated, "", ""])
+
+    returned = tree.nodes[1].comments + tree.edges[0].branch.comments
+    expect returned.map(text => "[{text}]") == comments
   }
 }

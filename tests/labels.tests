@@ -102,6 +102,7 @@ test "a score in a comment belongs to the branch" {
     (`[&label=7, posterior = 0.5]`, "0.5"),
     (":1[&&NHX:S=Apes:B=87]", "87"),
     (":1[87]", "87"),
+    (":1[ ][ 8 7 ][ 87 trees ]", ""),
     ("95[&prob=0.5]", "95"),
     (`[&support="a ""b"" ]"]`, `a "b" ]`),
     (`[&label=Apes,height=2,size=5"]`, ""),

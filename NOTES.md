@@ -31,6 +31,7 @@ Reading:
 - A species' label is always a name. Each inner label is judged alone, so a tree can have both names and scores.
 - If every inner node, even the root, has a different whole number, those are names when they run on from 0, from 1 or from the count of species. Failing that, the tree is refused if one is over 100, and the caller has to say which they are.
 - A score in a label wins over one in a comment. There the keys are tried in the order `support`, `posterior`, `prob`, `bootstrap`, `B`, `label`, and then a bare number. Only `support` can score a species or the root.
+- Blanks, tabs and line ends around a comment's bare score aren't part of it, so `[ 95 ]` scores `95`. The comment itself is returned as it was written.
 - In a comment, what's inside a quoted value or a list in braces is never a field. A list that isn't closed runs to the end of its comment.
 - A quoted value that holds `=` or `]` has to be a whole key, value or item of a list. Otherwise it's refused, as one that has lost its closing quote.
 - A quoted label is a name if a `support` comment follows it. That's how a name such as `1/2` is written.

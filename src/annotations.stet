@@ -29,7 +29,12 @@ pub fn other_support(comments: [Text]) -> Text? {
     if found.first_where(field => field.key == key) is some(field) { return field.value }
   }
 
-  comments.first_where(comment => scores.is_score(comment))
+  for comment in comments {
+    bare = comment.trim_chars(tokens.blanks)
+    if scores.is_score(bare) { return bare }
+  }
+
+  none
 }
 
 data Field { key: Text, value: Text }

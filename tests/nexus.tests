@@ -112,6 +112,19 @@ test "a root can be named END, unless that looks like a lost semicolon" {
   }
 }
 
+test "a tree command with no tree doesn't make up a species" {
+  text = """
+    #NEXUS
+    begin trees;
+    tree t = [&U];
+    end;
+    """
+
+  expect standard(text) fails ReadError { line: 3, column: 14, .. }
+  expect standard("#NEXUS begin trees; tree t = ;") fails ReadError { column: 30, .. }
+  expect standard("#NEXUS begin trees; tree t = '';") == ["'';"]
+}
+
 test "a damaged file is refused where it goes wrong" {
   // The error is at the start of the second part.
   (before, after, problem) = each(

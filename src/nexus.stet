@@ -30,6 +30,7 @@ pub fn Reader.new() -> Reader { Reader {} }
 // the text, even inside a block, since a sampler that's still running hasn't closed its own.
 pub fn Reader.find_tree(edit self, edit input: Scanner, edit comments: List<Text>) -> Text? {
   claim input.rest.size <= old input.rest.size
+  claim if succeeds and result is not none { tokens.can_begin_tree(input) }
 
   loop {
     invariant input.rest.size <= old input.rest.size

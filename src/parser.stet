@@ -19,6 +19,8 @@ const no_label = Word { text: "", is_quoted: false, offset: 0 }
 
 // Reads up to and including the semicolon. Without one, the text may have been cut short.
 pub fn parse(edit input: Scanner) -> Parsed {
+  // With only blanks and comments before the semicolon, this would make up an unnamed species.
+  proved require tokens.can_begin_tree(input)
   claim if succeeds {
     result.is_numbered() and input.rest.size < old input.rest.size
   }

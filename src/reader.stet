@@ -36,6 +36,8 @@ pub fn Reader.next_tree(edit self) -> Tree? {
 
 // Reads up to the start of the next tree, and returns its name.
 fn Reader.find_tree(edit self, edit comments: List<Text>) -> Text? {
+  claim if succeeds and result is not none { tokens.can_begin_tree(@input) }
+
   if @nexus is none {
     tokens.skip_blanks(edit @input, edit comments)
     while @input.eat(";") or @input.eat(tokens.byte_order_mark) {

@@ -20,6 +20,7 @@ pub table Problem    | message: Str {
   unknown_number     | "no table gives this number a name"
   stray_comma        | "this is in no tree or table, so a command is misspelled or a ';' is missing"
   wrong_taxon_count  | "this list's size isn't NTAX (a name that has blanks needs quotes)"
+  missing_tree       | "expected a tree before this ';'"
 }
 
 // Lines and columns count from 1, and a column counts characters.
@@ -63,9 +64,19 @@ pub fn start(contents: [u8]) -> Scanner {
 pub const blanks = ascii_set(" \t\r\n")
 const comment_marks = ascii_set("[]\"")
 
+spec fn is_at_gap(input: Scanner) -> Bool {
+  input.peek_byte() is some(' ' | '\t' | '\r' | '\n' | '[')
+}
+
+// Returns whether the input is past any blanks and comments, and not at a semicolon.
+pub spec fn can_begin_tree(input: Scanner) -> Bool {
+  not is_at_gap(input) and input.peek_byte() != ';'
+}
+
 // Skips blanks and comments, and adds the comments to a list without their brackets.
 pub fn skip_blanks(edit input: Scanner, edit comments: List<Text>) {
   claim input.rest.size <= old input.rest.size
+  claim if succeeds { not is_at_gap(input) }
 
   input.skip_while(blanks)
   while input.peek_byte() == '[' {

@@ -156,6 +156,23 @@ test "a tree that has lost a parenthesis is refused" (seed: u32, opening: Openin
   }
 }
 
+test "blanks and comments alone never make a tree" (seed: u32, opening: Opening) {
+  gaps = random_tokens(seed).filter(token => token.kind is :blank | :comment)
+  for count in 0..=gaps.size {
+    before = opening.text + joined(gaps[..count])
+    if opening is :nexus {
+      expect_refusal(before, "; tree u = (A,B);", :missing_tree)
+    } else {
+      expect newick.read_all("{before};", :detect) == newick.read_all(opening.text, :detect)
+    }
+
+    for only_node in ["''", `""`, ":1"] {
+      expect newick.read_all("{before}{only_node};", :detect).last() is some(tree)
+        and names(tree) == [""]
+    }
+  }
+}
+
 test "a byte that isn't UTF-8 is refused where it is" (seed: u32, opening: Opening) {
   text = opening.text + joined(random_tokens(seed))
   var before = ""

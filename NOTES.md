@@ -36,6 +36,7 @@ Reading:
 - A quoted value that holds `=` or `]` has to be a whole key, value or item of a list. Otherwise it's refused, as one that has lost its closing quote.
 - A quoted label is a name if a `support` comment follows it. That's how a name such as `1/2` is written.
 - A NEXUS table names only species, and a TRANSLATE table covers only its own block. If there's a table or a TAXA block, a number that no table explains is refused. The last block needn't be closed.
+- A tree command with only blanks and comments between its `=` and its `;` is refused at that semicolon. `tree t = '';` is a tree of one node.
 - A list of taxa is refused if its size isn't its block's NTAX.
 - If a line of a NEXUS file begins a table or a tree before the last command has its semicolon, the file is refused. So is a root whose label is an unquoted END, unless that comes straight after its parenthesis.
 - A NEXUS command that the library doesn't know is skipped. But in a TREES block, one with an unquoted comma is refused, since it may be a table or a tree.

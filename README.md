@@ -74,7 +74,7 @@ NOTES.md has the finer rules. A tree of a million species takes about 4 seconds 
 | That the root is in the middle of the edge or beside the outgroup that you chose, that a group's name stays with its node, and that `write` returns a text whenever it should | The same model, and tests/rooting.tests |
 | That two orders of one tree still give the same text from a new root | tests/order.tests shuffles generated trees, and tries every node and edge, and each side of each edge as an outgroup. |
 | That the trees which are read are what the text says | tests/tables.tests generates NEXUS files, and tests/comments.tests generates score comments. tests/quotes.tests puts short names of awkward characters in both kinds of quotes, in every place that a name can be. tests/foreign.tests generates trees with a score on every inner node, and checks that none is taken for a name or a species. The other rules for telling names from scores have hand-picked cases. |
-| That damaged text is refused, with its line and column | tests/damage.tests cuts generated trees off at every character, and damages them at every token. It also drops characters from NEXUS commands and from comments. Damage that leaves valid text can't be noticed. |
+| That damaged text is refused, with its line and column | tests/damage.tests cuts generated trees off at every character, and damages them at every token. It also drops characters from NEXUS commands and from comments, and leaves out whole trees. Damage that leaves valid text can't be noticed. |
 | The C++ code, speed, and the stack that writing needs | test/hosts.sh runs the C++ tests, and then trees of a million species and files of many blocks, on a 256 KB stack and with a limit on CPU time. |
 
 The samples of other programs' output were written by hand or generated. None is a real file.

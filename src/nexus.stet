@@ -166,6 +166,7 @@ fn read_tree_name(edit input: Scanner, edit comments: List<Text>) -> Text {
   tokens.skip_blanks(edit input, edit comments)
   if not input.eat("=") { fail tokens.error_here(input, :expected_equals) }
   tokens.skip_blanks(edit input, edit comments)
+  if input.peek_byte() == ';' { fail tokens.error_here(input, :missing_tree) }
   name.text
 }
 

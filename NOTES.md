@@ -1,15 +1,7 @@
 # Notes
 
 ## Open questions
-- **Should comments be written?** They're returned, but apart from a score they aren't written. A pipeline that needs its NHX or BEAST annotations in the output would have to say which belong to nodes and which to branches.
-- **What if the old root's two branches have different scores,** as in a BEAST summary tree? They're one division, so choosing would lose a score. The old root stays, as a node with one child, and both are kept. Some programs refuse such nodes.
-- **Is a root with a name and only one child a species?** It's taken for one, as in Newick's own example of a tree rooted on a leaf, so it becomes a leaf under another root. So is the `100` of `((1,2)95)100;`, where the species are numbered too. If it names a group or is a score, clear its name before rerooting.
-- **Is `'95'`, in quotes, a name?** It's taken for one. If a program quotes its scores, read its files with `scores`.
-- **Does the lab have scores with other spellings?** `Apes/95`, `95|100`, `95/*` and a bare `nan` are taken for names, so they stay with their nodes under a new root. Read such files with `scores`.
-- **Is an underscore a blank?** The old standard says so, but today's inference tools keep it, and so does this library. `Homo_sapiens` and `'Homo sapiens'` are different names.
-- **Should a NEXUS block that the library doesn't know be refused?** It's skipped, as the standard asks, since programs keep their own scripts in such blocks. So if the name after `begin` is misspelled, its trees or its list of taxa go missing with no error.
-- **Should a DATA block number the species?** Only a TAXA block or a TRANSLATE table does. With neither, `(1,2)` has species named `1` and `2`, whatever the rows of the matrix are called.
-- **Should a TRANSLATE table name inner nodes?** It doesn't, since a score of 1 or 100 is likely to be in the table too. So an inner node's number is read as a score even if the table has it.
+- **Does a leaf "have" a root's number if it has that species by name?** Labels are compared as they're written. So after `translate 1 A, 2 B;`, the root of `((A,B)0.9)1;` is a second species `A`, even with `scores`. It's likelier to be a score of 1.
 
 ## Rules that must always hold
 1. **Distances.** Whichever root I choose, every two species are exactly as far apart as they were, to the last decimal digit.
@@ -25,23 +17,29 @@ Reading:
 - A tree needs its semicolon, and a name with a blank needs its quotes. Otherwise a cut-off file or a lost comma would go unnoticed.
 - A species, an inner label, a tree's name, or an entry in TAXLABELS or TRANSLATE means the same in double quotes as in single ones. A doubled quote inside stands for one, and a word that's never closed is refused at its opening quote. A quote later in a word means itself.
 - In the rest of a NEXUS file, such as a block's name, NTAX or a command that's skipped, only single quotes enclose a word.
+- An underscore isn't a blank, so `Homo_sapiens` and `'Homo sapiens'` are different names.
 - Species may have no name or the same name, and a node may have any number of children.
 - A length may be negative and have any number of digits. Its exponent is at most 999 either way, since lengths are written out in full.
+- A name on a root with one child is a species, and becomes a leaf under another root.
 - Under `detect` and `scores`, a root with one child and an unquoted score as its label isn't a species, unless no leaf has that label and a NEXUS table explains it. Under `detect` with no table, it's enough that the leaves are other such numbers, so the `100` of `((1,2)95)100;` is a species.
 - A species' label is always a name. Each inner label is judged alone, so a tree can have both names and scores.
+- `'95'`, `Apes/95`, `95|100`, `95/*` and a bare `nan` are names unless they're read with `scores`. On a root with one child, they're names even then.
 - If every inner node, even the root, has a different whole number, those are names when they run on from 0, from 1 or from the count of species. Failing that, the tree is refused if one is over 100, and the caller has to say which they are.
 - A score in a label wins over one in a comment. There the keys are tried in the order `support`, `posterior`, `prob`, `bootstrap`, `B`, `label`, and then a bare number. Only `support` can score a species or the root.
 - Blanks, tabs and line ends around a comment's bare score aren't part of it, so `[ 95 ]` scores `95`. The comment itself is returned as it was written.
 - In a comment, what's inside a quoted value or a list in braces is never a field. A list that isn't closed runs to the end of its comment.
 - A quoted value that holds `=` or `]` has to be a whole key, value or item of a list. Otherwise it's refused, as one that has lost its closing quote.
 - A quoted label is a name if a `support` comment follows it. That's how a name such as `1/2` is written.
-- A NEXUS table names only species, and a TRANSLATE table covers only its own block. If there's a table or a TAXA block, a number that no table explains is refused. The last block needn't be closed.
+- A NEXUS block that the library doesn't know is skipped, misspelled or not.
+- Only a TAXA block or a TRANSLATE table numbers the species, and a DATA block doesn't. With neither, `(1,2)` has species named `1` and `2`.
+- A NEXUS table names species and never inner nodes, and a TRANSLATE table covers only its own block. If there's a table or a TAXA block, a number that no table explains is refused. The last block needn't be closed.
 - A tree command with only blanks and comments between its `=` and its `;` is refused at that semicolon. `tree t = '';` is a tree of one node.
 - A list of taxa is refused if its size isn't its block's NTAX.
 - If a line of a NEXUS file begins a table or a tree before the last command has its semicolon, the file is refused. So is a root whose label is an unquoted END, unless that comes straight after its parenthesis.
 - A NEXUS command that the library doesn't know is skipped. But in a TREES block, one with an unquoted comma is refused, since it may be a table or a tree.
 
 Writing:
+- Comments other than scores aren't written.
 - Names are compared by their bytes, so `Z` comes before `a`. Repeated and missing names are ordered by the first difference in the subtrees.
 - A name that needs quotes gets single ones. A double quote only makes it need them as its first character.
 - Scores are written and compared as text, so `100` and `100.0` differ.

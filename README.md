@@ -56,6 +56,13 @@ Plain Newick. Children are ordered by the first name among their species, and le
 
 NOTES.md has the finer rules. A tree of a million species takes about 4 seconds and 1.7 GB to read, reroot and write.
 
+## Three limits that can change an answer with no error
+| Limit | What you can do |
+|-|-|
+| **A name on a root with one child is a species,** since that's how Newick writes a tree that's rooted on a leaf. So the `Apes` of `((A,B,C))Apes;` becomes a leaf under another root. By default, so does the `100` of `((1,2)95)100;`, where the species are numbered too. | If it isn't a species, call `tree.nodes[tree.root].name.clear()` before you write. Or pass `InnerLabels::scores`, which keeps an unquoted score there as a score, unless a NEXUS table explains it and no leaf has it. |
+| **Scores with other spellings are names,** such as `'95'` or `"95"` in quotes, `Apes/95`, `95\|100`, `95/*` and a bare `nan`. A name stays with its node, so under a new root it can label another division of the species. | Pass `InnerLabels::scores`, which reads inner labels as scores however they're spelled. On a root with one child, the limit above still applies. If the tree has real names too, move each score from its node's `name` to the `support` of the edge above it, before you write. |
+| **NEXUS blocks other than TAXA and TREES are skipped,** even misspelled ones. The trees after `begin tres;` go missing. Species that only a DATA block or a misspelled TAXA block lists keep their numbers as names. | Check that you got as many trees as you expected, with the species that you expected. If not, correct the block's name, or add a TAXA block or a TRANSLATE table. |
+
 ## What's proved, and what's tested
 **Proved of `write`,** for every tree and root, whenever it returns a text. The claims are in newick.stet and proved.stet, and src/divisions.stet, src/drawings.stet and src/shapes.stet define their terms.
 - **Distances.** In the tree that's printed, every two species are exactly as far apart as in yours. Their path lacks a length just if it did before.

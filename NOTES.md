@@ -44,6 +44,7 @@ Writing:
 - A name that needs quotes gets single ones. A double quote only makes it need them as its first character.
 - Scores are written and compared as text, so `100` and `100.0` differ.
 - The old root is removed if it has no name and two children, and nothing would be lost. Its two edges then count as one, when a root is put in the middle.
+- An old root between two different scores stays, with one child, so both scores are kept.
 - A missing length is unknown. It isn't joined with a known one, other than 0, and both its halves are missing.
 - The root's own length and score are only written from that root, which an outgroup may lead back to. Under another, an unnamed root with one child is dropped too, with all else that's above the first fork.
 - A species can't be chosen as the root node, unless it's the root already. Choose its edge, or name it as the outgroup.

@@ -1,15 +1,16 @@
 # Notes
 
 ## Open questions
-- **Does a leaf "have" a root's number if it has that species by name?** Labels are compared as they're written. So after `translate 1 A, 2 B;`, the root of `((A,B)0.9)1;` is a second species `A`, even with `scores`. It's likelier to be a score of 1.
+None.
 
 ## Rules that must always hold
 1. **Distances.** Whichever root I choose, every two species are exactly as far apart as they were, to the last decimal digit.
 2. **Scores.** A score divides the species into the same two groups after I change the root. It's never moved, lost or made up.
-3. **Order.** Two trees that differ only in the order of their children give me the same text.
+3. **Order.** Two trees that differ only in the order of their children give me the same text, by the same choice, or are both refused.
 4. **Species.** No species is lost, added or renamed, whatever characters its name has, and whichever quotes it's in.
 5. **Reading back.** What the library writes, it reads back as the same tree, with names still names and scores still scores, whatever quotes are in its names.
 6. **Bad input.** Damaged text is refused with its line and column, and no tree is too deep or too wide for my program's stack.
+7. **Midpoint.** Counting negative lengths as 0, the two species that are farthest apart are each exactly half that distance from a midpoint root, and no species is farther from it.
 
 ## Other rules
 Reading:
@@ -21,7 +22,8 @@ Reading:
 - Species may have no name or the same name, and a node may have any number of children.
 - A length may be negative and have any number of digits. Its exponent is at most 999 either way, since lengths are written out in full.
 - A name on a root with one child is a species, and becomes a leaf under another root.
-- Under `detect` and `scores`, a root with one child and an unquoted score as its label isn't a species, unless no leaf has that label and a NEXUS table explains it. Under `detect` with no table, it's enough that the leaves are other such numbers, so the `100` of `((1,2)95)100;` is a species.
+- Under `detect` and `scores`, a root with one child and an unquoted score as its label isn't a species, unless a NEXUS table explains it and no leaf has it. Under `detect` with no table, it's enough that the leaves are other such numbers, so the `100` of `((1,2)95)100;` is a species.
+- A leaf has a root's number if it's the species that the table gives for that number, whether it's labelled by name, by that number or by another that gives the same name.
 - A species' label is always a name. Each inner label is judged alone, so a tree can have both names and scores.
 - `'95'`, `Apes/95`, `95|100`, `95/*` and a bare `nan` are names unless they're read with `scores`. On a root with one child, they're names even then.
 - If every inner node, even the root, has a different whole number, those are names when they run on from 0, from 1 or from the count of species. Failing that, the tree is refused if one is over 100, and the caller has to say which they are.
@@ -46,7 +48,24 @@ Writing:
 - The old root is removed if it has no name and two children, and nothing would be lost. Its two edges then count as one, when a root is put in the middle.
 - An old root between two different scores stays, with one child, so both scores are kept.
 - A missing length is unknown. It isn't joined with a known one, other than 0, and both its halves are missing.
-- The root's own length and score are only written from that root, which an outgroup may lead back to. Under another, an unnamed root with one child is dropped too, with all else that's above the first fork.
+- The root's own length and score are only written from that root, which an outgroup or the midpoint may lead back to. Under another, an unnamed root with one child is dropped too, with all else that's above the first fork.
 - A species can't be chosen as the root node, unless it's the root already. Choose its edge, or name it as the outgroup.
 - An outgroup has to be exactly one side of a branch, and a repeated name stands for all that have it. The root goes in the middle of that branch, unless a node with just two edges is already on it.
 - A tree of one node has its name in quotes. A tree's own name isn't written.
+
+The midpoint:
+- It's found after the old root, and what's above the first fork, are removed wherever the rules above remove them. So `(A:-1,B:3);` has one branch of 2, and gives `(A:1,B:1);`.
+- A negative length counts as 0 in finding it, but is written as it was.
+- If it's inside a branch, that's cut there with no rounding, and both pieces have its score. If it's on an inner node, that node is the root.
+- Of several inner nodes that are joined there by branches that count as 0, the root is the fewest branches from the species whose name comes first. A missing name comes before any other. If several species have that name and lead to different nodes, the tree is refused.
+- It's refused if a branch between species has no length, or else if no two species are more than 0 apart, counting negative lengths as 0.
+
+A list of choices:
+- The first choice that fits is used. An empty list is refused, and if nothing fits, the error has each choice's reason in order.
+- A group ignores names that aren't species of the tree, such as an inner node's. It fits if some are left and they're an outgroup, and gives that outgroup's text.
+- The ignored names are those of the choice that was used, in the order they were given, and as often.
+- Edges that don't make a tree, and lengths that aren't decimals, are refused before any choice is tried, even if the list is empty.
+
+The small caller:
+- With `--try`, a tree that nothing fits gets an empty line, and the run goes on and ends with status 1. Damaged text stops it at once, and so does any refusal without `--try`.
+- Each `--try` needs a name, and only another `--try` or a last `--midpoint` can follow. Its other options are refused there, and any other word is a name.

@@ -77,9 +77,12 @@ fn Reader.species_flags(self, parsed: Parsed) -> List<Bool> {
 // numbered too and no leaf has that one. With `scores`, only a table can show that they are.
 fn Reader.names_a_species(self, root: Word, leaves: [Str]) -> Bool {
   if @inner_labels is :names or root.is_quoted or not scores.is_score(root.text) { return true }
-  if leaves.has(root.text) { return false }
-  if @nexus is some(tables) and tables.has_table() { return tables.look_up(root.text) is not none }
-  if @inner_labels is :scores { return false }
+  if @nexus is some(tables) and tables.has_table() {
+    species = tables.look_up(root.text) else return false
+    return not leaves.any(leaf => tables.look_up(leaf) == species)
+  }
+
+  if @inner_labels is :scores or leaves.has(root.text) { return false }
 
   is_whole = decimal.is_whole_number(root.text)
   leaves.any(leaf => scores.is_score(leaf) and decimal.is_whole_number(leaf) == is_whole)

@@ -57,6 +57,27 @@ test "each label is read as the species or the score that it was" (seed: u32) {
   }
 }
 
+test "a root's score that's also a leaf's number never adds a species" (seed: u32) {
+  var rng = random.new(seed)
+  var tree = scored_tree(edit rng)
+  tree.nodes[tree.root].name = ""
+
+  var entries = List<Text>(), labels = List<Text>()
+  for node, name in helpers.names(tree) {
+    if name != "" { entries.push("{node} {name}") }
+    labels.push(pick(edit rng, ["{node}", name]))
+  }
+
+  for leaf in 0..tree.nodes.size {
+    if not is_species(tree, leaf) { continue }
+    tree.stem.support = "{leaf}"
+    numbered = spelled(tree, tree.root, tree.stem.support, labels)
+    text = "#NEXUS begin trees; translate {entries.join(",")}; tree t = {numbered};"
+    found = read_one(text, :scores)
+    expect (text, newick.write(found, :as_given)) == (text, newick.write(tree, :as_given))
+  }
+}
+
 test "with scores, what the species are called never makes one of a score" (seed: u32) {
   var rng = random.new(seed)
   for _ in 0..10 {

@@ -56,6 +56,21 @@ test "a number on a root with one child is a species if a table has it and no le
   expect names(tree) == [name, "", "A", "B"] and tree.stem.support == support
 }
 
+test "a leaf has a root's number whether it's labelled by number or by name" {
+  tables = each("begin taxa; taxlabels A B; begin trees;", "begin trees; translate 1 A, 2 B;")
+  (a, b) = (each("A", "'A'", "1"), each("B", "2"))
+  text = "#NEXUS\n{tables}\ntree t = (({a}:1,{b}:1)0.9:1)1;\nend;"
+  tree = read_one(text, each(:detect, :scores))
+  expect tree.stem.support == "1" and newick.write(tree, :outgroup(["B"])) == "(A:1,B:1);"
+}
+
+test "it's a leaf's species, and not its label, that's compared with the root's" {
+  (entries, leaf, root) =
+    each(("1 2, 2 C", "2", "2"), ("1 C, 2 C", "2", ""), ("1 A, 2 C", "C", "A"))
+  tree = read_one("#NEXUS begin trees; translate {entries}; tree t = (({leaf},B))1;")
+  expect names(tree) == [root, "", "C", "B"]
+}
+
 test "one tree can have both names and scores" {
   tree = read_one("((A,B)95,(C,D)Apes)root;")
   expect names(tree) == ["root", "", "A", "B", "Apes", "C", "D"]

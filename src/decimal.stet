@@ -110,6 +110,34 @@ pub fn Exact.plus(self, other: Exact) -> Exact {
   Exact { units: @units_at(places).add(other.units_at(places)), places }
 }
 
+// Returns whether `rest` is exactly `whole` - `part`.
+pub spec fn is_difference(rest: Exact, whole: Exact, part: Exact) -> Bool {
+  rest.places >= whole.places
+    and rest.places >= part.places
+    and rest.units.value() == whole.scaled(rest.places) - part.scaled(rest.places)
+}
+
+pub proof fn difference_scales(rest: Exact, whole: Exact, part: Exact) {
+  require is_difference(rest, whole, part)
+
+  about is_difference(rest, whole, part)
+  claim every places: Size {
+    if places >= rest.places {
+      rest.scaled(places) == whole.scaled(places) - part.scaled(places)
+    }
+  } by {
+    more_places(whole, rest.places, places)
+    more_places(part, rest.places, places)
+  }
+}
+
+pub fn Exact.minus(self, other: Exact) -> Exact {
+  claim is_difference(result, self, other)
+
+  places = max(@places, other.places)
+  Exact { units: @units_at(places).sub(other.units_at(places)), places }
+}
+
 // Returns whether `part` is exactly half of `whole`.
 pub spec fn is_half(part: Exact, whole: Exact) -> Bool {
   part.places >= whole.places and 2 * part.units.value() == whole.scaled(part.places)

@@ -46,5 +46,6 @@ test "numbers agree with fixed-point arithmetic" (a: i32, b: i32) {
   total = number("{a}e-6").plus(number("{b}e-2"))
   expected = Millionths.units(Int(a) + Int(b) * 10_000)
   expect total.plain_text() == expected.text().without_trailing_zeros()
+  expect total.minus(number("{b}e-2")).plain_text() == number("{a}e-6").plain_text()
   expect total.half().plus(total.half()).plain_text() == total.plain_text()
 }

@@ -30,10 +30,28 @@ spec fn adds_up(whole: Exact?, left: Exact?, right: Exact?) -> Bool {
   }
 }
 
-// Puts a new node halfway along a link, and returns it. Both halves divide the species as the link
-// did, so both have its score.
+// Puts a new node halfway along a link, and returns it.
 pub fn split(edit graph: Graph, link: Size) -> Size {
   require link < graph.links.size
+
+  spec before = old graph.links
+
+  claim every half in [graph.links[link], graph.links[before.size]] {
+    match before[link].weight.length {
+      some(length) => half.weight.length is some(part) and decimal.is_half(part, length)
+      none => half.weight.length is none
+    }
+  }
+
+  offset = graph.links[link].weight.length.map(length => length.half())
+  cut(edit graph, link, offset)
+}
+
+// Puts a new node on a link, `offset` from its end `a`, and returns it. Both pieces divide the
+// species as the link did, so both have its score.
+pub fn cut(edit graph: Graph, link: Size, offset: Exact?) -> Size {
+  require link < graph.links.size
+  require (offset is none) == (graph.links[link].weight.length is none)
 
   spec before = old graph.links
   spec last = before.size
@@ -48,11 +66,11 @@ pub fn split(edit graph: Graph, link: Size) -> Size {
   }
 
   // **Distances.**
-  claim every half in [graph.links[link], graph.links[last]] {
-    match before[link].weight.length {
-      some(length) => half.weight.length is some(part) and decimal.is_half(part, length)
-      none => half.weight.length is none
-    }
+  claim identical(graph.links[link].weight.length, offset)
+  claim match (before[link].weight.length, offset, graph.links[last].weight.length) {
+    (some(length), some(part), some(rest)) => decimal.is_difference(rest, length, part)
+    (none, none, none) => true
+    else => false
   }
 
   // **Scores.** Each division has the scores that it had, whichever end the new node goes with.
@@ -71,14 +89,19 @@ pub fn split(edit graph: Graph, link: Size) -> Size {
 
   whole = graph.links[link]
   middle = graph.names.size
-  half = Weight {
-    length: whole.weight.length.map(length => length.half()),
-    support: whole.weight.support,
+  rest: Exact? = match (whole.weight.length, offset) {
+    (some(length), some(part)) => length.minus(part)
+    else => none
   }
 
   graph.names.push("")
-  graph.links[link] = Link { a: whole.a, b: middle, weight: half }
-  graph.links.push(Link { a: middle, b: whole.b, weight: half })
+  graph.links[link] = Link {
+    a: whole.a,
+    b: middle,
+    weight: Weight { ..whole.weight, length: offset },
+  }
+
+  graph.links.push(Link { a: middle, b: whole.b, weight: Weight { ..whole.weight, length: rest } })
   proof if (old graph).has_its_ends() {
     divisions.subdividing_keeps_leaves(Subdivision {
       fine: graph.links,

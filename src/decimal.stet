@@ -69,6 +69,7 @@ pub fn Exact.plain_text(self) -> Text {
 }
 
 pub fn Exact.is_zero(self) -> Bool { @units.is_zero() }
+pub fn Exact.is_negative(self) -> Bool { @units.negative }
 
 // The number times 10^`places`, which is a whole number if that's at least its own places. Claims
 // compare numbers by this.

@@ -2,12 +2,14 @@
 
 import ./divisions { fit_in, is_rerooting, keeps_leaves, keeps_species }
 import ./graph { Graph, Place, degree, leads_away_from }
+import ./midpoint
 import ./surgery
 import ./tree { Edge, Tree, WriteError }
 
-// Where to write a tree from: its own root, one of its inner nodes, the middle of an edge, or the
-// branch that divides the named species from the rest.
-pub type Root = as_given | node(Size) | edge(Size) | outgroup(List<Text>)
+// Where to write a tree from: its own root, one of its inner nodes, the middle of an edge, the
+// branch that divides the named species from the rest, or halfway along the longest path between
+// two species.
+pub type Root = as_given | node(Size) | edge(Size) | outgroup(List<Text>) | midpoint
 
 // Returns the chosen root's node. `graph` starts as the graph of `tree`.
 pub fn place(edit graph: Graph, tree: Tree, root: Root) -> Size {
@@ -34,6 +36,7 @@ pub fn place(edit graph: Graph, tree: Tree, root: Root) -> Size {
       on_edge(edit graph, tree.root, edge)
     }
     :outgroup(names) => beside_outgroup(edit graph, tree.root, names)
+    :midpoint => at_midpoint(edit graph, tree.root)
   }
 }
 
@@ -91,6 +94,19 @@ fn beside_outgroup(edit graph: Graph, old_root: Size, names: [Text]) -> Size {
   // A node that's already on the branch, such as an old root that had to stay, will do.
   above = graph.links[link].other_end(below.node)
   if graph.links_at(above).size == 2 { above } else { surgery.split(edit graph, link) }
+}
+
+fn at_midpoint(edit graph: Graph, old_root: Size) -> Size {
+  claim if succeeds and (old graph).is_tree(old_root) {
+    is_rerooting(old graph, old_root, graph, result)
+  }
+
+  top = trim_stem(edit graph, old_root)
+  _ = remove_old_root(edit graph, top)
+  match midpoint.find(graph) {
+    :node(node) => node
+    :on_link(link, offset) => surgery.cut(edit graph, link, offset)
+  }
 }
 
 // Returns the species that have one of the names, and the others.

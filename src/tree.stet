@@ -36,6 +36,9 @@ pub type WriteError =
   | outgroup_is_not_a_branch
   | root_is_a_species
   | root_is_above_all_species
+  | missing_length
+  | no_species_are_apart
+  | midpoint_is_ambiguous(Text)
 
 WriteError is Shown {
   fn text(self) -> Text {
@@ -48,6 +51,10 @@ WriteError is Shown {
       :outgroup_is_not_a_branch => "no branch divides the outgroup from the other species"
       :root_is_a_species => "that node is a species, so choose the edge that leads to it"
       :root_is_above_all_species => "that root would have all the species on one side"
+      :missing_length => "a length is missing, so the tree has no midpoint"
+      :no_species_are_apart => "no two species are more than 0 apart, so the tree has no midpoint"
+      :midpoint_is_ambiguous(name) =>
+        "several nodes are at the midpoint, and the species named '{name}' lead to different ones"
     }
   }
 }

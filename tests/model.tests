@@ -7,7 +7,7 @@ import ../newick
 import ../src/rooting { Root }
 import ../src/tree { Branch, Tree, WriteError }
 import ./helpers { read_one }
-import ./samples { children, is_species, random_tree, species_under }
+import ./samples { Lengths, children, is_species, random_tree, species_under }
 
 // This is enough for half of any generated length.
 const places = 1050
@@ -194,5 +194,131 @@ test "any species that a branch divides from the rest are an outgroup" (seed: u3
     } else {
       expect newick.write(tree, :outgroup(group)) fails WriteError.outgroup_is_not_a_branch
     }
+  }
+}
+
+// How far one node is from another, counting negative lengths as 0.
+data Reach { length: big.Integer, branches: Int }
+
+fn reaches_from(tree: Tree, start: Size) -> Map<Size, Reach> {
+  zero = big.Integer.from_int(0)
+  lengths = tree.edges.map(edge => scaled(edge.branch.length) else panic("a length is missing"))
+  var found = Map<Size, Reach>()
+  found[start] = Reach { length: zero, branches: 0 }
+  while found.size < tree.nodes.size {
+    for index, edge in tree.edges {
+      for (from, to) in [(edge.parent, edge.child), (edge.child, edge.parent)] {
+        if found.has(to) { continue }
+        near = found.get(from) else continue
+        counted = if lengths[index].negative { zero } else { lengths[index] }
+        found[to] = Reach { length: near.length.add(counted), branches: near.branches + 1 }
+      }
+    }
+  }
+
+  found
+}
+
+fn nodes_where(tree: Tree, is_wanted: fn(Size) -> Bool) -> List<Size> {
+  List<Size>.filled_by(tree.nodes.size, node => node).filter(is_wanted)
+}
+
+fn species_nodes(tree: Tree) -> List<Size> { nodes_where(tree, node => is_species(tree, node)) }
+
+fn greatest(numbers: [big.Integer]) -> big.Integer {
+  numbers.first_where(a => numbers.all(b => a.compare(b) >= 0)) else panic("there are none")
+}
+
+// Returns how far a node is from the species that's farthest from it.
+fn radius_at(tree: Tree, node: Size) -> big.Integer {
+  greatest(reaches_from(tree, node).filter((to, _) => is_species(tree, to)).map((_, r) => r.length))
+}
+
+fn diameter(tree: Tree) -> big.Integer {
+  greatest(species_nodes(tree).map(species => radius_at(tree, species)))
+}
+
+fn nodes_at_midpoint(tree: Tree) -> List<Size> {
+  longest = diameter(tree)
+  nodes_where(tree, node => {
+    not is_species(tree, node) and radius_at(tree, node).mul_int(2) == longest
+  })
+}
+
+// Returns the nodes at the midpoint that are fewest branches from a species with the first name.
+fn nodes_led_to(tree: Tree) -> Set<Size> {
+  first_name = species_under(tree, tree.root)[0]
+  candidates = nodes_at_midpoint(tree)
+  Set.of(
+    species_nodes(tree).filter(node => tree.nodes[node].name == first_name).filter_map(node => {
+      reaches = reaches_from(tree, node)
+      candidates.min_by(candidate => reaches.get(candidate)?.branches else panic("it's a tree"))
+    })
+  )
+}
+
+// Returns the tree without what any new root removes. Its root is a new node on a species' branch.
+fn without_old_root(tree: Tree) -> Tree {
+  edge = tree.edges.find_where(edge => is_species(tree, edge.child)) else panic("it has a leaf")
+  read_one(newick.write(tree, :edge(edge)))
+}
+
+test "the midpoint is halfway along the longest path, and keeps distances and scores" (
+  seed: u32,
+  lengths: Lengths,
+) {
+  var rng = random.new(seed)
+  var tree = random_tree(edit rng, 12)
+  samples.set_lengths(edit tree, lengths, edit rng)
+  if species_nodes(tree).size == 1 {
+    expect newick.write(tree, :midpoint) fails WriteError.no_species_are_apart
+    return
+  }
+
+  plain = without_old_root(tree)
+  if plain.edges.any(edge => edge.branch.length == "") {
+    expect newick.write(tree, :midpoint) fails WriteError.missing_length
+    return
+  }
+
+  longest = diameter(plain)
+  if longest.is_zero() {
+    expect newick.write(tree, :midpoint) fails WriteError.no_species_are_apart
+    return
+  }
+
+  // No species is more than half of that from the root, so the farthest two are both exactly half.
+  written = checked_rerooting(tree, :midpoint)
+  expect diameter(written) == longest and radius_at(written, 0).mul_int(2) == longest
+  expect nodes_led_to(written) == Set.of([0])
+
+  // A branch is only cut if no node is at the midpoint.
+  is_on_a_node = nodes_at_midpoint(plain).any(node => node != 0)
+  expect written.nodes.size == plain.nodes.size - Int(is_on_a_node)
+}
+
+test "species that share the first name have to lead to one node at the midpoint" (seed: u32) {
+  var rng = random.new(seed)
+  var tree = random_tree(edit rng, 14)
+  samples.set_lengths(edit tree, :few, edit rng)
+  text = newick.write(tree, :midpoint) catch :no_species_are_apart { return }
+  var distinct = read_one(text)
+
+  // This name comes before any that's generated.
+  renamed = Set.of(species_under(tree, tree.root).filter(_ => rng.below(2) == 0))
+  for edit node in tree.nodes {
+    if renamed.has(node.name) { node.name = "!" }
+  }
+
+  for edit node in distinct.nodes {
+    if renamed.has(node.name) { node.name = "!" }
+  }
+
+  if nodes_led_to(distinct).size > 1 {
+    expect newick.write(tree, :midpoint) fails WriteError(error)
+      and error == :midpoint_is_ambiguous("!")
+  } else {
+    written = read_one(newick.write(tree, :midpoint))
+    expect nodes_led_to(written) == Set.of([0]) and written.nodes.size == distinct.nodes.size
   }
 }

@@ -5,7 +5,7 @@ import ../newick
 import ../src/rooting { Root }
 import ../src/tree { Branch, Edge, Tree }
 import ./helpers { read_one }
-import ./samples { children, random_tree, species_under }
+import ./samples { Lengths, children, random_tree, species_under }
 
 fn shuffled_text(tree: Tree, node: Size, above: Branch, edit rng: Rng) -> Text {
   var parts = List<Text>()
@@ -100,6 +100,20 @@ test "the order of nodes and edges makes no difference" (seed: u32, likeness: Li
 
   for edge, new_edge in moved.edges {
     expect text_or_refusal(moved.tree, :edge(new_edge)) == text_or_refusal(tree, :edge(edge))
+  }
+}
+
+test "no order makes a difference to the midpoint, or to its refusal" (
+  seed: u32,
+  likeness: Likeness,
+  lengths: Lengths,
+) {
+  var rng = random.new(seed)
+  var tree = tree_with(likeness, edit rng)
+  samples.set_lengths(edit tree, lengths, edit rng)
+  shuffled = read_one("{shuffled_text(tree, tree.root, tree.stem, edit rng)};")
+  for other in [shuffled, samples.renumber(tree, edit rng).tree] {
+    expect text_or_refusal(other, :midpoint) == text_or_refusal(tree, :midpoint)
   }
 }
 

@@ -77,6 +77,20 @@ pub fn random_tree(edit rng: Rng, max_size: Int) -> Tree {
   renumber(tree, edit rng).tree
 }
 
+// `as_drawn` leaves some missing. With `few`, paths tie, and several nodes are often at the
+// midpoint.
+pub type Lengths = as_drawn | known | few
+
+pub fn set_lengths(edit tree: Tree, lengths: Lengths, edit rng: Rng) {
+  for edit edge in tree.edges {
+    if lengths is :few {
+      edge.branch.length = pick(edit rng, ["0", "0", "0.0", "-1", "1", "1", "1.0", "2"])
+    } else if lengths is :known and edge.branch.length == "" {
+      edge.branch.length = "1"
+    }
+  }
+}
+
 // The same tree, and the new number of each of its nodes and edges.
 pub data Renumbered { tree: Tree, nodes: List<Size>, edges: List<Size> }
 

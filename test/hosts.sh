@@ -6,7 +6,7 @@ stet build --lib c newick.stet -o dist/c
 make -s -j4 -f hosts/cpp/Makefile
 dist/tests
 
-# With a stack this small, any recursion over a tree would fail. The CPU time is over ten times what's
+# With a stack this small, any recursion over a tree would fail. The CPU time is several times what's
 # needed, and quadratic work would take far more.
 (ulimit -s 256 && ulimit -t 120 && dist/large 1000000)
 
@@ -31,4 +31,12 @@ expect "$tree" 0 "(A:0.1,B:0.2,(C:0.4,D:0.5):0.3)'95';" --names --node 1
 expect '(A:1)B;' 0 "$(printf 'edge\tparent\tchild\tname\tlength\tsupport\n0\t0\t1\tA\t1\t')" --edges
 expect "$tree" 1 'reroot: tree 1: no branch divides the outgroup from the other species' --outgroup A C
 expect '(A,B' 1 'reroot: tree 1: line 1, column 5: the text ends in the middle of a tree'
-expect "$tree" 2 'usage: reroot [--names | --scores] [--edges | --node N | --edge N | --outgroup NAME...]' --node -1
+
+expect '((A:1,B:2)90:1,C:3,D:8);' 0 '(((A:1,B:2)90:1,C:3):2.5,D:5.5);' --midpoint
+expect "(A:1,B,C:2); $tree" 1 'reroot: tree 1: a length is missing, so the tree has no midpoint' --midpoint
+expect '(A:0,B:0,C:0);' 1 'reroot: tree 1: no two species are more than 0 apart, so the tree has no midpoint' --midpoint
+
+usage='usage: reroot [--names | --scores]
+              [--edges | --node N | --edge N | --outgroup NAME... | --midpoint]'
+expect "$tree" 2 "$usage" --node -1
+expect "$tree" 2 "$usage" --midpoint A

@@ -1,5 +1,5 @@
 // Runs the shapes that would show up recursion or quadratic work, and prints how long each took.
-// Its argument is the number of species.
+// Its argument is the number of species, which has to be even.
 #include <chrono>
 #include <cstdlib>
 #include <iostream>
@@ -33,17 +33,45 @@ void expect_text(const char *title, const std::string &text, const newick::Root 
   std::exit(1);
 }
 
-// The root moves to the far end, so every branch turns round. Each has a score of its own.
-void ladder(int size) {
-  std::string text = repeated("(", size - 2) + species(0) + ":1";
+// Each inner branch has a score of its own. `end` is the length of the first and the last species.
+std::string ladder_text(int size, const std::string &end) {
+  std::string text = repeated("(", size - 2) + species(0) + ":" + end;
   for (int i = 1; i < size - 2; i++) text += "," + species(i) + ":1)" + std::to_string(i) + ":0.1";
-  text += "," + species(size - 2) + ":1," + species(size - 1) + ":1);";
+  return text + "," + species(size - 2) + ":1," + species(size - 1) + ":" + end + ");";
+}
 
+// The root moves to the far end, so every branch turns round.
+void ladder(int size) {
   std::string wanted = "(" + species(0) + ":0.5";
   for (int i = 1; i < size - 1; i++) wanted += ",(" + species(i) + ":1";
   wanted += "," + species(size - 1) + ":1";
   for (int i = size - 3; i >= 1; i--) wanted += ")" + std::to_string(i) + ":0.1";
-  expect_text("a ladder", text, newick::Root::outgroup({species(0)}), wanted + "):0.5);");
+  wanted += "):0.5);";
+  expect_text("a ladder", ladder_text(size, "1"), newick::Root::outgroup({species(0)}), wanted);
+}
+
+// With an even number of species, the midpoint halves the middle branch.
+void ladder_from_its_midpoint(const char *title, int size, const std::string &end) {
+  int middle = size / 2 - 1;
+  auto close = [&](int i) { return ")" + std::to_string(i) + (i == middle ? ":0.05" : ":0.1"); };
+  std::string wanted = repeated("(", middle + 1) + species(0) + ":" + end;
+  for (int i = 1; i <= middle; i++) wanted += "," + species(i) + ":1" + close(i);
+  for (int i = middle + 1; i < size - 1; i++) wanted += ",(" + species(i) + ":1";
+  wanted += "," + species(size - 1) + ":" + end;
+  for (int i = size - 3; i >= middle; i--) wanted += close(i);
+  expect_text(title, ladder_text(size, end), newick::Root::midpoint(), wanted + ");");
+}
+
+// Every inner node is at the midpoint, and the first species is at the bottom.
+void flat_ladder(int size) {
+  std::string text = repeated("(", size - 2) + species(0) + ":1";
+  for (int i = 1; i < size - 2; i++) text += "," + species(i) + ":1):0";
+  text += "," + species(size - 2) + ":1," + species(size - 1) + ":1);";
+
+  std::string wanted = "(" + species(0) + ":1," + species(1) + ":1";
+  for (int i = 2; i < size - 1; i++) wanted += ",(" + species(i) + ":1";
+  wanted += "," + species(size - 1) + ":1" + repeated("):0", size - 3) + ");";
+  expect_text("a flat ladder's midpoint", text, newick::Root::midpoint(), wanted);
 }
 
 void star_with_a_table(int size) {
@@ -113,12 +141,18 @@ void long_length(int size) {
 
 int main(int argc, char **argv) {
   int size = argc == 2 ? std::atoi(argv[1]) : 0;
-  if (size < 4) {
+  if (size < 4 || size % 2 != 0) {
     std::cerr << "usage: large SPECIES\n";
     return 2;
   }
 
   ladder(size);
+  ladder_from_its_midpoint("a ladder's midpoint", size, "1");
+
+  // Every total along the ladder has all of these digits.
+  std::string digits = repeated("7", size / 4);
+  ladder_from_its_midpoint("the same with long ends", size, digits + "." + digits);
+  flat_ladder(size);
   star_with_a_table(size);
   unnamed_twins(size);
   many_samples(size);

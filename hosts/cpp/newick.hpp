@@ -56,6 +56,7 @@ struct Root {
   static Root outgroup(std::vector<std::string> names) {
     return {newick_Root_outgroup, 0, std::move(names)};
   }
+  static Root midpoint() { return {newick_Root_midpoint}; }
 
   uint8_t kind = newick_Root_as_given;
   int64_t index = 0;

@@ -9,7 +9,8 @@
 namespace {
 
 const char *const usage =
-    "usage: reroot [--names | --scores] [--edges | --node N | --edge N | --outgroup NAME...]\n";
+    "usage: reroot [--names | --scores]\n"
+    "              [--edges | --node N | --edge N | --outgroup NAME... | --midpoint]\n";
 
 struct Options {
   newick::InnerLabels inner_labels = newick::InnerLabels::detect;
@@ -36,6 +37,8 @@ std::optional<Options> parse_options(std::vector<std::string> args) {
 
   if (args[0] == "--edges" && args.size() == 1) {
     options.lists_edges = true;
+  } else if (args[0] == "--midpoint" && args.size() == 1) {
+    options.root = newick::Root::midpoint();
   } else if (args[0] == "--outgroup" && args.size() > 1) {
     options.root = newick::Root::outgroup({args.begin() + 1, args.end()});
   } else if ((args[0] == "--node" || args[0] == "--edge") && args.size() == 2) {

@@ -56,6 +56,7 @@ void each_kind_of_root_arrives() {
   EXPECT(newick::write(tree, newick::Root::edge(1)) == "(A:0.5,(B:2,(C:4,D:5)90:3):0.5);");
   EXPECT(newick::write(tree, newick::Root::outgroup({"D", "C"})) ==
          "((A:1,B:2)90:1.5,(C:4,D:5)90:1.5);");
+  EXPECT(newick::write(tree, newick::Root::midpoint()) == "((A:1,B:2)90:3,C:4,D:5);");
 
   auto unknown = thrown_by<newick::WriteError>([&] {
     newick::write(tree, newick::Root::outgroup({"E"}));

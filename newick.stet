@@ -1,5 +1,6 @@
 // Reads and writes evolutionary trees in Newick notation.
 
+import ./src/choices { Choice, ChoiceError, Rooted, reason_for }
 import ./src/divisions
 import ./src/drawings
 import ./src/graph { Weight }
@@ -73,8 +74,54 @@ export fn write(tree: Tree, root: Root) -> Text fails WriteError {
   writer.write(unrooted, top, above)
 }
 
+// Writes the tree from the first of the choices that fits it. Fails with a WriteError only for what
+// `write` refuses from any root.
+export fn write_first_fit(tree: Tree, choices: [Choice]) -> Rooted fails WriteError | ChoiceError {
+  // The text is one that `write` returned for this tree, so all of its claims carry over.
+  claim if succeeds {
+    result.choice < choices.size
+      and choices[result.choice].attempt_on(tree).root is some(root)
+      and write(tree, root) returns text
+      and result.text == text
+  }
+
+  // No earlier choice fits.
+  claim if succeeds {
+    every choice in choices[..result.choice] { is_refused(tree, choice) }
+  }
+
+  // These are refused whatever the choices are.
+  _ = graph.of(tree)
+  _ = graph.weight_of(tree.stem)
+
+  var reasons = List<WriteError>()
+  for index, choice in choices {
+    attempt = choice.attempt_on(tree)
+    root = attempt.root else {
+      reasons.push(:none_of_the_group)
+      continue
+    }
+
+    text = write(tree, root) catch refusal {
+      reasons.push(reason_for(refusal))
+      continue
+    }
+
+    return Rooted { text, choice: index, ignored: attempt.ignored }
+  }
+
+  fail ChoiceError { reasons }
+}
+
+spec fn is_refused(tree: Tree, choice: Choice) -> Bool {
+  if choice.attempt_on(tree).root is some(root) { write(tree, root) fails } else { true }
+}
+
 // Returns a message for a person, which begins with the line and column.
 export fn describe_read_error(error: ReadError) -> Text { "{error}" }
 
 // Returns a message for a person.
 export fn describe_write_error(error: WriteError) -> Text { "{error}" }
+
+// Returns a message for a person, with each choice's reason. It counts them from 1.
+export fn describe_choice_error(error: ChoiceError) -> Text { "{error}" }

@@ -26,7 +26,7 @@ pub fn Tree.branch_above(self, node: Size) -> edit Branch {
   if node == 0 { @stem } else { @edges[node - 1].branch }
 }
 
-// Why a tree can't be written.
+// Why a tree can't be written. The last two are only reasons why a choice doesn't fit.
 pub type WriteError =
   | not_a_tree
   | bad_length(Text)
@@ -39,6 +39,8 @@ pub type WriteError =
   | missing_length
   | no_species_are_apart
   | midpoint_is_ambiguous(Text)
+  | none_of_the_group
+  | group_is_all_species
 
 WriteError is Shown {
   fn text(self) -> Text {
@@ -55,6 +57,8 @@ WriteError is Shown {
       :no_species_are_apart => "no two species are more than 0 apart, so the tree has no midpoint"
       :midpoint_is_ambiguous(name) =>
         "several nodes are at the midpoint, and the species named '{name}' lead to different ones"
+      :none_of_the_group => "the tree has none of the group"
+      :group_is_all_species => "the group is all of the species"
     }
   }
 }

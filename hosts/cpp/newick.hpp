@@ -63,6 +63,24 @@ struct Root {
   std::vector<std::string> names{};
 };
 
+// One entry in a list of roots to try. A group ignores names that aren't species of the tree.
+struct Choice {
+  static Choice group(std::vector<std::string> names) {
+    return {newick_Choice_group, std::move(names)};
+  }
+  static Choice midpoint() { return {newick_Choice_midpoint}; }
+
+  uint8_t kind;
+  std::vector<std::string> names{};
+};
+
+// `choice` is the position of the one that was used, and `ignored` has its ignored names in order.
+struct Rooted {
+  std::string text;
+  int64_t choice = 0;
+  std::vector<std::string> ignored;
+};
+
 // A plain Error means that a call was stopped: memory ran out, or an argument had a negative number
 // or a string that isn't UTF-8.
 struct Error : std::runtime_error {
@@ -82,6 +100,14 @@ struct WriteError : Error {
   WriteError(const std::string &message, uint8_t kind) : Error(message), kind(kind) {}
 
   uint8_t kind;  // Such as newick_WriteError_not_a_tree.
+};
+
+// No choice fits. `reasons` has one for each, in order, so it's empty if there were no choices.
+struct ChoiceError : Error {
+  ChoiceError(const std::string &message, std::vector<WriteError> reasons)
+      : Error(message), reasons(std::move(reasons)) {}
+
+  std::vector<WriteError> reasons;
 };
 
 namespace detail {
@@ -142,6 +168,56 @@ inline newick_Branch to_c(const Branch &branch) {
   return {to_c(branch.length), to_c(branch.support), {}};
 }
 
+inline std::vector<newick_Text> to_c(const std::vector<std::string> &texts) {
+  std::vector<newick_Text> list;
+  for (const std::string &text : texts) list.push_back(to_c(text));
+  return list;
+}
+
+class __attribute__((visibility("hidden"))) BorrowedTree {
+ public:
+  explicit BorrowedTree(const Tree &tree) {
+    nodes_.reserve(tree.nodes.size());
+    for (const Node &node : tree.nodes) nodes_.push_back({to_c(node.name), {}});
+
+    edges_.reserve(tree.edges.size());
+    for (const Edge &edge : tree.edges) {
+      edges_.push_back({edge.parent, edge.child, to_c(edge.branch)});
+    }
+
+    tree_.nodes = {nodes_.data(), nodes_.size(), 0};
+    tree_.edges = {edges_.data(), edges_.size(), 0};
+    tree_.root = tree.root;
+    tree_.stem = to_c(tree.stem);
+  }
+  BorrowedTree(const BorrowedTree &) = delete;
+  BorrowedTree &operator=(const BorrowedTree &) = delete;
+
+  const newick_Tree *get() const { return &tree_; }
+
+ private:
+  std::vector<newick_Node> nodes_;
+  std::vector<newick_Edge> edges_;
+  newick_Tree tree_{};
+};
+
+inline WriteError describe(Heap &heap, const newick_WriteError &error) {
+  newick_Text message;
+  heap.call(newick_try_describe_write_error, &error, &message);
+  return WriteError(from_c(message), error.kind);
+}
+
+inline ChoiceError describe(Heap &heap, const newick_ChoiceError &error) {
+  std::vector<WriteError> reasons;
+  for (size_t i = 0; i < error.reasons.size; i++) {
+    reasons.push_back(describe(heap, error.reasons.data[i]));
+  }
+
+  newick_Text message;
+  heap.call(newick_try_describe_choice_error, &error, &message);
+  return ChoiceError(from_c(message), std::move(reasons));
+}
+
 // An exception is held here until the library has returned, so that it never unwinds through it.
 struct Visitor {
   const std::function<bool(Tree)> &visit;
@@ -191,24 +267,8 @@ inline std::vector<Tree> read_all(std::string_view text,
 
 // Returns the tree's standard text from a root. Throws WriteError.
 inline std::string write(const Tree &tree, const Root &root = {}) {
-  std::vector<newick_Node> nodes;
-  nodes.reserve(tree.nodes.size());
-  for (const Node &node : tree.nodes) nodes.push_back({detail::to_c(node.name), {}});
-
-  std::vector<newick_Edge> edges;
-  edges.reserve(tree.edges.size());
-  for (const Edge &edge : tree.edges) {
-    edges.push_back({edge.parent, edge.child, detail::to_c(edge.branch)});
-  }
-
-  newick_Tree borrowed{};
-  borrowed.nodes = {nodes.data(), nodes.size(), 0};
-  borrowed.edges = {edges.data(), edges.size(), 0};
-  borrowed.root = tree.root;
-  borrowed.stem = detail::to_c(tree.stem);
-
-  std::vector<newick_Text> names;
-  for (const std::string &name : root.names) names.push_back(detail::to_c(name));
+  detail::BorrowedTree borrowed(tree);
+  std::vector<newick_Text> names = detail::to_c(root.names);
 
   newick_Root chosen{};
   chosen.kind = root.kind;
@@ -218,12 +278,35 @@ inline std::string write(const Tree &tree, const Root &root = {}) {
 
   detail::Heap heap;
   newick_TextOrWriteError result;
-  heap.call(newick_try_write, &borrowed, &chosen, &result);
+  heap.call(newick_try_write, borrowed.get(), &chosen, &result);
   if (result.kind == newick_TextOrWriteError_ok) return detail::from_c(result.ok);
+  throw detail::describe(heap, result.failed);
+}
 
-  newick_Text message;
-  heap.call(newick_try_describe_write_error, &result.failed, &message);
-  throw WriteError(detail::from_c(message), result.failed.kind);
+// Writes the tree from the first of the choices that fits it. Throws ChoiceError if none does, and
+// WriteError if the tree can't be written from any root.
+inline Rooted write_first_fit(const Tree &tree, const std::vector<Choice> &choices) {
+  detail::BorrowedTree borrowed(tree);
+  std::vector<std::vector<newick_Text>> groups(choices.size());
+  std::vector<newick_Choice> list(choices.size());
+  for (size_t i = 0; i < choices.size(); i++) {
+    groups[i] = detail::to_c(choices[i].names);
+    list[i].kind = choices[i].kind;
+    list[i].group = {groups[i].data(), groups[i].size(), 0};
+  }
+
+  detail::Heap heap;
+  newick_RootedOrChoiceErrorOrWriteError result;
+  heap.call(newick_try_write_first_fit, borrowed.get(),
+            newick_ChoiceSlice{list.data(), list.size()}, &result);
+  if (result.kind == newick_RootedOrChoiceErrorOrWriteError_ok) {
+    return {detail::from_c(result.ok.text), result.ok.choice, detail::from_c(result.ok.ignored)};
+  }
+
+  if (result.failed.kind == newick_ChoiceErrorOrWriteError_WriteError) {
+    throw detail::describe(heap, result.failed.WriteError);
+  }
+  throw detail::describe(heap, result.failed.ChoiceError);
 }
 
 }  // namespace newick

@@ -64,6 +64,29 @@ void each_kind_of_root_arrives() {
   EXPECT(unknown.what() == std::string("the tree has no species 'E'"));
 }
 
+void choices_and_their_reasons_arrive() {
+  const std::vector<newick::Choice> choices = {newick::Choice::group({"O1", "O2"}),
+                                               newick::Choice::group({"Z", "P", "Y"}),
+                                               newick::Choice::midpoint()};
+  newick::Rooted rooted = newick::write_first_fit(read_one("(A:1,B:1,P:2);"), choices);
+  EXPECT(rooted.text == "((A:1,B:1):1,P:1);" && rooted.choice == 1);
+  EXPECT(rooted.ignored == std::vector<std::string>({"Z", "Y"}));
+
+  auto unfit = thrown_by<newick::ChoiceError>([&] {
+    newick::write_first_fit(read_one("(O1,O2);"), choices);
+  });
+  EXPECT(unfit.reasons.size() == 3);
+  EXPECT(unfit.reasons[0].kind == newick_WriteError_group_is_all_species);
+  EXPECT(unfit.reasons[1].what() == std::string("the tree has none of the group"));
+  EXPECT(unfit.reasons[2].kind == newick_WriteError_missing_length);
+
+  auto empty = thrown_by<newick::ChoiceError>([] { newick::write_first_fit(read_one("A;"), {}); });
+  EXPECT(empty.reasons.empty() && empty.what() == std::string("the list of choices is empty"));
+
+  auto damaged = thrown_by<newick::WriteError>([&] { newick::write_first_fit({}, choices); });
+  EXPECT(damaged.kind == newick_WriteError_not_a_tree);
+}
+
 void errors_are_exceptions() {
   auto damaged = thrown_by<newick::ReadError>([] { read_one("(A,\nB\xe9);"); });
   EXPECT(damaged.problem == newick_Problem_not_utf8 && damaged.line == 2 && damaged.column == 2);
@@ -115,6 +138,7 @@ int main() {
   every_field_arrives();
   a_caller_can_build_a_tree();
   each_kind_of_root_arrives();
+  choices_and_their_reasons_arrive();
   errors_are_exceptions();
   a_visitor_can_write_stop_and_throw();
   threads_can_share_a_tree();

@@ -36,7 +36,40 @@ expect '((A:1,B:2)90:1,C:3,D:8);' 0 '(((A:1,B:2)90:1,C:3):2.5,D:5.5);' --midpoin
 expect "(A:1,B,C:2); $tree" 1 'reroot: tree 1: a length is missing, so the tree has no midpoint' --midpoint
 expect '(A:0,B:0,C:0);' 1 'reroot: tree 1: no two species are more than 0 apart, so the tree has no midpoint' --midpoint
 
+# Usage: expect_batch INPUT STATUS OUTPUT ERRORS ARGS...
+expect_batch() {
+  input=$1 wanted_status=$2 wanted=$3 wanted_errors=$4
+  shift 4
+  status=0
+  printf '%s' "$input" | dist/reroot "$@" >dist/output.txt 2>dist/errors.txt || status=$?
+  printf '%s\n' "$wanted" | diff - dist/output.txt
+  printf '%s\n' "$wanted_errors" | diff - dist/errors.txt
+  if [ "$status" != "$wanted_status" ]; then
+    echo "reroot $* of $input exited with $status"
+    exit 1
+  fi
+}
+
+expect_batch '((A:1,O1:1)60:1,P:2,O2:4);
+(O1,O2);
+(A:1,B:2,C:5);' 1 '(((A:1,O1:1)60:1,O2:4):1,P:1);
+
+((A:1,B:2):1.5,C:3.5);' 'reroot: tree 1: used choice 2
+reroot: tree 2: nothing fits: choice 1: the group is all of the species; choice 2: the tree has none of the group; choice 3: a length is missing, so the tree has no midpoint
+reroot: tree 3: used choice 3' --try O1 O2 --try P --midpoint
+
+expect_batch '((A:1,B:1)x:1,P:2,O2:4);' 0 '(((A:1,B:1)[&support="x"]:1,P:2):2,O2:2);' \
+  "reroot: tree 1: used choice 1, and ignored 'O1' 'O\n3'" --scores --try O1 O2 "$(printf 'O\n3')"
+
+expect_batch '(A,B,C); (A,B C); (A,B,C);' 1 '(A,(B,C));' "reroot: tree 1: used choice 1
+reroot: tree 2: line 1, column 15: expected ',' or ')' (a name that has blanks or punctuation needs quotes)" --try A
+
 usage='usage: reroot [--names | --scores]
-              [--edges | --node N | --edge N | --outgroup NAME... | --midpoint]'
+              [--edges | --node N | --edge N | --outgroup NAME... | --midpoint |
+               --try NAME... [--try NAME...]... [--midpoint]]'
 expect "$tree" 2 "$usage" --node -1
 expect "$tree" 2 "$usage" --midpoint A
+expect "$tree" 2 "$usage" --try
+expect "$tree" 2 "$usage" --try A --try --midpoint
+expect "$tree" 2 "$usage" --try A --midpoint --try B
+expect "$tree" 2 "$usage" --try A --scores

@@ -17,12 +17,13 @@ std::string repeated(const std::string &text, int count) {
 // These sort in the order of their numbers.
 std::string species(int number) { return "s" + std::to_string(100'000'000 + number); }
 
-void expect_text(const char *title, const std::string &text, const newick::Root &root,
-                 const std::string &wanted) {
+void expect_written(const char *title, const std::string &text,
+                    const std::function<std::string(const newick::Tree &)> &write,
+                    const std::string &wanted) {
   auto start = std::chrono::steady_clock::now();
   std::string written;
   newick::read_each(text, [&](newick::Tree tree) {
-    written += newick::write(tree, root);
+    written += write(tree);
     return true;
   });
 
@@ -31,6 +32,12 @@ void expect_text(const char *title, const std::string &text, const newick::Root 
   if (written == wanted) return;
   std::cerr << title << " was written wrongly\n";
   std::exit(1);
+}
+
+void expect_text(const char *title, const std::string &text, const newick::Root &root,
+                 const std::string &wanted) {
+  auto write = [&](const newick::Tree &tree) { return newick::write(tree, root); };
+  expect_written(title, text, write, wanted);
 }
 
 // Each inner branch has a score of its own. `end` is the length of the first and the last species.
@@ -71,7 +78,15 @@ void flat_ladder(int size) {
   std::string wanted = "(" + species(0) + ":1," + species(1) + ":1";
   for (int i = 2; i < size - 1; i++) wanted += ",(" + species(i) + ":1";
   wanted += "," + species(size - 1) + ":1" + repeated("):0", size - 3) + ");";
-  expect_text("a flat ladder's midpoint", text, newick::Root::midpoint(), wanted);
+
+  // This gets there after a long group that's absent, and one that's out of place.
+  std::vector<std::string> absent;
+  for (int i = 0; i < size / 4; i++) absent.push_back(species(size + i));
+  std::vector<newick::Choice> choices = {newick::Choice::group(absent),
+                                         newick::Choice::group({species(0), species(2)}),
+                                         newick::Choice::midpoint()};
+  auto write = [&](const newick::Tree &tree) { return newick::write_first_fit(tree, choices).text; };
+  expect_written("a flat ladder's last choice", text, write, wanted);
 }
 
 void star_with_a_table(int size) {

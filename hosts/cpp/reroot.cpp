@@ -1,4 +1,5 @@
 // A small caller, which reads trees from standard input and prints each in its standard form.
+#include <algorithm>
 #include <charconv>
 #include <iostream>
 #include <iterator>
@@ -10,11 +11,13 @@ namespace {
 
 const char *const usage =
     "usage: reroot [--names | --scores]\n"
-    "              [--edges | --node N | --edge N | --outgroup NAME... | --midpoint]\n";
+    "              [--edges | --node N | --edge N | --outgroup NAME... | --midpoint |\n"
+    "               --try NAME... [--try NAME...]... [--midpoint]]\n";
 
 struct Options {
   newick::InnerLabels inner_labels = newick::InnerLabels::detect;
   newick::Root root;
+  std::vector<newick::Choice> choices;  // If there are any, they're used in place of the root.
   bool lists_edges = false;
 };
 
@@ -24,6 +27,30 @@ std::optional<int64_t> parse_index(const std::string &text) {
   auto [stop, error] = std::from_chars(text.data(), end, index);
   if (error != std::errc() || stop != end) return std::nullopt;
   return index;
+}
+
+// Taken for a name, one of these would be ignored, and the batch would run without it.
+bool is_option(const std::string &arg) {
+  return arg == "--names" || arg == "--scores" || arg == "--edges" || arg == "--node" ||
+         arg == "--edge" || arg == "--outgroup" || arg == "--midpoint" || arg == "--try";
+}
+
+std::optional<std::vector<newick::Choice>> parse_choices(const std::vector<std::string> &args) {
+  std::vector<newick::Choice> choices;
+  auto next = args.begin();
+  while (next != args.end() && *next == "--try") {
+    auto first_name = next + 1;
+    next = std::find_if(first_name, args.end(), is_option);
+    if (next == first_name) return std::nullopt;
+    choices.push_back(newick::Choice::group({first_name, next}));
+  }
+
+  if (next != args.end() && *next == "--midpoint") {
+    choices.push_back(newick::Choice::midpoint());
+    next++;
+  }
+  if (next != args.end()) return std::nullopt;
+  return choices;
 }
 
 std::optional<Options> parse_options(std::vector<std::string> args) {
@@ -39,6 +66,10 @@ std::optional<Options> parse_options(std::vector<std::string> args) {
     options.lists_edges = true;
   } else if (args[0] == "--midpoint" && args.size() == 1) {
     options.root = newick::Root::midpoint();
+  } else if (args[0] == "--try") {
+    std::optional<std::vector<newick::Choice>> choices = parse_choices(args);
+    if (!choices) return std::nullopt;
+    options.choices = *choices;
   } else if (args[0] == "--outgroup" && args.size() > 1) {
     options.root = newick::Root::outgroup({args.begin() + 1, args.end()});
   } else if ((args[0] == "--node" || args[0] == "--edge") && args.size() == 2) {
@@ -61,6 +92,31 @@ void print_edges(const newick::Tree &tree) {
   }
 }
 
+// Writes one line to standard error, even if a name in the message has a line break.
+void report(int64_t tree_number, const std::string &message) {
+  std::string line = "reroot: tree " + std::to_string(tree_number) + ": ";
+  for (char c : message) line += c == '\n' ? "\\n" : c == '\r' ? "\\r" : std::string(1, c);
+  std::cerr << line + '\n';
+}
+
+// Returns false if no choice fits. The tree's line is then empty, so later trees keep their lines.
+bool print_first_fit(const newick::Tree &tree, int64_t tree_number,
+                     const std::vector<newick::Choice> &choices) {
+  try {
+    newick::Rooted rooted = newick::write_first_fit(tree, choices);
+    std::string message = "used choice " + std::to_string(rooted.choice + 1);
+    if (!rooted.ignored.empty()) message += ", and ignored";
+    for (const std::string &name : rooted.ignored) message += " '" + name + "'";
+    std::cout << rooted.text << '\n';
+    report(tree_number, message);
+    return true;
+  } catch (const newick::ChoiceError &error) {
+    std::cout << '\n';
+    report(tree_number, std::string("nothing fits: ") + error.what());
+    return false;
+  }
+}
+
 }  // namespace
 
 int main(int argc, char **argv) {
@@ -72,9 +128,12 @@ int main(int argc, char **argv) {
   }
 
   int64_t trees_done = 0;
+  bool all_fit = true;
   auto print = [&](newick::Tree tree) {
     if (options->lists_edges) {
       print_edges(tree);
+    } else if (!options->choices.empty()) {
+      if (!print_first_fit(tree, trees_done + 1, options->choices)) all_fit = false;
     } else {
       std::cout << newick::write(tree, options->root) << '\n';
     }
@@ -90,7 +149,7 @@ int main(int argc, char **argv) {
     return 1;
   }
 
-  if (std::cout.flush()) return 0;
+  if (std::cout.flush()) return all_fit ? 0 : 1;
   std::cerr << "reroot: couldn't write the output\n";
   return 1;
 }

@@ -83,11 +83,17 @@ export fn write_first_fit(tree: Tree, choices: [Choice]) -> Rooted fails WriteEr
       and choices[result.choice].attempt_on(tree).root is some(root)
       and write(tree, root) returns text
       and result.text == text
+      and result.ignored == choices[result.choice].attempt_on(tree).ignored
   }
 
   // No earlier choice fits.
   claim if succeeds {
     every choice in choices[..result.choice] { is_refused(tree, choice) }
+  }
+
+  // The list is only refused if no choice fits, and then there's a reason for each.
+  claim if fails ChoiceError(error) {
+    error.reasons.size == choices.size and every choice in choices { is_refused(tree, choice) }
   }
 
   // These are refused whatever the choices are.

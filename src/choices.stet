@@ -23,8 +23,29 @@ ChoiceError is Shown {
 // What a choice comes to for one tree. It has no root if the tree has none of its group.
 pub data Attempt { root: Root?, ignored: List<Text> = [] }
 
+// The species are the leaves, and a root that has a name and only one child.
+pub spec fn has_species(tree: Tree, name: Str) -> Bool {
+  any index, node in tree.nodes {
+    children = tree.edges.count(edge => edge.parent == index)
+    node.name == name and (children == 0 or (children == 1 and index == tree.root and name != ""))
+  }
+}
+
 // The tree's edges have to make a tree.
 pub fn Choice.attempt_on(self, tree: Tree) -> Attempt {
+  // A group keeps just the names that are species of the tree, and ignores just the others.
+  claim if self is :group(names) {
+    kept = names.filter(name => has_species(tree, name))
+    result.ignored == names.filter(name => not has_species(tree, name))
+      and if kept.size == 0 {
+        result.root is none
+      } else {
+        result.root is some(:outgroup(group)) and group == kept
+      }
+  }
+
+  claim if self is :midpoint { result.root is some(:midpoint) and result.ignored.size == 0 }
+
   :group(names) = self else return Attempt { root: Root.midpoint }
   species = species_among(tree, names)
   kept = names.filter(name => species.has(name))
@@ -34,10 +55,17 @@ pub fn Choice.attempt_on(self, tree: Tree) -> Attempt {
   }
 }
 
-// The species are the leaves, and a root that has a name and only one child.
 fn species_among(tree: Tree, names: [Text]) -> Set<Str> {
+  claim every name in names { result.has(name) == has_species(tree, name) }
+
   var child_counts = List.filled(tree.nodes.size, 0)
-  for edge in tree.edges { child_counts[edge.parent] += 1 }
+  for done, edge in tree.edges {
+    invariant every node in 0..child_counts.size {
+      child_counts[node] == tree.edges[..done].count(other => other.parent == node)
+    }
+
+    child_counts[edge.parent] += 1
+  }
 
   wanted = Set.of(names.map(name => name[..]))
   var found = Set<Str>()

@@ -2,7 +2,7 @@
 // negative length counts as 0.
 
 import ./decimal { Exact }
-import ./graph { Graph, Link, Place, degree, is_hung }
+import ./graph { Graph, Link, Place, degree, inner_place_has_two_links }
 import ./totals { Total }
 import ./tree { WriteError }
 
@@ -11,13 +11,15 @@ pub type Point = node(Size) | on_link(link: Size, offset: Exact)
 
 // The graph's leaves have to be just its species.
 pub fn find(graph: Graph) -> Point {
+  // A species never becomes the root. That the point is halfway is only tested.
   claim if succeeds and result is :node(node) { degree(graph.links, node) >= 2 }
 
   lengths = graph.links.map(link => counted_length(link))
   if lengths.all(length => length.is_zero()) { fail WriteError.no_species_are_apart }
 
   // The species that's farthest from any node is at one end of a longest path.
-  places = graph.hang_from(farthest_from(graph, lengths, graph.links[0].a))
+  end = farthest_from(graph, lengths, graph.links[0].a)
+  places = graph.hang_from(end)
   path = longest_path(places, lengths)
 
   var left = Total.of(path.length.exact().half())
@@ -31,7 +33,9 @@ pub fn find(graph: Graph) -> Point {
     }
 
     if lengths[link] == left and is_inner(place) {
-      return :node(nearest_to_first_species(graph, lengths, places, at))
+      nearest = nearest_to_first_species(graph, lengths, places, at)
+      proof inner_place_has_two_links(graph.links, end, places, nearest)
+      return :node(places[nearest].node)
     }
 
     leads_down = graph.links[link].b == place.node
@@ -88,15 +92,17 @@ fn longest_path(places: [Place], lengths: [Total]) -> Descent {
   Descent { steps, length: heights[0] }
 }
 
-// Of the inner nodes at the midpoint, returns the one that's fewest links from the species whose
-// name comes first. `highest` is the position of the one that the others hang from, by links of
-// length 0.
+// Of the inner nodes at the midpoint, returns the position of the one that's fewest links from the
+// species whose name comes first. The others all hang from `highest`, by links of length 0.
 fn nearest_to_first_species(
   graph: Graph,
   lengths: [Total],
   places: [Place],
   highest: Size,
 ) -> Size {
+  proved require highest < places.size and is_inner(places[highest])
+  claim if succeeds { result < places.size and is_inner(places[result]) }
+
   // For each place, this is the first of those nodes on its way to the midpoint.
   var nearest = List.filled(places.size, highest)
   for at in highest..places.size {
@@ -124,5 +130,5 @@ fn nearest_to_first_species(
     }
   }
 
-  places[nearest[first]].node
+  nearest[first]
 }

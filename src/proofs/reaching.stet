@@ -44,6 +44,21 @@ pub proof fn nodes_differ(links: [Link], root: Int, places: [Place], i: Int, j: 
   }
 }
 
+// A place below the top has the link above it, and another for its first child.
+pub proof fn inner_place_has_two_links(links: [Link], root: Int, places: [Place], at: Int) {
+  require is_hung(links, root, places), 0 <= at < places.size
+  require places[at].link is not none, places[at].children.count() > 0
+  claim degree(links, places[at].node) >= 2
+
+  place = places[at]
+  child = places[place.children.start]
+  prove is_child(links, places[parent_before(places, at, places.size)], place.node, place.link)
+  prove is_child(links, place, child.node, child.link)
+  later = max(place.link else 0, child.link else 0)
+  prove degree(links[..later], place.node) >= 1
+  prove degree(links[later..], place.node) >= 1
+}
+
 proof fn is_with_the_root(links: [Link], root: Int, places: [Place], group: Group, at: Int) {
   require is_hung(links, root, places), group.crossings(links) == 0, 0 <= at < places.size
   decreases at

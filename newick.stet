@@ -96,7 +96,10 @@ export fn write_first_fit(tree: Tree, choices: [Choice]) -> Rooted fails WriteEr
     error.reasons.size == choices.size and every choice in choices { is_refused(tree, choice) }
   }
 
-  // These are refused whatever the choices are.
+  // Edges that don't make a tree, and lengths that aren't decimals, are refused whatever the
+  // choices.
+  claim (fails WriteError) == (graph.of(tree) fails or graph.weight_of(tree.stem) fails)
+
   _ = graph.of(tree)
   _ = graph.weight_of(tree.stem)
 

@@ -1,7 +1,7 @@
 # Notes
 
 ## Open questions
-None.
+- **Should a batch refuse a tree whose text has a line break?** A quoted name or score may have one, and it's written as it is, since no species may be renamed. That tree then takes more than one line of the small caller's output, so line N is no longer tree N. The numbers on standard error stay right.
 
 ## Rules that must always hold
 1. **Distances.** Whichever root I choose, every two species are exactly as far apart as they were, to the last decimal digit.

@@ -13,7 +13,28 @@ That also builds a small caller, hosts/cpp/reroot.cpp, which reads trees from st
     $ echo '((B:0.2,A:0.1)95:0.3,C:0.4,D:0.5);' | dist/reroot --outgroup A
     (A:0.05,(B:0.2,(C:0.4,D:0.5)95:0.3):0.05);
 
-Its other options are `--node N` and `--edge N`, `--edges` to list those numbers, and before any of those, `--names` or `--scores`.
+Its other options are `--midpoint`, `--try` (below), `--node N` and `--edge N`, `--edges` to list those numbers, and before any of those, `--names` or `--scores`.
+
+## Root a batch
+Gene trees often lack an outgroup species, or have one out of place. Give each group to try in turn, and if you like the midpoint last. Each tree is written from the first choice that fits it, and a group ignores names that aren't species of that tree.
+
+    $ cat genes.nwk
+    ((A:1,O1:1)60:1,P:2,O2:4);
+    (O1,O2);
+    (A:1,B:2,C:5);
+    ((A:1,B:1)90:1,P:2,O2:4);
+    $ dist/reroot --try O1 O2 --try P --midpoint < genes.nwk 2> choices.log
+    (((A:1,O1:1)60:1,O2:4):1,P:1);
+
+    ((A:1,B:2):1.5,C:3.5);
+    (((A:1,B:1)90:1,P:2):2,O2:2);
+    $ cat choices.log
+    reroot: tree 1: used choice 2
+    reroot: tree 2: nothing fits: choice 1: the group is all of the species; choice 2: the tree has none of the group; choice 3: a length is missing, so the tree has no midpoint
+    reroot: tree 3: used choice 3
+    reroot: tree 4: used choice 1, and ignored 'O1'
+
+A tree that nothing fits gets an empty line, so line N is still tree N, unless a name or a score has a line break in it. The run goes on, and ends with status 1. Damaged text stops it at once.
 
 ## Call it
 ```cpp
@@ -42,9 +63,10 @@ int main() {
 |-|-|
 | `read_all(text, inner_labels)` | Returns each tree's nodes and edges. Lengths and scores are strings, exactly as they were written. |
 | `read_each(text, visit, inner_labels)` | The same, one tree at a time, for a long file of samples. |
-| `write(tree, root)` | Returns the standard text of a tree that you read, changed or built. The root is its own, `Root::node(n)`, the middle of `Root::edge(n)`, or `Root::outgroup(names)`. |
+| `write(tree, root)` | Returns the standard text of a tree that you read, changed or built. The root is its own, `Root::node(n)`, the middle of `Root::edge(n)`, `Root::outgroup(names)`, or `Root::midpoint()`, which is halfway along the longest path between two species. |
+| `write_first_fit(tree, choices)` | Tries each `Choice::group(names)` or `Choice::midpoint()` in turn. Returns the `text`, the `choice` that was used, counting from 0, and that choice's `ignored` names. |
 
-A `ReadError` has a line and a column. A `WriteError` says what's wrong with the tree or the root.
+A `ReadError` has a line and a column. A `WriteError` says what's wrong with the tree or the root. A `ChoiceError` means that no choice fits, and its `reasons` have a `WriteError` for each.
 
 ## What it reads
 - Plain Newick with any number of trees, or NEXUS with its TRANSLATE and TAXLABELS tables. Names can be in single or double quotes, and comments can be nested.
@@ -54,7 +76,7 @@ A `ReadError` has a line and a column. A `WriteError` says what's wrong with the
 ## What it writes
 Plain Newick. Children are ordered by the first name among their species, and lengths have no exponent or needless zeros. A score that can't be a label is written as `[&support=95]`. **Other comments are returned to you but not written,** since heights and rates stop being true under another root.
 
-NOTES.md has the finer rules. A tree of a million species takes about 4 seconds and 1.7 GB to read, reroot and write.
+NOTES.md has the finer rules. A tree of a million species takes about 4 seconds and 1.7 GB to read, reroot and write. From the midpoint it takes up to about half as long again, and 2 GB.
 
 ## Three limits that can change an answer with no error
 | Limit | What you can do |
@@ -64,12 +86,18 @@ NOTES.md has the finer rules. A tree of a million species takes about 4 seconds 
 | **NEXUS blocks other than TAXA and TREES are skipped,** even misspelled ones. The trees after `begin tres;` go missing. Species that only a DATA block or a misspelled TAXA block lists keep their numbers as names. | Check that you got as many trees as you expected, with the species that you expected. If not, correct the block's name, or add a TAXA block or a TRANSLATE table. |
 
 ## What's proved, and what's tested
-**Proved of `write`,** for every tree and root, whenever it returns a text. The claims are in newick.stet and proved.stet, and src/divisions.stet, src/drawings.stet and src/shapes.stet define their terms.
+**Proved of `write`,** for every tree and root, including the midpoint, whenever it returns a text. The claims are in newick.stet and proved.stet, and src/divisions.stet, src/drawings.stet and src/shapes.stet define their terms.
 - **Distances.** In the tree that's printed, every two species are exactly as far apart as in yours. Their path lacks a length just if it did before.
 - **Scores.** Its branches divide the species in the same ways, and each division has just the scores that it had.
 - **Species.** It has the same species under the same names, all in one piece.
 - **Order.** The text has that tree's nodes, nested as they are in the tree, with their children in the standard order. Two trees that differ only in the order of their children, or in their numbering, give the same text from their own roots.
 - Edges that don't make a tree are never written.
+
+**Proved of `write_first_fit`,** for every tree and list, unless the call is stopped. The claims are in newick.stet and src/choices.stet.
+- Its text is what `write` gives from the choice that it names, so all of the above holds for it too. No earlier choice fits.
+- A group's outgroup is just those of its names that are species of the tree. The others come back as ignored, in order.
+- It only throws `ChoiceError` if no choice fits, and then has as many reasons as choices. What each says is only tested.
+- It throws `WriteError` just if the check of the edges and lengths fails, whatever the choices are.
 
 **Proved of reading:** whatever the text, `read_all` in newick.stet comes to an end with trees or a `ReadError`. It can't panic and doesn't recurse, though it could run out of memory. The C++ calls run that same reader, but their own code for taking each tree is only tested. So is which texts are accepted.
 
@@ -79,10 +107,11 @@ NOTES.md has the finer rules. A tree of a million species takes about 4 seconds 
 |-|-|
 | Turning a length's digits into a number, and spelling each node's name, score and length so that they read back | tests/model.tests writes generated trees from every node, edge and outgroup, reads them back, and compares them with a plain model. They have odd names, any numbering, lengths of up to 90 digits and exponents of up to 999. |
 | That the root is in the middle of the edge or beside the outgroup that you chose, that a group's name stays with its node, and that `write` returns a text whenever it should | The same model, and tests/rooting.tests |
-| That two orders of one tree still give the same text from a new root | tests/order.tests shuffles generated trees, and tries every node and edge, and each side of each edge as an outgroup. |
+| That the midpoint is exactly halfway along the longest path, which of several nodes there is the root, and when it's refused | tests/model.tests measures every path of generated trees, many with ties, negative lengths and repeated names. tests/midpoint.tests has hand-picked cases, and src/totals.tests checks the sums. |
+| That two orders of one tree still give the same text from a new root, and the same choice or refusal | tests/order.tests shuffles generated trees, and tries every node and edge, each side of each edge as an outgroup, and the midpoint. tests/choices.tests does so with generated lists of choices. |
 | That the trees which are read are what the text says | tests/tables.tests generates NEXUS files, and tests/comments.tests generates score comments. tests/quotes.tests puts short names of awkward characters in both kinds of quotes, in every place that a name can be. tests/foreign.tests generates trees with a score on every inner node, and checks that none is taken for a name or a species. The other rules for telling names from scores have hand-picked cases. |
 | That damaged text is refused, with its line and column | tests/damage.tests cuts generated trees off at every character, and damages them at every token. It also drops characters from NEXUS commands and from comments, and leaves out whole trees. Damage that leaves valid text can't be noticed. |
-| The C++ code, speed, and the stack that writing needs | test/hosts.sh runs the C++ tests, and then trees of a million species and files of many blocks, on a 256 KB stack and with a limit on CPU time. |
+| The C++ code, speed, and the stack that writing needs | test/hosts.sh runs the C++ tests, and then trees of a million species and files of many blocks, on a 256 KB stack and with a limit on CPU time. It prints the midpoint's time beside the outgroup's, but doesn't compare them. |
 
 The samples of other programs' output were written by hand or generated. None is a real file.
 

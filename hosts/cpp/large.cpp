@@ -85,7 +85,9 @@ void flat_ladder(int size) {
   std::vector<newick::Choice> choices = {newick::Choice::group(absent),
                                          newick::Choice::group({species(0), species(2)}),
                                          newick::Choice::midpoint()};
-  auto write = [&](const newick::Tree &tree) { return newick::write_first_fit(tree, choices).text; };
+  auto write = [&](const newick::Tree &tree) {
+    return newick::write_first_fit(tree, choices).text;
+  };
   expect_written("a flat ladder's last choice", text, write, wanted);
 }
 

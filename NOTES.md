@@ -1,7 +1,7 @@
 # Notes
 
 ## Open questions
-- **Should a batch refuse a tree whose text has a line break?** A quoted name or score may have one, and it's written as it is, since no species may be renamed. That tree then takes more than one line of the small caller's output, so line N is no longer tree N. The numbers on standard error stay right.
+- **With score once, should a root between two different scores keep both?** The ticket has the second child written without a score, but rule 2 says that none is ever lost. So `((A,B)90,(C,D)80);` keeps both, and a count of its scores still has that division twice.
 
 ## Rules that must always hold
 1. **Distances.** Whichever root I choose, every two species are exactly as far apart as they were, to the last decimal digit.
@@ -11,6 +11,8 @@
 5. **Reading back.** What the library writes, it reads back as the same tree, with names still names and scores still scores, whatever quotes are in its names.
 6. **Bad input.** Damaged text is refused with its line and column, and no tree is too deep or too wide for my program's stack.
 7. **Midpoint.** Counting negative lengths as 0, the two species that are farthest apart are each exactly half that distance from a midpoint root, and no species is farther from it.
+8. **Score once.** It's off unless I ask for it. It never changes the root, the choice used, the order of the children, a name or a length.
+9. **Batches.** With `--try`, line N of the output is always tree N.
 
 ## Other rules
 Reading:
@@ -66,6 +68,13 @@ A list of choices:
 - The ignored names are those of the choice that was used, in the order they were given, and as often.
 - Edges that don't make a tree, and lengths that aren't decimals, are refused before any choice is tried, even if the list is empty.
 
+Score once:
+- If the written root has exactly two children, of any kind, their score goes on the first, and the second has none. That's so even if only the second had it, or the first is a species, so `(A,(B,C)95);` gives `(A[&support=95],(B,C));`.
+- Two different scores there both stay, even `100` and `100.0`. So does the root's own score.
+- The children are put in order before the score is touched. So where repeated names leave the order to the scores, a text that's read back and written again may have those two children the other way round.
+
 The small caller:
 - With `--try`, a tree that nothing fits gets an empty line, and the run goes on and ends with status 1. Damaged text stops it at once, and so does any refusal without `--try`.
+- With `--try`, a tree whose text would have a line feed or a carriage return gets an empty line too, and the run ends with status 1. Its one line on standard error says so, and names no choice. No later choice is tried. Without `--try`, and in the library, such a tree is written as it is.
+- `--score-once` comes after any `--names` or `--scores`, and before the root's options. It's a usage error with `--edges` or anywhere else, except after `--outgroup`, where every word is a name.
 - Each `--try` needs a name, and only another `--try` or a last `--midpoint` can follow. Its other options are refused there, and any other word is a name.

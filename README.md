@@ -34,7 +34,7 @@ Gene trees often lack an outgroup species, or have one out of place. Give each g
     reroot: tree 3: used choice 3
     reroot: tree 4: used choice 1, and ignored 'O1'
 
-A tree that nothing fits gets an empty line, so line N is still tree N, unless a name or a score has a line break in it. The run goes on, and ends with status 1. Damaged text stops it at once.
+A tree gets an empty line if nothing fits it, or if its text would have a line break in a name or a score. So line N is always tree N. The run goes on, and ends with status 1. Damaged text stops it at once.
 
 ## Call it
 ```cpp

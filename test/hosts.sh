@@ -64,6 +64,26 @@ expect_batch '((A:1,B:1)x:1,P:2,O2:4);' 0 '(((A:1,B:1)[&support="x"]:1,P:2):2,O2
 expect_batch '(A,B,C); (A,B C); (A,B,C);' 1 '(A,(B,C));' "reroot: tree 1: used choice 1
 reroot: tree 2: line 1, column 15: expected ',' or ')' (a name that has blanks or punctuation needs quotes)" --try A
 
+for line_break in '\n' '\r' '\r\n'; do
+  name=$(printf "'B${line_break}b'")
+  expect_batch "(A:1,B:2,C:5);
+(A:1,$name:2,C:5);
+(A:4,B:1,C:1);" 1 '(A:0.5,(B:2,C:5):0.5);
+
+(A:2,(B:1,C:1):2);' 'reroot: tree 1: used choice 1
+reroot: tree 2: its text has a line break
+reroot: tree 3: used choice 1' --try A
+
+  # The break is in a score, then in a comment, and then in a score that the new root drops.
+  expect_batch "(A,B,(C,D)$name); (A,B,C[$name]); (A,B,C)$name;" 1 '
+(A,(B,C));
+(A,(B,C));' "reroot: tree 1: its text has a line break
+reroot: tree 2: used choice 1, and ignored 'X'
+reroot: tree 3: used choice 1, and ignored 'X'" --scores --try A X
+
+  expect "(A,$name,C);" 0 "(A,($name,C));" --outgroup A
+done
+
 usage='usage: reroot [--names | --scores]
               [--edges | --node N | --edge N | --outgroup NAME... | --midpoint |
                --try NAME... [--try NAME...]... [--midpoint]]'

@@ -43,6 +43,10 @@ test "a root with one child is only a species of a group if it has a name" {
   expect rooted("((A,B,));", [:group([""])]).text == "(,(A,B));"
 }
 
+test "a name with a line break is written as it is" {
+  expect rooted("(A,'B\nb',C);", [:group(["A"])]).text == "(A,('B\nb',C));"
+}
+
 test "if nothing fits, the error has each choice's reason" {
   expect rooted("(O1,O2);", fallbacks) fails ChoiceError(error)
     and error.reasons == [:group_is_all_species, :none_of_the_group, :missing_length]

@@ -99,11 +99,23 @@ void report(int64_t tree_number, const std::string &message) {
   std::cerr << line + '\n';
 }
 
-// Returns false if no choice fits. The tree's line is then empty, so later trees keep their lines.
+// The tree gets an empty line, so that later trees keep their lines.
+void leave_out(int64_t tree_number, const std::string &reason) {
+  std::cout << '\n';
+  report(tree_number, reason);
+}
+
+// Prints exactly one line. Returns false if the tree had to be left out.
 bool print_first_fit(const newick::Tree &tree, int64_t tree_number,
                      const std::vector<newick::Choice> &choices) {
   try {
     newick::Rooted rooted = newick::write_first_fit(tree, choices);
+    if (rooted.text.find('\n') != std::string::npos ||
+        rooted.text.find('\r') != std::string::npos) {
+      leave_out(tree_number, "its text has a line break");
+      return false;
+    }
+
     std::string message = "used choice " + std::to_string(rooted.choice + 1);
     if (!rooted.ignored.empty()) message += ", and ignored";
     for (const std::string &name : rooted.ignored) message += " '" + name + "'";
@@ -111,8 +123,7 @@ bool print_first_fit(const newick::Tree &tree, int64_t tree_number,
     report(tree_number, message);
     return true;
   } catch (const newick::ChoiceError &error) {
-    std::cout << '\n';
-    report(tree_number, std::string("nothing fits: ") + error.what());
+    leave_out(tree_number, std::string("nothing fits: ") + error.what());
     return false;
   }
 }
@@ -128,12 +139,12 @@ int main(int argc, char **argv) {
   }
 
   int64_t trees_done = 0;
-  bool all_fit = true;
+  bool all_written = true;
   auto print = [&](newick::Tree tree) {
     if (options->lists_edges) {
       print_edges(tree);
     } else if (!options->choices.empty()) {
-      if (!print_first_fit(tree, trees_done + 1, options->choices)) all_fit = false;
+      if (!print_first_fit(tree, trees_done + 1, options->choices)) all_written = false;
     } else {
       std::cout << newick::write(tree, options->root) << '\n';
     }
@@ -149,7 +160,7 @@ int main(int argc, char **argv) {
     return 1;
   }
 
-  if (std::cout.flush()) return all_fit ? 0 : 1;
+  if (std::cout.flush()) return all_written ? 0 : 1;
   std::cerr << "reroot: couldn't write the output\n";
   return 1;
 }

@@ -9,7 +9,7 @@ import ./src/reader { Reader }
 import ./src/rooting { Root }
 import ./src/tokens { ReadError }
 import ./src/tree { Branch, Tree, WriteError }
-import ./src/writer
+import ./src/writer { RootScore }
 
 // Returns all the trees in a text, which is plain Newick or a NEXUS file.
 export fn read_all(text: [u8], inner_labels: InnerLabels) -> List<Tree> fails ReadError {
@@ -40,28 +40,28 @@ export fn read_each(text: [u8], inner_labels: InnerLabels, visit: fn(Tree) -> Bo
 
 // Returns the tree's standard text from a root. It ends with its semicolon.
 // Comments aren't written, since most of what they say stops being true under another root.
-export fn write(tree: Tree, root: Root) -> Text fails WriteError {
+export fn write(tree: Tree, root: Root, root_score: RootScore = :as_is) -> Text fails WriteError {
   // **Distances, scores and species.** From any root, the graph that's printed has the caller's
   // species, each two as far apart as they were, and each division with just its old scores.
   // - Reading a length's digits, and spelling a node's label and length, are only tested.
-  claim before writer.write(printed, top, _) {
+  claim before writer.write(printed, top, _, _) {
     graph.of(tree) returns given and divisions.is_rerooting(given, tree.root, printed, top)
   }
 
   // The stem is only written above the old root.
-  claim before writer.write(_, top, written) {
+  claim before writer.write(_, top, written, _) {
     graph.is_weight_of(written, if top == tree.root { tree.stem } else { Branch {} })
   }
 
   // **Order.** The text is that graph's, and is the same for any order of its children.
-  claim if succeeds {
-    any writer.write(printed, top, written) returned _ {
+  claim if succeeds and root_score is :as_is {
+    any writer.write(printed, top, written, _) returned _ {
       drawings.is_standard_text(result, printed, top, written)
     }
   }
 
   // From its own root, it's the tree just as it was given.
-  claim if succeeds and root is :as_given {
+  claim if succeeds and root is :as_given and root_score is :as_is {
     drawings.is_standard_text(result, graph.of(tree), tree.root, graph.weight_of(tree.stem))
   }
 
@@ -71,17 +71,18 @@ export fn write(tree: Tree, root: Root) -> Text fails WriteError {
 
   // The stem leads to the old root from outside the tree, so it says nothing about a new one.
   above = if top == tree.root { stem } else { Weight { length: none, support: "" } }
-  writer.write(unrooted, top, above)
+  writer.write(unrooted, top, above, root_score)
 }
 
 // Writes the tree from the first of the choices that fits it. Fails with a WriteError only for what
 // `write` refuses from any root.
-export fn write_first_fit(tree: Tree, choices: [Choice]) -> Rooted fails WriteError | ChoiceError {
+export fn write_first_fit(tree: Tree, choices: [Choice], root_score: RootScore = :as_is) -> Rooted
+    fails WriteError | ChoiceError {
   // The text is one that `write` returned for this tree, so all of its claims carry over.
   claim if succeeds {
     result.choice < choices.size
       and choices[result.choice].attempt_on(tree).root is some(root)
-      and write(tree, root) returns text
+      and write(tree, root, root_score) returns text
       and result.text == text
       and result.ignored == choices[result.choice].attempt_on(tree).ignored
   }
@@ -111,7 +112,7 @@ export fn write_first_fit(tree: Tree, choices: [Choice]) -> Rooted fails WriteEr
       continue
     }
 
-    text = write(tree, root) catch refusal {
+    text = write(tree, root, root_score) catch refusal {
       reasons.push(reason_for(refusal))
       continue
     }

@@ -134,6 +134,12 @@ pub fn weight_of(branch: Branch) -> Weight {
   Weight { length, support: branch.support }
 }
 
+// Returns the score of a branch that's made of these two, or none if they have different ones.
+pub fn Weight.support_shared_with(self, other: Weight) -> Str? {
+  if @support.is_empty() { return other.support }
+  if other.support.is_empty() or other.support == @support { @support } else { none }
+}
+
 pub fn Link.other_end(self, node: Size) -> Size {
   claim if @a == node or @b == node { (node, result) == (@a, @b) or (node, result) == (@b, @a) }
 

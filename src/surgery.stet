@@ -206,13 +206,7 @@ pub fn join(edit graph: Graph, middle: Size, first: Size, second: Size) -> Bool 
 }
 
 fn joined(left: Weight, right: Weight) -> Weight? {
-  if not left.support.is_empty()
-      and not right.support.is_empty()
-      and left.support != right.support {
-    return none
-  }
-
-  support = if left.support.is_empty() { right.support } else { left.support }
+  support = try left.support_shared_with(right)
   length: Exact? = match (left.length, right.length) {
     (some(a), some(b)) => a.plus(b)
     (some(known), none) | (none, some(known)) => if known.is_zero() { none } else { return none }

@@ -4,15 +4,22 @@ part proofs/hanging, proofs/sorting, proofs/printing
 
 import ./captions { Role }
 import ./drawings { Drawing }
-import ./graph { Graph, Place, Span, Weight, is_hung }
+import ./graph { Graph, Link, Place, Span, Weight, is_hung }
 import ./shapes { Shape, is_before, node_count, precedes, spelled }
 
-// `first_name` is the least of its leaves' names, and `children` are positions in the same list.
-data Subtree { caption: Text, first_name: Str, children: Span }
+// A root's two children are on one branch of the unrooted tree. With `once`, that branch's score is
+// only written on the first of them.
+pub type RootScore = as_is | once
+
+// `first_name` is the least of its leaves' names, `children` are positions in the same list, and
+// `link` is the one above it.
+data Subtree { caption: Text, first_name: Str, children: Span, link: Size? }
 
 // `stem` is written above the root.
-pub fn write(graph: Graph, root: Size, stem: Weight) -> Text {
-  claim if graph.has_no_loop() { drawings.is_standard_text(result, graph, root, stem) }
+pub fn write(graph: Graph, root: Size, stem: Weight, root_score: RootScore) -> Text {
+  claim if graph.has_no_loop() and root_score is :as_is {
+    drawings.is_standard_text(result, graph, root, stem)
+  }
 
   var subtrees = graph.hang_from(root).map(place => {
     name = graph.names[place.node]
@@ -21,14 +28,17 @@ pub fn write(graph: Graph, root: Size, stem: Weight) -> Text {
       none => captions.caption(name, stem, role_of(place))
     }
 
-    Subtree { caption, first_name: name, children: place.children }
+    Subtree { caption, first_name: name, children: place.children, link: place.link }
   })
 
   spec places = graph.hang_from(root)
   proof list_has_its_shape(subtrees, places, graph, stem, 0)
   sort_children(edit subtrees)
+
+  // Scores can decide the order, so this has to come after the sort.
+  if root_score is :once { score_once(edit subtrees, graph, root) }
   text = print(subtrees)
-  proof if graph.has_no_loop() {
+  proof if graph.has_no_loop() and root_score is :as_is {
     places_are_a_drawing(graph, root, places, 0)
     drawings.one_drawing_will_do(text, drawing_at(places, 0), graph, root, stem)
   }
@@ -44,6 +54,29 @@ table role(is_root: Bool, is_leaf: Bool) -> Role {
 }
 
 fn role_of(place: Place) -> Role { role(place.link is none, place.children.count() == 0) }
+
+// If the root has two children, this leaves their score on the first alone. Two different scores
+// both stay, since one would be lost.
+fn score_once(edit subtrees: [Subtree], graph: Graph, root: Size) {
+  if subtrees[0].children.count() != 2 { return }
+  (first, second) = (subtrees[1].link_in(graph), subtrees[2].link_in(graph))
+  support = first.weight.support_shared_with(second.weight) else return
+  subtrees[1].set_support(support, graph, root)
+  subtrees[2].set_support("", graph, root)
+}
+
+fn Subtree.link_in(self, graph: Graph) -> read Link {
+  from graph
+
+  graph.links[@link else panic("only the root has no link above it")]
+}
+
+fn Subtree.set_support(edit self, support: Str, graph: Graph, parent: Size) {
+  link = @link_in(graph)
+  name = graph.names[link.other_end(parent)]
+  weight = Weight { ..link.weight, support }
+  @caption = captions.caption(name, weight, role(false, @children.count() == 0))
+}
 
 // This goes from the leaves up, since subtrees can only be compared once they're in order inside.
 fn sort_children(edit subtrees: [Subtree]) {

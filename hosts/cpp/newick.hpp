@@ -49,6 +49,13 @@ enum class InnerLabels : newick_InnerLabels {
   scores = newick_InnerLabels_scores,
 };
 
+// With `once`, a root that has exactly two children has their score on the first alone. Two
+// different scores both stay.
+enum class RootScore : newick_RootScore {
+  as_is = newick_RootScore_as_is,
+  once = newick_RootScore_once,
+};
+
 // Where to write a tree from. The default is its own root.
 struct Root {
   static Root node(int64_t node) { return {newick_Root_node, node}; }
@@ -266,7 +273,8 @@ inline std::vector<Tree> read_all(std::string_view text,
 }
 
 // Returns the tree's standard text from a root. Throws WriteError.
-inline std::string write(const Tree &tree, const Root &root = {}) {
+inline std::string write(const Tree &tree, const Root &root = {},
+                         RootScore root_score = RootScore::as_is) {
   detail::BorrowedTree borrowed(tree);
   std::vector<newick_Text> names = detail::to_c(root.names);
 
@@ -278,14 +286,16 @@ inline std::string write(const Tree &tree, const Root &root = {}) {
 
   detail::Heap heap;
   newick_TextOrWriteError result;
-  heap.call(newick_try_write, borrowed.get(), &chosen, &result);
+  heap.call(newick_try_write, borrowed.get(), &chosen, static_cast<newick_RootScore>(root_score),
+            &result);
   if (result.kind == newick_TextOrWriteError_ok) return detail::from_c(result.ok);
   throw detail::describe(heap, result.failed);
 }
 
 // Writes the tree from the first of the choices that fits it. Throws ChoiceError if none does, and
 // WriteError if the tree can't be written from any root.
-inline Rooted write_first_fit(const Tree &tree, const std::vector<Choice> &choices) {
+inline Rooted write_first_fit(const Tree &tree, const std::vector<Choice> &choices,
+                              RootScore root_score = RootScore::as_is) {
   detail::BorrowedTree borrowed(tree);
   std::vector<std::vector<newick_Text>> groups(choices.size());
   std::vector<newick_Choice> list(choices.size());
@@ -298,7 +308,8 @@ inline Rooted write_first_fit(const Tree &tree, const std::vector<Choice> &choic
   detail::Heap heap;
   newick_RootedOrChoiceErrorOrWriteError result;
   heap.call(newick_try_write_first_fit, borrowed.get(),
-            newick_ChoiceSlice{list.data(), list.size()}, &result);
+            newick_ChoiceSlice{list.data(), list.size()}, static_cast<newick_RootScore>(root_score),
+            &result);
   if (result.kind == newick_RootedOrChoiceErrorOrWriteError_ok) {
     return {detail::from_c(result.ok.text), result.ok.choice, detail::from_c(result.ok.ignored)};
   }

@@ -87,6 +87,17 @@ void choices_and_their_reasons_arrive() {
   EXPECT(damaged.kind == newick_WriteError_not_a_tree);
 }
 
+void the_score_is_only_written_once_on_request() {
+  newick::Tree tree = read_one("((A:1,B:1)90:4,C:1,D:1);");
+  const std::string twice = "((A:1,B:1)90:2,(C:1,D:1)90:2);", once = "((A:1,B:1)90:2,(C:1,D:1):2);";
+  EXPECT(newick::write(tree, newick::Root::midpoint()) == twice);
+  EXPECT(newick::write(tree, newick::Root::midpoint(), newick::RootScore::once) == once);
+
+  const std::vector<newick::Choice> choices = {newick::Choice::midpoint()};
+  EXPECT(newick::write_first_fit(tree, choices).text == twice);
+  EXPECT(newick::write_first_fit(tree, choices, newick::RootScore::once).text == once);
+}
+
 void errors_are_exceptions() {
   auto damaged = thrown_by<newick::ReadError>([] { read_one("(A,\nB\xe9);"); });
   EXPECT(damaged.problem == newick_Problem_not_utf8 && damaged.line == 2 && damaged.column == 2);
@@ -139,6 +150,7 @@ int main() {
   a_caller_can_build_a_tree();
   each_kind_of_root_arrives();
   choices_and_their_reasons_arrive();
+  the_score_is_only_written_once_on_request();
   errors_are_exceptions();
   a_visitor_can_write_stop_and_throw();
   threads_can_share_a_tree();

@@ -3,6 +3,7 @@ import ../newick
 import ../src/choices { Choice, ChoiceError, Rooted }
 import ../src/rooting { Root }
 import ../src/tree { Tree, WriteError }
+import ../src/writer { RootScore }
 import ./helpers { names, read_one }
 import ./samples { Lengths, random_tree, species_under }
 
@@ -81,7 +82,7 @@ test "a damaged tree is refused whatever the choices are" {
 }
 
 // Follows the rule word for word, with a plain outgroup of the names that are left.
-fn expected_from(tree: Tree, choices: [Choice]) -> Rooted? {
+fn expected_from(tree: Tree, choices: [Choice], root_score: RootScore) -> Rooted? {
   species = species_under(tree, tree.root)
   for index, choice in choices {
     (root, ignored) = match choice {
@@ -92,7 +93,7 @@ fn expected_from(tree: Tree, choices: [Choice]) -> Rooted? {
       )
     }
 
-    text = newick.write(tree, root) catch _ { continue }
+    text = newick.write(tree, root, root_score) catch _ { continue }
     return Rooted { text, choice: index, ignored }
   }
 
@@ -115,13 +116,14 @@ test "any list gives the first root that's accepted, in any order of children" (
   }
 
   moved = samples.renumber(tree, edit rng).tree
-  if expected_from(tree, choices) is some(expected) {
-    expect newick.write_first_fit(tree, choices) == expected
-    expect newick.write_first_fit(moved, choices) == expected
+  root_score = each(RootScore.all)
+  if expected_from(tree, choices, root_score) is some(expected) {
+    expect newick.write_first_fit(tree, choices, root_score) == expected
+    expect newick.write_first_fit(moved, choices, root_score) == expected
   } else {
-    expect newick.write_first_fit(tree, choices) fails ChoiceError(error)
+    expect newick.write_first_fit(tree, choices, root_score) fails ChoiceError(error)
       and error.reasons.size == choices.size
-      and newick.write_first_fit(moved, choices) fails ChoiceError(again)
+      and newick.write_first_fit(moved, choices, root_score) fails ChoiceError(again)
       and again == error
   }
 }

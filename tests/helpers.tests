@@ -14,3 +14,21 @@ pub fn names(tree: Tree) -> List<Text> { tree.nodes.map(node => node.name) }
 pub fn supports(tree: Tree) -> List<Text> {
   [tree.stem.support] + tree.edges.map(edge => edge.branch.support)
 }
+
+// A plain model of score once. `as_is` was read from the text that's written without the option.
+// Nodes are numbered in the order of their text, so this compares the order of children too.
+pub fn expect_score_once(once: Tree, as_is: Tree) {
+  var expected = supports(as_is)
+  if as_is.edges.filter(edge => edge.parent == 0) is [first, second] {
+    scores = Set.of([first.branch.support, second.branch.support].filter(score => score != ""))
+    if scores.keys() is [score] {
+      expected[first.child] = score
+      expected[second.child] = ""
+    }
+  }
+
+  expect supports(once) == expected
+  expect names(once) == names(as_is) and once.stem.length == as_is.stem.length
+  expect once.edges.map(edge => (edge.parent, edge.branch.length))
+    == as_is.edges.map(edge => (edge.parent, edge.branch.length))
+}

@@ -6,7 +6,7 @@ import random
 import ../newick
 import ../src/rooting { Root }
 import ../src/tree { Branch, Tree, WriteError }
-import ./helpers { read_one }
+import ./helpers { expect_score_once, read_one }
 import ./samples { Lengths, children, is_species, random_tree, species_under }
 
 // This is enough for half of any generated length.
@@ -94,6 +94,10 @@ fn checked_rerooting(tree: Tree, root: Root) -> Tree {
   expect scored_divisions(written) == scored_divisions(tree)
   expect Set.of(divisions(written).map(d => d.side)) == Set.of(divisions(tree).map(d => d.side))
   expect newick.write(written, :as_given) == text
+
+  once = read_one(newick.write(tree, root, :once))
+  expect_score_once(once, written)
+  expect scored_divisions(once) == scored_divisions(tree)
 
   // An outgroup can lead back to the old root, which is the only one that has the stem.
   expect written.stem == Branch {} or text == newick.write(tree, :as_given)

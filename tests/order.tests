@@ -4,7 +4,8 @@ import random { Rng }
 import ../newick
 import ../src/rooting { Root }
 import ../src/tree { Branch, Edge, Tree }
-import ./helpers { read_one }
+import ../src/writer { RootScore }
+import ./helpers { expect_score_once, read_one }
 import ./samples { Lengths, children, random_tree, species_under }
 
 fn shuffled_text(tree: Tree, node: Size, above: Branch, edit rng: Rng) -> Text {
@@ -21,8 +22,9 @@ fn shuffled_text(tree: Tree, node: Size, above: Branch, edit rng: Rng) -> Text {
   "{group}'{name}'[&support=\"{support}\"]{length}"
 }
 
-fn text_or_refusal(tree: Tree, root: Root) -> Text {
-  newick.write(tree, root) catch e { "{e}" }
+// The text is given both without score once and with it.
+fn text_or_refusal(tree: Tree, root: Root) -> List<Text> {
+  RootScore.all.map(root_score => newick.write(tree, root, root_score) catch e { "{e}" })
 }
 
 // With names repeated and little else to go by, subtrees only differ far down.
@@ -82,6 +84,7 @@ test "the order of children in a text makes no difference" (seed: u32, likeness:
   tree = tree_with(likeness, edit rng)
   shuffled = read_one("{shuffled_text(tree, tree.root, tree.stem, edit rng)};")
   expect newick.write(shuffled, :as_given) == newick.write(tree, :as_given)
+  expect newick.write(shuffled, :as_given, :once) == newick.write(tree, :as_given, :once)
 
   for group in outgroups(tree) {
     expect text_or_refusal(shuffled, :outgroup(group.reversed()))
@@ -130,6 +133,7 @@ test "children are in the order of their first species" (seed: u32, likeness: Li
     }
 
     written = read_one(text)
+    expect_score_once(read_one(newick.write(tree, root, :once)), written)
     for node in 0..written.nodes.size {
       expect children(written, node).map(edge => species_under(written, edge.child)[0]).is_sorted()
     }

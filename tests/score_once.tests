@@ -1,7 +1,7 @@
 import ../newick
 import ../src/choices { Rooted }
 import ../src/rooting { Root }
-import ./helpers { read_one }
+import ./helpers { expect_score_once, read_one }
 
 fn once(text: Str, root: Root = :as_given) -> Text { newick.write(read_one(text), root, :once) }
 
@@ -49,6 +49,21 @@ test "a name that looks like a score is still a name without its score" {
 test "children keep their order, even where scores decide it" {
   expect once(each("((A,B)90,(A,C)90);", "((A,C)90,(A,B)90);")) == "((A,B)90,(A,C));"
   expect once(each("((A,B)90,(A,C));", "((A,C),(A,B)90);")) == "((A,C)90,(A,B));"
+}
+
+// These share their first name, and a species named 9 is spelled like a score of 9.
+fn any_alike_child() -> Text {
+  subtree = each("9", "(9,B)", "(9,C)", "(9,B)'9'")
+  score = each("", "[&support=9]", "[&support=8]")
+  length = each("", ":1")
+  "{subtree}{score}{length}"
+}
+
+test "any two children that are alike follow the plain model, in either order" {
+  (a, b) = (any_alike_child(), any_alike_child())
+  text = "({a},{b});"
+  expect_score_once(read_one(once(text)), read_one(newick.write(read_one(text), :as_given)))
+  expect once("({b},{a});") == once(text)
 }
 
 test "a list of choices writes the score once" {

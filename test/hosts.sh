@@ -84,7 +84,14 @@ reroot: tree 3: used choice 1, and ignored 'X'" --scores --try A X
   expect "(A,$name,C);" 0 "(A,($name,C));" --outgroup A
 done
 
-usage='usage: reroot [--names | --scores]
+expect "$tree" 0 '((A:0.1,B:0.2)95:0.15,(C:0.4,D:0.5):0.15);' --score-once --outgroup C D
+expect '((D,C)Apes[&posterior=0.98],(B,A)[&posterior=0.98]);' 0 '((A,B)0.98,(C,D)Apes);' --score-once
+expect '((A,B)x,C,D);' 0 '((A,B)[&support="x"],(C,D));' --scores --score-once --edge 0
+expect '((A,B)95,(C,D)95);' 0 "((A,B)'95',(C,D)'95');" --names --score-once
+expect_batch '((O1:1,O2:1)88.5/97:2,A:1,B:3);' 0 '((A:1,B:3)88.5/97:1,(O1:1,O2:1):1);' \
+  "reroot: tree 1: used choice 2, and ignored 'O3'" --score-once --try X --try O1 O2 O3
+
+usage='usage: reroot [--names | --scores] [--score-once]
               [--edges | --node N | --edge N | --outgroup NAME... | --midpoint |
                --try NAME... [--try NAME...]... [--midpoint]]'
 expect "$tree" 2 "$usage" --node -1
@@ -93,3 +100,9 @@ expect "$tree" 2 "$usage" --try
 expect "$tree" 2 "$usage" --try A --try --midpoint
 expect "$tree" 2 "$usage" --try A --midpoint --try B
 expect "$tree" 2 "$usage" --try A --scores
+expect "$tree" 2 "$usage" --score-once --edges
+expect "$tree" 2 "$usage" --edges --score-once
+expect "$tree" 2 "$usage" --try A --score-once
+expect "$tree" 2 "$usage" --midpoint --score-once
+expect "$tree" 2 "$usage" --score-once --names
+expect "$tree" 1 "reroot: tree 1: the tree has no species '--score-once'" --outgroup A --score-once

@@ -58,15 +58,21 @@ void ladder(int size) {
 }
 
 // With an even number of species, the midpoint halves the middle branch.
-void ladder_from_its_midpoint(const char *title, int size, const std::string &end) {
+void ladder_from_its_midpoint(const char *title, int size, const std::string &end,
+                              newick::RootScore root_score = newick::RootScore::as_is) {
   int middle = size / 2 - 1;
   auto close = [&](int i) { return ")" + std::to_string(i) + (i == middle ? ":0.05" : ":0.1"); };
   std::string wanted = repeated("(", middle + 1) + species(0) + ":" + end;
   for (int i = 1; i <= middle; i++) wanted += "," + species(i) + ":1" + close(i);
   for (int i = middle + 1; i < size - 1; i++) wanted += ",(" + species(i) + ":1";
   wanted += "," + species(size - 1) + ":" + end;
-  for (int i = size - 3; i >= middle; i--) wanted += close(i);
-  expect_text(title, ladder_text(size, end), newick::Root::midpoint(), wanted + ");");
+  for (int i = size - 3; i > middle; i--) wanted += close(i);
+  wanted += root_score == newick::RootScore::once ? "):0.05" : close(middle);
+
+  auto write = [&](const newick::Tree &tree) {
+    return newick::write(tree, newick::Root::midpoint(), root_score);
+  };
+  expect_written(title, ladder_text(size, end), write, wanted + ");");
 }
 
 // Every inner node is at the midpoint, and the first species is at the bottom.
@@ -165,6 +171,7 @@ int main(int argc, char **argv) {
 
   ladder(size);
   ladder_from_its_midpoint("a ladder's midpoint", size, "1");
+  ladder_from_its_midpoint("the same with its score once", size, "1", newick::RootScore::once);
 
   // Every total along the ladder has all of these digits.
   std::string digits = repeated("7", size / 4);

@@ -10,12 +10,13 @@
 namespace {
 
 const char *const usage =
-    "usage: reroot [--names | --scores]\n"
+    "usage: reroot [--names | --scores] [--score-once]\n"
     "              [--edges | --node N | --edge N | --outgroup NAME... | --midpoint |\n"
     "               --try NAME... [--try NAME...]... [--midpoint]]\n";
 
 struct Options {
   newick::InnerLabels inner_labels = newick::InnerLabels::detect;
+  newick::RootScore root_score = newick::RootScore::as_is;
   newick::Root root;
   std::vector<newick::Choice> choices;  // If there are any, they're used in place of the root.
   bool lists_edges = false;
@@ -31,8 +32,9 @@ std::optional<int64_t> parse_index(const std::string &text) {
 
 // Taken for a name, one of these would be ignored, and the batch would run without it.
 bool is_option(const std::string &arg) {
-  return arg == "--names" || arg == "--scores" || arg == "--edges" || arg == "--node" ||
-         arg == "--edge" || arg == "--outgroup" || arg == "--midpoint" || arg == "--try";
+  return arg == "--names" || arg == "--scores" || arg == "--score-once" || arg == "--edges" ||
+         arg == "--node" || arg == "--edge" || arg == "--outgroup" || arg == "--midpoint" ||
+         arg == "--try";
 }
 
 std::optional<std::vector<newick::Choice>> parse_choices(const std::vector<std::string> &args) {
@@ -60,9 +62,14 @@ std::optional<Options> parse_options(std::vector<std::string> args) {
         args[0] == "--names" ? newick::InnerLabels::names : newick::InnerLabels::scores;
     args.erase(args.begin());
   }
+  if (!args.empty() && args[0] == "--score-once") {
+    options.root_score = newick::RootScore::once;
+    args.erase(args.begin());
+  }
   if (args.empty()) return options;
 
   if (args[0] == "--edges" && args.size() == 1) {
+    if (options.root_score == newick::RootScore::once) return std::nullopt;
     options.lists_edges = true;
   } else if (args[0] == "--midpoint" && args.size() == 1) {
     options.root = newick::Root::midpoint();
@@ -106,10 +113,9 @@ void leave_out(int64_t tree_number, const std::string &reason) {
 }
 
 // Prints exactly one line. Returns false if the tree had to be left out.
-bool print_first_fit(const newick::Tree &tree, int64_t tree_number,
-                     const std::vector<newick::Choice> &choices) {
+bool print_first_fit(const newick::Tree &tree, int64_t tree_number, const Options &options) {
   try {
-    newick::Rooted rooted = newick::write_first_fit(tree, choices);
+    newick::Rooted rooted = newick::write_first_fit(tree, options.choices, options.root_score);
     if (rooted.text.find('\n') != std::string::npos ||
         rooted.text.find('\r') != std::string::npos) {
       leave_out(tree_number, "its text has a line break");
@@ -144,9 +150,9 @@ int main(int argc, char **argv) {
     if (options->lists_edges) {
       print_edges(tree);
     } else if (!options->choices.empty()) {
-      if (!print_first_fit(tree, trees_done + 1, options->choices)) all_written = false;
+      if (!print_first_fit(tree, trees_done + 1, *options)) all_written = false;
     } else {
-      std::cout << newick::write(tree, options->root) << '\n';
+      std::cout << newick::write(tree, options->root, options->root_score) << '\n';
     }
     trees_done++;
     return true;

@@ -60,9 +60,20 @@ export fn write(tree: Tree, root: Root, root_score: RootScore = :as_is) -> Text 
     }
   }
 
+  // **Score once.** It's that same text, but for the score of a root's two children.
+  claim if succeeds and root_score is :once {
+    any writer.write(printed, top, written, _) returned _ {
+      drawings.has_score_once(result, printed, top, written)
+    }
+  }
+
   // From its own root, it's the tree just as it was given.
   claim if succeeds and root is :as_given and root_score is :as_is {
     drawings.is_standard_text(result, graph.of(tree), tree.root, graph.weight_of(tree.stem))
+  }
+
+  claim if succeeds and root is :as_given and root_score is :once {
+    drawings.has_score_once(result, graph.of(tree), tree.root, graph.weight_of(tree.stem))
   }
 
   var unrooted = graph.of(tree)
@@ -90,6 +101,11 @@ export fn write_first_fit(tree: Tree, choices: [Choice], root_score: RootScore =
   // No earlier choice fits.
   claim if succeeds {
     every choice in choices[..result.choice] { is_refused(tree, choice) }
+  }
+
+  // The choice that's used fits without score once too, which is how `is_refused` judges them.
+  claim if succeeds and choices[result.choice].attempt_on(tree).root is some(root) {
+    write(tree, root, :as_is) never fails
   }
 
   // The list is only refused if no choice fits, and then there's a reason for each.

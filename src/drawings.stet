@@ -77,3 +77,58 @@ pub spec fn is_standard_text(text: Str, graph: Graph, root: Size, stem: Weight) 
     }
   }
 }
+
+// Returns whether the text is the standard one of a drawing, but with the score beside its root
+// written once. The children are in the order that they'd have without that.
+pub spec fn has_score_once(text: Str, graph: Graph, root: Size, stem: Weight) -> Bool {
+  any drawing: Drawing {
+    drawing.is_of(graph, root) and drawing.is_scored_once(text, graph, stem)
+  }
+}
+
+pub spec fn Drawing.is_scored_once(self, text: Str, graph: Graph, stem: Weight) -> Bool {
+  opaque
+
+  whole = standard(@shape(graph, stem))
+  if @children is [a, b] and are_one_score(a.weight(graph, stem), b.weight(graph, stem)) {
+    has_score_on_first(text, whole, a, b, graph, stem)
+      or has_score_on_first(text, whole, b, a, graph, stem)
+  } else {
+    text == spelled(whole) + [';']
+  }
+}
+
+pub spec fn are_one_score(a: Weight, b: Weight) -> Bool {
+  a.support == "" or b.support == "" or a.support == b.support
+}
+
+// Returns whether these are the children of `whole`, in this order, and the text is that of `whole`
+// with their score on the first and none on the second.
+pub spec fn has_score_on_first(
+  text: Str,
+  whole: Shape,
+  first: Drawing,
+  second: Drawing,
+  graph: Graph,
+  stem: Weight,
+) -> Bool {
+  (left, right) = (standard(first.shape(graph, stem)), standard(second.shape(graph, stem)))
+  own = first.weight(graph, stem).support
+  score = if own != "" { own } else { second.weight(graph, stem).support }
+  children = [
+    Shape { ..left, caption: first.caption_with(score, graph, stem) },
+    Shape { ..right, caption: second.caption_with("", graph, stem) },
+  ]
+
+  identical(whole.children, [left, right]) and text == spelled(Shape { ..whole, children }) + [';']
+}
+
+pub spec fn Drawing.weight(self, graph: Graph, stem: Weight) -> Weight {
+  if @above is some(link) and link < graph.links.size { graph.links[link].weight } else { stem }
+}
+
+// Returns a child's caption with its own name and length, but with this score.
+pub spec fn Drawing.caption_with(self, support: Str, graph: Graph, stem: Weight) -> [u8] {
+  role: Role = if @children.size == 0 { :leaf } else { :inner }
+  captions.caption(name_at(graph, @node), Weight { ..@weight(graph, stem), support }, role).bytes
+}

@@ -136,6 +136,15 @@ pub fn weight_of(branch: Branch) -> Weight {
 
 // Returns the score of a branch that's made of these two, or none if they have different ones.
 pub fn Weight.support_shared_with(self, other: Weight) -> Str? {
+  // No score is lost or made up.
+  claim if result is some(shared) {
+    every score: Str {
+      if score != "" {
+        (score == shared) == (score == @support or score == other.support)
+      }
+    }
+  }
+
   if @support.is_empty() { return other.support }
   if other.support.is_empty() or other.support == @support { @support } else { none }
 }

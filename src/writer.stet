@@ -1,6 +1,6 @@
 // Writes a tree with its children in the standard order. Like the parser, it doesn't recurse.
 
-part proofs/hanging, proofs/sorting, proofs/printing
+part proofs/hanging, proofs/sorting, proofs/scoring, proofs/printing
 
 import ./captions { Role }
 import ./drawings { Drawing }
@@ -21,6 +21,10 @@ pub fn write(graph: Graph, root: Size, stem: Weight, root_score: RootScore) -> T
     drawings.is_standard_text(result, graph, root, stem)
   }
 
+  claim if graph.has_no_loop() and root_score is :once {
+    drawings.has_score_once(result, graph, root, stem)
+  }
+
   var subtrees = graph.hang_from(root).map(place => {
     name = graph.names[place.node]
     caption = match place.link {
@@ -33,14 +37,20 @@ pub fn write(graph: Graph, root: Size, stem: Weight, root_score: RootScore) -> T
 
   spec places = graph.hang_from(root)
   proof list_has_its_shape(subtrees, places, graph, stem, 0)
+  spec given = subtrees
   sort_children(edit subtrees)
+  spec sorted = subtrees
 
   // Scores can decide the order, so this has to come after the sort.
   if root_score is :once { score_once(edit subtrees, graph, root) }
   text = print(subtrees)
-  proof if graph.has_no_loop() and root_score is :as_is {
+  proof if graph.has_no_loop() {
     places_are_a_drawing(graph, root, places, 0)
-    drawings.one_drawing_will_do(text, drawing_at(places, 0), graph, root, stem)
+    if root_score is :once {
+      list_is_scored_once(text, given, sorted, subtrees, places, graph, root, stem)
+    } else {
+      drawings.one_drawing_will_do(text, drawing_at(places, 0), graph, root, stem)
+    }
   }
 
   text
@@ -58,11 +68,18 @@ fn role_of(place: Place) -> Role { role(place.link is none, place.children.count
 // If the root has two children, this leaves their score on the first alone. Two different scores
 // both stay, since one would be lost.
 fn score_once(edit subtrees: [Subtree], graph: Graph, root: Size) {
+  proved require subtrees.size > 0 and subtrees[0].children.start == 1
+  proved require is_sound(subtrees, subtrees[0])
+  claim is_rescored(old subtrees, subtrees, graph, root)
+  claim is_sound(subtrees, subtrees[0])
+
+  spec before = subtrees
   if subtrees[0].children.count() != 2 { return }
   (first, second) = (subtrees[1].link_in(graph), subtrees[2].link_in(graph))
   support = first.weight.support_shared_with(second.weight) else return
   subtrees[1].set_support(support, graph, root)
   subtrees[2].set_support("", graph, root)
+  proof only_captions_change(before, subtrees)
 }
 
 fn Subtree.link_in(self, graph: Graph) -> read Link {
@@ -85,9 +102,11 @@ fn sort_children(edit subtrees: [Subtree]) {
   spec given = old subtrees
 
   claim is_done(given, subtrees, 0)
+  claim keeps_top_pair(given, subtrees)
 
   for at in reverse 0..subtrees.size {
     invariant is_sorted_from(given, subtrees, at)
+    invariant if at == 0 { keeps_top_pair(given, subtrees) }
 
     children = subtrees[at].children
     if children.count() == 0 { continue }
@@ -107,6 +126,7 @@ fn sort_children(edit subtrees: [Subtree]) {
     for index, sibling in take siblings { subtrees[children.start + index] = take sibling.subtree }
 
     proof fork_is_done(given, before, subtrees, at, sorted)
+    proof if at == 0 and children.count() == 2 { top_pair_is_kept(given, before, subtrees, sorted) }
   }
 }
 

@@ -232,6 +232,7 @@ proof fn shape_stays(before: [Subtree], after: [Subtree], top: Subtree) {
 spec fn is_done(given: [Subtree], now: [Subtree], at: Int) -> Bool {
   0 <= at < min(given.size, now.size)
     and now[at].children == given[at].children
+    and now[at].link == given[at].link
     and is_sound(now, now[at])
     and identical(shape_of(now, now[at]), shapes.standard(shape_of(given, given[at])))
 }

@@ -24,12 +24,8 @@ proof fn top_pair_is_kept(given: [Subtree], before: [Subtree], after: [Subtree],
   require identical(after[1], pair[0]), identical(after[2], pair[1])
   claim keeps_top_pair(given, after)
 
-  prove is_done(given, before, 1) and is_done(given, before, 2)
-
   shape_stays(before, after, before[1])
   shape_stays(before, after, before[2])
-  prove (identical(pair[0], before[1]) and identical(pair[1], before[2]))
-    or (identical(pair[0], before[2]) and identical(pair[1], before[1]))
 }
 
 spec fn differ_in_two_captions(before: [Subtree], after: [Subtree]) -> Bool {
@@ -76,11 +72,7 @@ proof fn only_captions_change(before: [Subtree], after: [Subtree]) {
     is_sound(after, after[at]) and identical(shape_of(after, after[at]), children[at - 1])
   } by {
     shape_stays(before, after, before[at])
-    children_of(after, before[at])
-    children_of(after, after[at])
   }
-
-  children_of(after, after[0])
 }
 
 proof fn list_is_scored_once(

@@ -13,7 +13,7 @@ That also builds a small caller, hosts/cpp/reroot.cpp, which reads trees from st
     $ echo '((B:0.2,A:0.1)95:0.3,C:0.4,D:0.5);' | dist/reroot --outgroup A
     (A:0.05,(B:0.2,(C:0.4,D:0.5)95:0.3):0.05);
 
-Its other options are `--midpoint`, `--try` (below), `--node N` and `--edge N`, `--edges` to list those numbers, and before any of those, `--names` or `--scores`.
+Its other options are `--midpoint`, `--try` (below), `--node N` and `--edge N`, `--edges` to list those numbers, and before any of those, `--names` or `--scores` and then `--score-once` (below).
 
 ## Root a batch
 Gene trees often lack an outgroup species, or have one out of place. Give each group to try in turn, and if you like the midpoint last. Each tree is written from the first choice that fits it, and a group ignores names that aren't species of that tree.
@@ -35,6 +35,16 @@ Gene trees often lack an outgroup species, or have one out of place. Give each g
     reroot: tree 4: used choice 1, and ignored 'O1'
 
 A tree gets an empty line if nothing fits it, or if its text would have a line break in a name or a score. So line N is always tree N. The run goes on, and ends with status 1. Damaged text stops it at once.
+
+## Write the score beside the root once
+A root in the middle of a branch puts that branch's score on both halves. With `--score-once`, a root that has exactly two children has the score on the first alone.
+
+    $ echo '((B:0.2,A:0.1)95:0.3,C:0.4,D:0.5);' | dist/reroot --outgroup C D
+    ((A:0.1,B:0.2)95:0.15,(C:0.4,D:0.5)95:0.15);
+    $ echo '((B:0.2,A:0.1)95:0.3,C:0.4,D:0.5);' | dist/reroot --score-once --outgroup C D
+    ((A:0.1,B:0.2)95:0.15,(C:0.4,D:0.5):0.15);
+
+It works with every kind of root, including the tree's own and `--try`, but not with `--edges`. A score that only the second child had goes on the first too. **If the two children have different scores, both stay,** so that neither is lost.
 
 ## Call it
 ```cpp
@@ -63,8 +73,10 @@ int main() {
 |-|-|
 | `read_all(text, inner_labels)` | Returns each tree's nodes and edges. Lengths and scores are strings, exactly as they were written. |
 | `read_each(text, visit, inner_labels)` | The same, one tree at a time, for a long file of samples. |
-| `write(tree, root)` | Returns the standard text of a tree that you read, changed or built. The root is its own, `Root::node(n)`, the middle of `Root::edge(n)`, `Root::outgroup(names)`, or `Root::midpoint()`, which is halfway along the longest path between two species. |
-| `write_first_fit(tree, choices)` | Tries each `Choice::group(names)` or `Choice::midpoint()` in turn. Returns the `text`, the `choice` that was used, counting from 0, and that choice's `ignored` names. |
+| `write(tree, root, root_score)` | Returns the standard text of a tree that you read, changed or built. The root is its own, `Root::node(n)`, the middle of `Root::edge(n)`, `Root::outgroup(names)`, or `Root::midpoint()`, which is halfway along the longest path between two species. |
+| `write_first_fit(tree, choices, root_score)` | Tries each `Choice::group(names)` or `Choice::midpoint()` in turn. Returns the `text`, the `choice` that was used, counting from 0, and that choice's `ignored` names. |
+
+For score once, pass `RootScore::once` as `root_score`. It's off if you leave that out.
 
 A `ReadError` has a line and a column. A `WriteError` says what's wrong with the tree or the root. A `ChoiceError` means that no choice fits, and its `reasons` have a `WriteError` for each.
 
@@ -90,11 +102,12 @@ NOTES.md has the finer rules. A tree of a million species takes about 4 seconds 
 - **Distances.** In the tree that's printed, every two species are exactly as far apart as in yours. Their path lacks a length just if it did before.
 - **Scores.** Its branches divide the species in the same ways, and each division has just the scores that it had.
 - **Species.** It has the same species under the same names, all in one piece.
-- **Order.** The text has that tree's nodes, nested as they are in the tree, with their children in the standard order. Two trees that differ only in the order of their children, or in their numbering, give the same text from their own roots.
+- **Order.** The text has that tree's nodes, nested as they are in the tree, with their children in the standard order. Without score once, two trees that differ only in the order of their children, or in their numbering, give the same text from their own roots.
+- **Score once.** The text is that same tree's, in the same order, with the same names and lengths. Only the scores of a root's two children change: the first has the one that either had, and the second has none, unless they had different ones.
 - Edges that don't make a tree are never written.
 
 **Proved of `write_first_fit`,** for every tree and list, unless the call is stopped. The claims are in newick.stet and src/choices.stet.
-- Its text is what `write` gives from the choice that it names, so all of the above holds for it too. No earlier choice fits.
+- Its text is what `write` gives from the choice that it names, so all of the above holds for it too. No earlier choice fits. With score once, it's still the first that fits without it.
 - A group's outgroup is just those of its names that are species of the tree. The others come back as ignored, in order.
 - It only throws `ChoiceError` if no choice fits, and then has as many reasons as choices. What each says is only tested.
 - It throws `WriteError` just if the check of the edges and lengths fails, whatever the choices are.
@@ -108,7 +121,9 @@ NOTES.md has the finer rules. A tree of a million species takes about 4 seconds 
 | Turning a length's digits into a number, and spelling each node's name, score and length so that they read back | tests/model.tests writes generated trees from every node, edge and outgroup, reads them back, and compares them with a plain model. They have odd names, any numbering, lengths of up to 90 digits and exponents of up to 999. |
 | That the root is in the middle of the edge or beside the outgroup that you chose, that a group's name stays with its node, and that `write` returns a text whenever it should | The same model, and tests/rooting.tests |
 | That the midpoint is exactly halfway along the longest path, which of several nodes there is the root, and when it's refused | tests/model.tests measures every path of generated trees, many with ties, negative lengths and repeated names. tests/midpoint.tests has hand-picked cases, and src/totals.tests checks the sums. |
-| That two orders of one tree still give the same text from a new root, and the same choice or refusal | tests/order.tests shuffles generated trees, and tries every node and edge, each side of each edge as an outgroup, and the midpoint. tests/choices.tests does so with generated lists of choices. |
+| That two orders of one tree still give the same text from a new root, and the same choice or refusal. With score once, that goes for its own root too | tests/order.tests shuffles generated trees, and with and without score once, tries their own root, every node and edge, each side of each edge as an outgroup, and the midpoint. tests/choices.tests does so with generated lists of choices. |
+| That a text with score once reads back with the same scores for each division of the species | tests/model.tests, from every root. It and tests/order.tests also compare that text with a plain model of the option. tests/score_once.tests has hand-picked cases, and pairs of children that are nearly alike. |
+| That line N of a batch is tree N | test/hosts.sh runs batches with trees that nothing fits, and with line breaks in names and scores. |
 | That the trees which are read are what the text says | tests/tables.tests generates NEXUS files, and tests/comments.tests generates score comments. tests/quotes.tests puts short names of awkward characters in both kinds of quotes, in every place that a name can be. tests/foreign.tests generates trees with a score on every inner node, and checks that none is taken for a name or a species. The other rules for telling names from scores have hand-picked cases. |
 | That damaged text is refused, with its line and column | tests/damage.tests cuts generated trees off at every character, and damages them at every token. It also drops characters from NEXUS commands and from comments, and leaves out whole trees. Damage that leaves valid text can't be noticed. |
 | The C++ code, speed, and the stack that writing needs | test/hosts.sh runs the C++ tests, and then trees of a million species and files of many blocks, on a 256 KB stack and with a limit on CPU time. It prints the midpoint's time beside the outgroup's, but doesn't compare them. |

@@ -98,19 +98,19 @@ NOTES.md has the finer rules. A tree of a million species takes about 4 seconds 
 | **NEXUS blocks other than TAXA and TREES are skipped,** even misspelled ones. The trees after `begin tres;` go missing. Species that only a DATA block or a misspelled TAXA block lists keep their numbers as names. | Check that you got as many trees as you expected, with the species that you expected. If not, correct the block's name, or add a TAXA block or a TRANSLATE table. |
 
 ## What's proved, and what's tested
-**Proved of `write`,** for every tree and root, including the midpoint, whenever it returns a text. The claims are in newick.stet and proved.stet, and src/divisions.stet, src/drawings.stet and src/shapes.stet define their terms.
-- **Distances.** In the tree that's printed, every two species are exactly as far apart as in yours. Their path lacks a length just if it did before.
+**Proved of `write`,** for every tree and root, including the midpoint, whenever it returns a text. That the root is where you asked is only tested. So is reading a length's digits, and spelling each name, score and length in the text. The claims are in newick.stet and proved.stet, and src/divisions.stet, src/drawings.stet and src/shapes.stet define their terms.
+- **Distances.** In the tree that's printed, every two species are exactly as far apart as in yours. Their path lacks a length if it did before, and only then.
 - **Scores.** Its branches divide the species in the same ways, and each division has just the scores that it had.
 - **Species.** It has the same species under the same names, all in one piece.
 - **Order.** The text has that tree's nodes, nested as they are in the tree, with their children in the standard order. Without score once, two trees that differ only in the order of their children, or in their numbering, give the same text from their own roots.
-- **Score once.** The text is that same tree's, in the same order, with the same names and lengths. Only the scores of a root's two children change: the first has the one that either had, and the second has none, unless they had different ones.
+- **Score once.** If the root has two children, the first gets the score that either had, and the second gets none. Two different scores both stay. The rest is the standard text from that root. That the option never moves a new root is only tested.
 - Edges that don't make a tree are never written.
 
-**Proved of `write_first_fit`,** for every tree and list, unless the call is stopped. The claims are in newick.stet and src/choices.stet.
+**Proved of `write_first_fit`,** for every tree and list, unless it runs out of memory or panics. Here a choice *fits* if `write` accepts its root. That `write` accepts the right ones is only tested. The claims are in newick.stet and src/choices.stet.
 - Its text is what `write` gives from the choice that it names, so all of the above holds for it too. No earlier choice fits. With score once, it's still the first that fits without it.
 - A group's outgroup is just those of its names that are species of the tree. The others come back as ignored, in order.
 - It only throws `ChoiceError` if no choice fits, and then has as many reasons as choices. What each says is only tested.
-- It throws `WriteError` just if the check of the edges and lengths fails, whatever the choices are.
+- Whatever the choices are, it throws `WriteError` if the check of the edges and lengths fails, and only then.
 
 **Proved of reading:** whatever the text, `read_all` in newick.stet comes to an end with trees or a `ReadError`. It can't panic and doesn't recurse, though it could run out of memory. The C++ calls run that same reader, but their own code for taking each tree is only tested. So is which texts are accepted.
 
@@ -122,7 +122,7 @@ NOTES.md has the finer rules. A tree of a million species takes about 4 seconds 
 | That the root is in the middle of the edge or beside the outgroup that you chose, that a group's name stays with its node, and that `write` returns a text whenever it should | The same model, and tests/rooting.tests |
 | That the midpoint is exactly halfway along the longest path, which of several nodes there is the root, and when it's refused | tests/model.tests measures every path of generated trees, many with ties, negative lengths and repeated names. tests/midpoint.tests has hand-picked cases, and src/totals.tests checks the sums. |
 | That two orders of one tree still give the same text from a new root, and the same choice or refusal. With score once, that goes for its own root too | tests/order.tests shuffles generated trees, and with and without score once, tries their own root, every node and edge, each side of each edge as an outgroup, and the midpoint. tests/choices.tests does so with generated lists of choices. |
-| That a text with score once reads back with the same scores for each division of the species | tests/model.tests, from every root. It and tests/order.tests also compare that text with a plain model of the option. tests/score_once.tests has hand-picked cases, and pairs of children that are nearly alike. |
+| That score once never moves a new root, and that its text reads back with the same scores for each division of the species | tests/model.tests, from every root. It and tests/order.tests also compare that text with a plain model of the option. tests/score_once.tests has hand-picked cases, and pairs of children that are nearly alike. |
 | That line N of a batch is tree N | test/hosts.sh runs batches with trees that nothing fits, and with line breaks in names and scores. |
 | That the trees which are read are what the text says | tests/tables.tests generates NEXUS files, and tests/comments.tests generates score comments. tests/quotes.tests puts short names of awkward characters in both kinds of quotes, in every place that a name can be. tests/foreign.tests generates trees with a score on every inner node, and checks that none is taken for a name or a species. The other rules for telling names from scores have hand-picked cases. |
 | That damaged text is refused, with its line and column | tests/damage.tests cuts generated trees off at every character, and damages them at every token. It also drops characters from NEXUS commands and from comments, and leaves out whole trees. Damage that leaves valid text can't be noticed. |

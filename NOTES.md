@@ -1,7 +1,7 @@
 # Notes
 
 ## Open questions
-- **With score once, should a root between two different scores keep both?** The ticket has the second child written without a score, but rule 2 says that none is ever lost. So `((A,B)90,(C,D)80);` keeps both, and a count of its scores still has that division twice.
+None.
 
 ## Rules that must always hold
 1. **Distances.** Whichever root I choose, every two species are exactly as far apart as they were, to the last decimal digit.

@@ -82,6 +82,32 @@ test "a byte-order mark doesn't hide the start of a joined file" {
   expect standard("(A,B);\n\u{feff}(C,D);") == ["(A,B);", "(C,D);"]
 }
 
+test "a file that's cut short doesn't give its species to the next" {
+  first = """
+    #NEXUS
+    begin taxa; dimensions ntax=3; taxlabels A B C; end;
+    begin characters; dimensions nchar=4; matrix A 0110 B 01
+    """
+
+  second = """
+    #NEXUS
+    begin taxa; dimensions ntax=3; taxlabels X Y Z; end;
+    begin trees; tree t=(1:1,2:2,3:3); end;
+    """
+
+  expect standard("{first}\n{second}") fails ReadError { line: 4, column: 1, .. }
+  expect standard("{first}{second}") fails ReadError { line: 3, column: 57, .. }
+  expect standard("{first};\n{second}") == ["(X:1,Y:2,Z:3);"]
+}
+
+test "#NEXUS only means itself in quotes, in a comment or in a plain tree" {
+  expect standard("#NEXUS begin paup; log file='#NEXUS' [#NEXUS]; end; begin trees; tree t=(B,A);")
+    == ["(A,B);"]
+
+  expect standard(`#NEXUS begin trees; tree t=(B#1,"A#NEXUS",#NEXU);`) == ["(#NEXU,A#NEXUS,B#1);"]
+  expect standard("(B,A#NEXUS);") == ["(A#NEXUS,B);"]
+}
+
 test "a lost semicolon doesn't hide the table on the next line" {
   expect newick.read_all(
     "#NEXUS begin trees\n  translate 1 A; tree t = (1);",

@@ -233,6 +233,45 @@ test "a slip in a command is refused or changes nothing, in any layout" {
   }
 }
 
+const skipped_lines: List<Text> = [
+  "begin characters;",
+  `format gap=- symbols="01";`,
+  "charstatelabels 1 tail/'long; thin' short;",
+  "matrix A#1 0110 [one;] B 01(01)-;",
+  "endblock;",
+]
+
+fn ends_in_quotes_or_comment(text: Str) -> Bool {
+  text.count("'") % 2 == 1 or text.count("[") > text.count("]")
+}
+
+test "a NEXUS file that's cut anywhere is refused, or leaves the next file's trees alone" {
+  header = each("#NEXUS", "#nexus", "#NeXuS")
+  gap = each("\n", "", " ", "[note]", "\u{feff}")
+  second = header + each(
+    " begin taxa; taxlabels X Y Z; end; begin trees; tree t = (1,2,3); end;",
+    "\nbegin trees;\ntree t = (1,2,3);\nend;",
+    "; begin trees; tree t = (X,Y);",
+  )
+
+  whole = (nexus_lines[..4] + skipped_lines + nexus_lines[4..]).join("\n")
+  for cut in "#NEXUS ".size..=whole.size {
+    if ends_in_quotes_or_comment(whole[..cut]) { continue }
+
+    // Alone, an unfinished command is refused at its end, which is where the header goes, or
+    // sooner.
+    first = whole[..cut] + gap
+    own_trees = newick.read_all(first, :detect) catch alone {
+      expect newick.read_all(first + second, :detect) fails ReadError(error)
+        and (first, error.line, error.column) == (first, alone.line, alone.column)
+
+      continue
+    }
+
+    expect newick.read_all(first + second, :detect) == own_trees + [read_one(second)]
+  }
+}
+
 test "a comment that has lost a character never hides a species" (seed: u32) {
   var rng = random.new(seed)
   comments = List.filled_by(4, _ => pick(edit rng, [

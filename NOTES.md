@@ -1,7 +1,7 @@
 # Notes
 
 ## Open questions
-None.
+- **Should a `#NEXUS` that's joined to a length or a command's name be refused at its `#`, or at the start of that word?** It's refused at its `#` "unless the text is already refused earlier". I take that to mean that what comes before the `#` is at fault by itself. So `:0.5#NEXUS`, `begin#NEXUS` and an unfinished list of taxa are refused at the `#`, and `:1e#NEXUS` at its length.
 
 ## Rules that must always hold
 1. **Distances.** Whichever root I choose, every two species are exactly as far apart as they were, to the last decimal digit.
@@ -13,6 +13,7 @@ None.
 7. **Midpoint.** Counting negative lengths as 0, the two species that are farthest apart are each exactly half that distance from a midpoint root, and no species is farther from it.
 8. **Score once.** It's off unless I ask for it. It never changes the root, the choice used, the order of the children, a name or a length.
 9. **Batches.** With `--try`, line N of the output is always tree N.
+10. **Joined files.** A NEXUS file that's cut outside quotes and comments never changes or hides the trees of a sound NEXUS file after it, unless the text is refused.
 
 ## Other rules
 Reading:
@@ -40,6 +41,7 @@ Reading:
 - A tree command with only blanks and comments between its `=` and its `;` is refused at that semicolon. `tree t = '';` is a tree of one node.
 - A list of taxa is refused if its size isn't its block's NTAX.
 - If a line of a NEXUS file begins a table or a tree before the last command has its semicolon, the file is refused. So is a root whose label is an unquoted END, unless that comes straight after its parenthesis.
+- Inside an unfinished NEXUS command, `#NEXUS` in any capitals, outside quotes and comments, is refused at its `#`, even if it's joined to the word before it. Double quotes don't hide it in a command that's skipped. In quotes, it never begins a file.
 - A NEXUS command that the library doesn't know is skipped. But in a TREES block, one with an unquoted comma is refused, since it may be a table or a tree.
 
 Writing:

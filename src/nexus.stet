@@ -4,11 +4,6 @@ import scan { Scanner }
 import ./decimal
 import ./tokens { Word }
 
-const header = "#nexus"
-
-// Returns whether a NEXUS file begins here.
-pub fn is_at_header(input: Scanner) -> Bool { input.rest.bytes.starts_with_no_case_ascii(header) }
-
 type Block = outside | taxa | trees | other
 
 pub type Reader {
@@ -39,9 +34,13 @@ pub fn Reader.find_tree(edit self, edit input: Scanner, edit comments: List<Text
     skip(edit input)
     if input.is_at_end() { return none }
     if input.eat(tokens.byte_order_mark) { continue }
+    if eat_header(edit input) {
+      self = Reader {}  // Files may have been joined end to end.
+      continue
+    }
+
     command = tokens.read_word(edit input, name_ends)
     match (@block, command.text.lower_ascii()[..]) {
-      (_, "#nexus") => self = Reader {}  // Files may have been joined end to end.
       (_, "begin") => @begin_block(edit input)
       (_, "end" | "endblock") => {
         @block = :outside
@@ -58,6 +57,13 @@ pub fn Reader.find_tree(edit self, edit input: Scanner, edit comments: List<Text
       else => @skip_command(edit input)
     }
   }
+}
+
+// Reads a header, if one comes next as a whole word.
+fn eat_header(edit input: Scanner) -> Bool {
+  size = tokens.header.size
+  if input.rest.get(size) is some(next) and not tokens.word_ends.has(next) { return false }
+  tokens.is_at_header(input) and input.eat(input.rest.first_bytes(size))
 }
 
 // If a block's last tree has lost its semicolon, the END reads as its root's label.
@@ -152,12 +158,12 @@ fn Reader.read_taxa(edit self, edit input: Scanner) {
 
 fn read_entry(edit input: Scanner) -> Word {
   skip(edit input)
-  word = tokens.read_name(edit input)
+  word = tokens.read_name(edit input, tokens.nexus_word_ends)
   if input.offset() == word.offset { fail tokens.error_here(input, :bad_table) }
   word
 }
 
-const name_ends = ascii_set_where(byte => tokens.word_ends.has(byte) or byte == '=')
+const name_ends = ascii_set_where(byte => tokens.nexus_word_ends.has(byte) or byte == '=')
 
 fn read_tree_name(edit input: Scanner, edit comments: List<Text>) -> Text {
   tokens.skip_blanks(edit input, edit comments)
@@ -180,7 +186,9 @@ fn Reader.skip_command(self, edit input: Scanner) {
 
     start = input.offset()
     if eat(edit input, ";") { return }
-    if input.is_at_end() { fail tokens.error_here(input, :expected_semicolon) }
+    if input.is_at_end() or tokens.is_at_header(input) {
+      fail tokens.error_here(input, :expected_semicolon)
+    }
 
     // Among the commands of a TREES block, only tables and trees have commas.
     if @block is :trees and input.peek_byte() == ',' { fail tokens.error_here(input, :stray_comma) }

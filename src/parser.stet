@@ -18,7 +18,7 @@ pub spec fn Parsed.is_numbered(self) -> Bool {
 const no_label = Word { text: "", is_quoted: false, offset: 0 }
 
 // Reads up to and including the semicolon. Without one, the text may have been cut short.
-pub fn parse(edit input: Scanner) -> Parsed {
+pub fn parse(edit input: Scanner, word_ends: AsciiSet) -> Parsed {
   // With only blanks and comments before the semicolon, this would make up an unnamed species.
   proved require tokens.can_begin_tree(input)
   claim if succeeds {
@@ -27,7 +27,7 @@ pub fn parse(edit input: Scanner) -> Parsed {
 
   var parsed = Parsed { tree: Tree { nodes: [Node {}], edges: [] }, labels: [no_label] }
   var node = parsed.open_groups(edit input, 0)
-  parsed.read_ending(edit input, node)
+  parsed.read_ending(edit input, node, word_ends)
 
   while node != 0 {
     invariant input.rest.size <= old input.rest.size
@@ -44,7 +44,7 @@ pub fn parse(edit input: Scanner) -> Parsed {
       fail unexpected(input, :expected_separator)
     }
 
-    parsed.read_ending(edit input, node)
+    parsed.read_ending(edit input, node, word_ends)
   }
 
   if not input.eat(";") { fail unexpected(input, :expected_semicolon) }
@@ -80,18 +80,18 @@ fn Parsed.open_groups(edit self, edit input: Scanner, top: Size) -> Size {
 }
 
 // Reads the label, length and comments that end a node.
-fn Parsed.read_ending(edit self, edit input: Scanner, node: Size) {
+fn Parsed.read_ending(edit self, edit input: Scanner, node: Size, word_ends: AsciiSet) {
   proved require @is_numbered(), node < @labels.size
   claim input.rest.size <= old input.rest.size
   claim @is_numbered() and @labels.size == old @labels.size
 
   tokens.skip_blanks(edit input, edit @tree.nodes[node].comments)
-  @labels[node] = tokens.read_name(edit input)
+  @labels[node] = tokens.read_name(edit input, word_ends)
   tokens.skip_blanks(edit input, edit @tree.nodes[node].comments)
   if not input.eat(":") { return }
 
   edit branch = @tree.branch_above(node)
   tokens.skip_blanks(edit input, edit branch.comments)
-  branch.length = tokens.read_length(edit input)
+  branch.length = tokens.read_length(edit input, word_ends)
   tokens.skip_blanks(edit input, edit branch.comments)
 }

@@ -24,7 +24,8 @@ pub fn Reader.next_tree(edit self) -> Tree? {
 
   var comments = List<Text>()
   name = try @find_tree(edit comments)
-  var parsed = parser.parse(edit @input)
+  word_ends = if @nexus is none { tokens.word_ends } else { tokens.nexus_word_ends }
+  var parsed = parser.parse(edit @input, word_ends)
   is_species = @species_flags(parsed)
   if @nexus is some(tables) {
     nexus.check_root_label(parsed.labels[0], @input.text)
@@ -44,7 +45,7 @@ fn Reader.find_tree(edit self, edit comments: List<Text>) -> Text? {
       tokens.skip_blanks(edit @input, edit comments)
     }
 
-    if nexus.is_at_header(@input) { @nexus = nexus.Reader.new() }
+    if tokens.is_at_header(@input) { @nexus = nexus.Reader.new() }
   }
 
   if edit @nexus is some(file) { return file.find_tree(edit @input, edit comments) }

@@ -167,18 +167,38 @@ pub data Word { text: Text, is_quoted: Bool, offset: Size }
 // A quote isn't one of these, since in the middle of a word it can only mean itself.
 pub const word_ends = ascii_set_where(byte => byte <= ' ' or "()[]:;,".has(byte))
 
+// A '#' only ends a word where it begins a header, as it does if a file was cut short in that word
+// and another was joined on. No command can go on with a header, so it's then refused there.
+pub const nexus_word_ends = ascii_set_where(byte => word_ends.has(byte) or byte == '#')
+
+pub const header = "#nexus"
+
+// Returns whether a NEXUS file begins here.
+pub fn is_at_header(input: Scanner) -> Bool { input.rest.bytes.starts_with_no_case_ascii(header) }
+
 // Reads a label, a tree's name or an entry in a table, which may be in either kind of quotes.
-pub fn read_name(edit input: Scanner, ends: AsciiSet = word_ends) -> Word {
+pub fn read_name(edit input: Scanner, ends: AsciiSet) -> Word {
   if input.peek_byte() == '"' { return read_quoted_word(edit input, "\"") }
   read_word(edit input, ends)
 }
 
 // Reads a word in single quotes, or else up to the next byte in `ends`. It may be empty. A double
 // quote only means itself here, so a stray one in a command that's skipped can't hide a tree.
-pub fn read_word(edit input: Scanner, ends: AsciiSet = word_ends) -> Word {
+pub fn read_word(edit input: Scanner, ends: AsciiSet = nexus_word_ends) -> Word {
   if input.peek_byte() == '\'' { return read_quoted_word(edit input, "'") }
+  read_bare_word(edit input, ends)
+}
+
+fn read_bare_word(edit input: Scanner, ends: AsciiSet) -> Word {
   offset = input.offset()
-  Word { text: input.eat_until_one_of(ends), is_quoted: false, offset }
+  loop {
+    decreases input.rest.size
+
+    _ = input.eat_until_one_of(ends)
+    if is_at_header(input) or not input.eat("#") {
+      return Word { text: input.text_since(offset), is_quoted: false, offset }
+    }
+  }
 }
 
 fn read_quoted_word(edit input: Scanner, quote: Str) -> Word {
@@ -190,9 +210,8 @@ fn read_quoted_word(edit input: Scanner, quote: Str) -> Word {
 }
 
 // Returns a length as it's written.
-pub fn read_length(edit input: Scanner) -> Text {
-  offset = input.offset()
-  length = input.eat_until_one_of(word_ends)
-  if not decimal.can_parse(length) { fail error_at(input.text, offset, :bad_length) }
-  length
+pub fn read_length(edit input: Scanner, ends: AsciiSet) -> Text {
+  length = read_bare_word(edit input, ends)
+  if not decimal.can_parse(length.text) { fail error_at(input.text, length.offset, :bad_length) }
+  length.text
 }

@@ -106,6 +106,9 @@ test "#NEXUS only means itself in quotes, in a comment or in a plain tree" {
 
   expect standard(`#NEXUS begin trees; tree t=(B#1,"A#NEXUS",#NEXU);`) == ["(#NEXU,A#NEXUS,B#1);"]
   expect standard("(B,A#NEXUS);") == ["(A#NEXUS,B);"]
+
+  taxa = "#NEXUS begin taxa; taxlabels A B; end;"
+  expect standard("{taxa} begin notes; '#NEXUS'; end; begin trees; tree t=(2,1);") == ["(A,B);"]
 }
 
 test "a lost semicolon doesn't hide the table on the next line" {

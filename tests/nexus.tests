@@ -57,6 +57,34 @@ test "other blocks and commands are skipped" {
   expect standard(text) == ["(A,B);"]
 }
 
+test "a quote opens a word after punctuation in a command that's skipped" {
+  text = """
+    #NEXUS
+    begin data; dimensions ntax=3 nchar=1;
+    charstatelabels 1 tail/'long (5 cm)' short;
+    matrix A 0 B 1 C 1; end;
+    begin trees; tree {each("'best tree'", "best")} = (A,B,C); end;
+    """
+
+  expect standard(text) == ["(A,B,C);"]
+
+  sets = "begin sets; taxset x = A-'C (wild)'; end;"
+  expect standard("#NEXUS {sets} begin trees; tree t=(A,B,'C (wild)'); end;")
+    == ["(A,B,'C (wild)');"]
+}
+
+test "a lost quote in a command that's skipped doesn't hide the trees" {
+  (start, rest) =
+    ("#NEXUS begin data; matrix A 0 B 1", "end; begin trees; tree t=(A,B,'C c'); end;")
+  expect standard("{start} 'C c 1; {rest}") fails ReadError {
+    problem: :unclosed_quote,
+    line: 1,
+    column: 35,
+  }
+
+  expect standard("{start} 'C c'1; {rest}") == ["(A,B,'C c');"]
+}
+
 test "a number is a position in the list of taxa, unless it's a name there" {
   expect standard("#NEXUS begin taxa; taxlabels C 1 A; end; begin trees; tree t = (3,(1,C));")
     == ["((1,C),A);"]

@@ -14,6 +14,7 @@
 8. **Score once.** It's off unless I ask for it. It never changes the root, the choice used, the order of the children, a name or a length.
 9. **Batches.** With `--try`, line N of the output is always tree N.
 10. **Joined files.** A NEXUS file that's cut outside quotes and comments never changes or hides the trees of a sound NEXUS file after it, unless the text is refused.
+11. **Skipped blocks.** A valid block that's skipped never changes which trees I get.
 
 ## Other rules
 Reading:
@@ -21,6 +22,8 @@ Reading:
 - A tree needs its semicolon, and a name with a blank needs its quotes. Otherwise a cut-off file or a lost comma would go unnoticed.
 - A species, an inner label, a tree's name, or an entry in TAXLABELS or TRANSLATE means the same in double quotes as in single ones. A doubled quote inside stands for one, and a word that's never closed is refused at its opening quote. A quote later in a word means itself.
 - In the rest of a NEXUS file, such as a block's name, NTAX or a command that's skipped, only single quotes enclose a word.
+- In a command that's skipped, a single quote opens a word after a blank or any of `()[]{}/\,;:=*+-<>`, and the one in `5'end` means itself.
+- If such a word, or a quoted NTAX or name of a block, holds a semicolon, and its closing quote is followed by anything but white space or that punctuation, it's refused at its opening quote, as never closed.
 - An underscore isn't a blank, so `Homo_sapiens` and `'Homo sapiens'` are different names.
 - Species may have no name or the same name, and a node may have any number of children.
 - A length may be negative and have any number of digits. Its exponent is at most 999 either way, since lengths are written out in full.

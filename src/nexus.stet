@@ -39,7 +39,7 @@ pub fn Reader.find_tree(edit self, edit input: Scanner, edit comments: List<Text
       continue
     }
 
-    command = tokens.read_word(edit input, name_ends)
+    command = tokens.read_word(edit input, command_word_ends)
     match (@block, command.text.lower_ascii()[..]) {
       (_, "begin") => @begin_block(edit input)
       (_, "end" | "endblock") => {
@@ -130,7 +130,8 @@ fn Reader.read_translation(edit self, edit input: Scanner) {
 
 fn Reader.read_dimensions(edit self, edit input: Scanner) {
   skip(edit input)
-  if tokens.read_word(edit input, name_ends).text.lower_ascii() == "ntax" and eat(edit input, "=") {
+  if tokens.read_word(edit input, command_word_ends).text.lower_ascii() == "ntax"
+      and eat(edit input, "=") {
     skip(edit input)
     count = tokens.read_word(edit input)
     if input.offset() == count.offset { fail tokens.error_here(input, :bad_table) }
@@ -164,6 +165,7 @@ fn read_entry(edit input: Scanner) -> Word {
 }
 
 const name_ends = ascii_set_where(byte => tokens.nexus_word_ends.has(byte) or byte == '=')
+const command_word_ends = ascii_set_where(byte => name_ends.has(byte) or byte == '\'')
 
 fn read_tree_name(edit input: Scanner, edit comments: List<Text>) -> Text {
   tokens.skip_blanks(edit input, edit comments)
@@ -195,7 +197,7 @@ fn Reader.skip_command(self, edit input: Scanner) {
 
     // After a lost semicolon, a table or a tree would be skipped too, with nothing to show it.
     begins_line = input.text_since(start).bytes.any(byte => byte is '\n' | '\r')
-    word = tokens.read_word(edit input, name_ends)
+    word = tokens.read_word(edit input, command_word_ends)
     if begins_line and not word.is_quoted and is_needed(@block, word.text.lower_ascii()) {
       fail tokens.error_at(input.text, word.offset, :expected_semicolon)
     }

@@ -176,28 +176,51 @@ pub const header = "#nexus"
 // Returns whether a NEXUS file begins here.
 pub fn is_at_header(input: Scanner) -> Bool { input.rest.bytes.starts_with_no_case_ascii(header) }
 
-// Reads a label, a tree's name or an entry in a table, which may be in either kind of quotes.
+// Reads a label, a tree's name or an entry in a table. It's in either kind of quotes, or else runs
+// up to the next byte in `ends`. It may be empty.
 pub fn read_name(edit input: Scanner, ends: AsciiSet) -> Word {
   if input.peek_byte() == '"' { return read_quoted_word(edit input, "\"") }
-  read_word(edit input, ends)
-}
-
-// Reads a word in single quotes, or else up to the next byte in `ends`. It may be empty. A double
-// quote only means itself here, so a stray one in a command that's skipped can't hide a tree.
-pub fn read_word(edit input: Scanner, ends: AsciiSet = nexus_word_ends) -> Word {
   if input.peek_byte() == '\'' { return read_quoted_word(edit input, "'") }
   read_bare_word(edit input, ends)
 }
 
+const punctuation = ascii_set(`()[]{}/\,;:=*+-<>`)
+
+// Reads any other word of a NEXUS command, which may be skipped. A double quote only means itself
+// here, so a stray one can't hide a tree.
+pub fn read_word(edit input: Scanner, ends: AsciiSet = nexus_word_ends) -> Word {
+  if input.peek_byte() != '\'' { return read_bare_word(edit input, ends) }
+
+  // A word that has lost its closing quote runs on to the start of the next one, and would hide the
+  // commands between.
+  word = read_quoted_word(edit input, "'")
+  if word.text.has(';')
+      and input.peek_byte() is some(next)
+      and not (next is ' ' | '\t'..='\r' or punctuation.has(next)) {
+    fail error_at(input.text, word.offset, :unclosed_quote)
+  }
+
+  word
+}
+
+// Of the `ends`, a '#' only counts at a header, and a single quote only after punctuation.
 fn read_bare_word(edit input: Scanner, ends: AsciiSet) -> Word {
   offset = input.offset()
   loop {
     decreases input.rest.size
 
-    _ = input.eat_until_one_of(ends)
-    if is_at_header(input) or not input.eat("#") {
+    part = input.eat_until_one_of(ends)
+    goes_on = match input.peek_byte() {
+      some('#') => not is_at_header(input)
+      some('\'') => not (part.bytes.last() is some(last) and punctuation.has(last))
+      else => false
+    }
+
+    if not goes_on {
       return Word { text: input.text_since(offset), is_quoted: false, offset }
     }
+
+    _ = input.next()
   }
 }
 

@@ -258,9 +258,13 @@ test "a NEXUS file that's cut anywhere is refused, or leaves the next file's tre
   for cut in "#NEXUS ".size..=whole.size {
     if ends_in_quotes_or_comment(whole[..cut]) { continue }
 
-    // Alone, an unfinished command is refused at its end, which is where the header goes, or
-    // sooner.
     first = whole[..cut] + gap
+    if first.trim_suffix("\u{feff}").strip_suffix("'long; thin'") is some(before) {
+      expect_refusal(before, first[before.size..] + second, :unclosed_quote)
+      continue
+    }
+
+    // Alone, an unfinished command is refused at its end, where the header goes, or sooner.
     own_trees = newick.read_all(first, :detect) catch alone {
       expect newick.read_all(first + second, :detect) fails ReadError(error)
         and (first, error.line, error.column) == (first, alone.line, alone.column)

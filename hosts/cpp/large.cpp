@@ -147,6 +147,8 @@ void many_repeats(int size) {
   expect_text("many files", many("#NEXUS begin trees; tree t = (B,A);"), {}, many("(A,B);"));
   expect_text("many commands", "#NEXUS " + trees + many("title t;\n"), {}, "(A,B);");
   expect_text("many words", "#NEXUS " + trees + many("row 'a'[b]\n") + ";", {}, "(A,B);");
+  expect_text("many joined words", "#NEXUS " + trees + many("a-'b;'-") + many("5'#") + ";", {},
+              "(A,B);");
   expect_text("many comments", "((B,A)" + many("[&a=1]") + ",C);", {}, "((A,B),C);");
   expect_text("many fields", "((B,A)[&" + many("a={\"=\"},") + "],C);", {}, "((A,B),C);");
   expect_text("many blanks", "((B,A)[" + many(" \n") + "95 ],C);", {}, "((A,B)95,C);");

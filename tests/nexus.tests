@@ -90,6 +90,19 @@ test "a number is a position in the list of taxa, unless it's a name there" {
     == ["((1,C),A);"]
 }
 
+test "a species isn't lost to one that's named by its position" {
+  start = "#NEXUS begin taxa; taxlabels A B C '2'; end; begin trees; tree t="
+  expect standard("{start}((1:1,2:2)90:1,3:3,4:4);") fails ReadError { line: 1, column: 72, .. }
+  expect standard("{start}((A:1,B:2)90:1,C:3,2:4);") == ["(2:4,(A:1,B:2)90:1,C:3);"]
+}
+
+test "a species isn't lost to one whose key is its name" {
+  start = "#NEXUS begin trees; translate 1 A, 2 B, 3 C, 4 '2'; tree t="
+  expect standard("{start}((A:1,B:2)90:1,C:3,'2':4);") fails ReadError { line: 1, column: 79, .. }
+  expect standard("{start}((1:1,2:2)90:1,3:3,4:4);") == ["(2:4,(A:1,B:2)90:1,C:3);"]
+  expect standard("{start}(1,1,3);") == ["(A,A,C);"]
+}
+
 test "a taxon that lacks its quotes doesn't shift the others" {
   taxa = "begin taxa; dimensions ntax=3; taxlabels Homo sapiens Pan Gorilla; end;"
   expect standard("#NEXUS {taxa} begin trees; tree t = ((1,2),3);") fails ReadError { .. }

@@ -139,6 +139,46 @@ test "a name that's also a key is only translated once" (seed: u32) {
   }
 }
 
+// A plain model of a table. Returns the positions of the entries that a label fits, beginning with
+// the one that it gets.
+fn entries_of(label: Str, species: [Text], tables: Tables) -> List<Size> {
+  positions = List<Size>.filled_by(species.size, at => at)
+  by_name = positions.filter(at => species[at] == label)
+  by_number = positions.filter(at => "{at + 1}" == label)
+  Set.of(if tables is :taxlabels { by_name + by_number } else { by_number + by_name }).keys()
+}
+
+test "names that are numbers never cost a tree a species" (seed: u32, tables: Tables) {
+  var rng = random.new(seed)
+  all_names: List<Text> = ["1", "2", "3", "4", "7", "A", "B"]
+  for _ in 0..10 {
+    species = rng.sample(all_names, 4)
+    count = rng.between(2, 4)
+    meant = samples.shuffled_numbers(edit rng, 4)
+    labels = meant[..count].map(at => pick(edit rng, [species[at], "{at + 1}"]))
+
+    // Each label begins a line, and the last may be that of a root with one child.
+    before = heading(species, tables, edit rng)
+    words = labels.map(label => "\n{quoted(label, edit rng)}")
+    text = before + pick(edit rng, [
+      "tree t = ({words.join(",")});",
+      "tree t = (({words[..count - 1].join(",")})){words[count - 1]};",
+    ])
+
+    fits = labels.map(label => entries_of(label, species, tables))
+    doubtful = fits.find_where(own => own.size == 2 and fits.count(other => other[0] == own[0]) > 1)
+    tree = read_one(text) catch error {
+      expect doubtful is some(at) and (error.line, error.column) == (before.count("\n") + 2 + at, 1)
+      expect newick.describe_read_error(error).contains("could mean two species")
+      continue
+    }
+
+    found = samples.species_under(tree, tree.root)
+    expect (text, Set.of(found).size) == (text, count)
+    expect doubtful is none and found == fits.map(own => species[own[0]]).sorted()
+  }
+}
+
 test "the list of taxa doesn't fill a gap in a TRANSLATE table" {
   text = "#NEXUS begin taxa; taxlabels A B; end; begin trees; translate 1 B; tree t = (1,2);"
   expect newick.read_all(text, :detect) fails ReadError { problem: :unknown_number, .. }

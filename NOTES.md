@@ -2,6 +2,7 @@
 
 ## Open questions
 - **Should a `#NEXUS` that's joined to a length or a command's name be refused at its `#`, or at the start of that word?** It's refused at its `#` "unless the text is already refused earlier". I take that to mean that what comes before the `#` is at fault by itself. So `:0.5#NEXUS`, `begin#NEXUS` and an unfinished list of taxa are refused at the `#`, and `:1e#NEXUS` at its length.
+- **Should a number that fits two entries be refused on a root with one child?** If a leaf has the entry that it gets, the rules below make it a score and not a species, so it isn't refused. With `taxlabels A B C '2'`, the tree `((1,3,4))2;` has no `B`. Refusing it would also refuse trees whose root really has that score.
 
 ## Rules that must always hold
 1. **Distances.** Whichever root I choose, every two species are exactly as far apart as they were, to the last decimal digit.
@@ -41,6 +42,7 @@ Reading:
 - A NEXUS block that the library doesn't know is skipped, misspelled or not.
 - Only a TAXA block or a TRANSLATE table numbers the species, and a DATA block doesn't. With neither, `(1,2)` has species named `1` and `2`.
 - A NEXUS table names species and never inner nodes, and a TRANSLATE table covers only its own block. If there's a table or a TAXA block, a number that no table explains is refused. The last block needn't be closed.
+- A species' label may fit two entries of TAXLABELS or TRANSLATE, one by name and the other by number or key. If the entry that it gets is also that of another species in the tree, the tree is refused at the first such label. Where entries share a name, a label that's that name counts as having each, and one that only fits those isn't refused.
 - A tree command with only blanks and comments between its `=` and its `;` is refused at that semicolon. `tree t = '';` is a tree of one node.
 - A list of taxa is refused if its size isn't its block's NTAX.
 - If a line of a NEXUS file begins a table or a tree before the last command has its semicolon, the file is refused. So is a root whose label is an unquoted END, unless that comes straight after its parenthesis.

@@ -87,12 +87,55 @@ pub fn Reader.has_table(self) -> Bool { @has_taxa_block or not @translation.is_e
 // Returns the name that the tables have for a label.
 pub fn Reader.look_up(self, label: Str) -> Text? {
   if @translation.get(label) is some(name) { return name }
-  if @translated_names.has(label) or @listed_names.has(label) { return label }
+  if @has_name(label) { label } else { @taxon_at(label) }
+}
 
-  // With no TRANSLATE table, a number is a position in the list of taxa, if there's just one list.
+fn Reader.has_name(self, name: Str) -> Bool {
+  @translated_names.has(name) or @listed_names.has(name)
+}
+
+// With no TRANSLATE table, a number is a position in the list of taxa, if there's just one list.
+fn Reader.taxon_at(self, label: Str) -> Text? {
   [taxa] = @taxon_lists else return none
   if not @translation.is_empty() or not decimal.is_whole_number(label) { return none }
   taxa.get(try label.to_int() - 1)
+}
+
+// Takes the labels of a tree's species. Returns the offset of the first that could mean two
+// species, and gets the same entry as another label.
+pub fn Reader.find_doubled(self, labels: [read Word]) -> Size? {
+  if not labels.any(label => @is_ambiguous(label.text)) { return none }
+
+  var seen = Set<Entry>(), repeated = Set<Entry>()
+  for label in labels {
+    entry = @entry_of(label.text) else continue
+    if seen.has(entry) { repeated.add(entry) } else { seen.add(entry) }
+  }
+
+  var offsets = List<Size>()
+  for label in labels {
+    entry = @entry_of(label.text) else continue
+    is_also_named = entry.key is not none and seen.has(Entry { ..entry, key: none })
+    if (repeated.has(entry) or is_also_named) and @is_ambiguous(label.text) {
+      offsets.push(label.offset)
+    }
+  }
+
+  offsets.min()
+}
+
+// Returns whether a label is one species' name, and another's key or number.
+fn Reader.is_ambiguous(self, label: Str) -> Bool {
+  @has_name(label)
+    and (@translation.get(label) else @taxon_at(label)) is some(name)
+    and name != label
+}
+
+// `key` is there if the label was a TRANSLATE key, which tells apart entries that have one name.
+data Entry { name: Text, key: Text? }
+
+fn Reader.entry_of(self, label: Str) -> Entry? {
+  Entry { name: try @look_up(label), key: if @translation.has(label) { label } else { none } }
 }
 
 fn Reader.begin_block(edit self, edit input: Scanner) {

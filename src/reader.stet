@@ -93,9 +93,16 @@ fn Reader.names_a_species(self, root: Word, leaves: [Str]) -> Bool {
 fn name_species(edit parsed: Parsed, is_species: [Bool], tables: nexus.Reader, text: Str) {
   proved require parsed.is_numbered(), is_species.size == parsed.labels.size
 
+  var species = List<read Word>()
+  for node, label in parsed.labels {
+    if is_species[node] { species.push(label) }
+  }
+
+  doubled = tables.find_doubled(species)
   for node in 0..is_species.size {
     if not is_species[node] { continue }
     edit label = parsed.labels[node]
+    if label.offset == doubled { fail tokens.error_at(text, label.offset, :ambiguous_species) }
     label.text =
       tables.species_name(label.text) else fail tokens.error_at(text, label.offset, :unknown_number)
   }

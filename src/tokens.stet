@@ -21,6 +21,7 @@ pub table Problem    | message: Str {
   stray_comma        | "this is in no tree or table, so a command is misspelled or a ';' is missing"
   wrong_taxon_count  | "this list's size isn't NTAX (a name that has blanks needs quotes)"
   missing_tree       | "expected a tree before this ';'"
+  ambiguous_species  | "this could mean two species, one by name and one by number or key"
 }
 
 // Lines and columns count from 1, and a column counts characters.

@@ -103,6 +103,22 @@ test "a species isn't lost to one whose key is its name" {
   expect standard("{start}(1,1,3);") == ["(A,A,C);"]
 }
 
+test "a key may be the name of a species that only the list of taxa has" {
+  start = "#NEXUS begin taxa; taxlabels A b; begin trees; translate b A; tree t=\n"
+  expect standard("{start}(A,b);") fails ReadError { problem: :ambiguous_species, column: 4, .. }
+}
+
+test "two entries with one name are still two species" {
+  start = "#NEXUS begin trees; translate 1 A, 2 A, 3 '2'; tree t=\n"
+  expect standard("{start}(1,2,3);") == ["(2,A,A);"]
+  expect standard("{start}(A,2);") fails ReadError { problem: :ambiguous_species, column: 4, .. }
+}
+
+test "a score doubles no species" {
+  start = "#NEXUS begin trees; translate 1 '2', 2 '1', 3 C; tree t="
+  expect standard("{start}(((1,2)1,3))2;") == ["(((1,2)1,C))[&support=2];"]
+}
+
 test "a taxon that lacks its quotes doesn't shift the others" {
   taxa = "begin taxa; dimensions ntax=3; taxlabels Homo sapiens Pan Gorilla; end;"
   expect standard("#NEXUS {taxa} begin trees; tree t = ((1,2),3);") fails ReadError { .. }

@@ -91,6 +91,15 @@ test "a label that may be a score or a key means the same in either kind of quot
   place = each(Place.all)
   inner_labels = each(InnerLabels.all)
   for label in ["1", "0.95", "95%", "95/100", "Node1/95", "95:g__X", "[q1=0.9]", "End"] {
+    if place is :taxon and label == "1" {
+      // The tree's 1 is then both the first taxon's number and the second's name.
+      expect read_one(place.text(quoted(label, each(`"`, "'"))), inner_labels) fails ReadError(
+        error
+      ) and error == ReadError { problem: :ambiguous_species, line: 1, column: 62 }
+
+      continue
+    }
+
     expect read_one(place.text(quoted(label, `"`)), inner_labels)
       == read_one(place.text(quoted(label, "'")), inner_labels)
   }

@@ -110,6 +110,20 @@ void star_with_a_table(int size) {
   expect_text("a star with a table", text, {}, "(" + names + ");");
 }
 
+// Every label is one species' key and another's name.
+void star_with_numbers_for_names(int size) {
+  auto number = [](int i) { return std::to_string(100'000'000 + i); };
+  std::string table, numbers;
+  for (int i = 0; i < size; i++) {
+    std::string comma = i == 0 ? "" : ",";
+    table += comma + number(i) + " " + number((i + 1) % size);
+    numbers += comma + number(i);
+  }
+
+  std::string text = "#NEXUS begin trees; translate " + table + "; tree t = (" + numbers + ");";
+  expect_text("numbers for names", text, {}, "(" + numbers + ");");
+}
+
 // Every comparison of two siblings has to go all the way down.
 void unnamed_twins(int size) {
   std::string twins;
@@ -180,6 +194,7 @@ int main(int argc, char **argv) {
   ladder_from_its_midpoint("the same with long ends", size, digits + "." + digits);
   flat_ladder(size);
   star_with_a_table(size);
+  star_with_numbers_for_names(size);
   unnamed_twins(size);
   many_samples(size);
   many_blocks(size);

@@ -128,6 +128,10 @@ test "a score in a comment belongs to the branch" {
     (`[&&NHX:S={:B=87]`, "87"),
     (`[&"a,prob=7,b"=1,{a,prob=7,b}]`, ""),
     (`[&"prob"=0.5]`, "0.5"),
+    ("[&note='x,posterior=0.1,y',posterior=0.9]", "0.9"),
+    ("[&posterior='0.9']", "0.9"),
+    ("[&gene=5'end,posterior=0.9,x=3']", "0.9"),
+    ("[&note='tis,posterior=0.9]", "0.9"),
   )
 
   tree = read_one("((A,B){ending},C,D);")

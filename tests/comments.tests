@@ -2,7 +2,7 @@
 
 import random { Rng }
 import ./helpers { read_one, supports }
-import ./samples { pick }
+import ./samples { pick, quoted }
 
 // `is_score` is whether the value looks like one.
 data Field { key: Text, value: Text, is_score: Bool }
@@ -49,15 +49,26 @@ const decoys: List<Text> = [
   `5"`,
 ]
 
+// Only a field's value can be in single quotes.
+fn single_quoted_note(separator: Str, edit rng: Rng) -> Text {
+  var parts = List<Text>()
+  for _ in 0..rng.below(5) {
+    parts.push(pick(edit rng, ["support=7", "B=7", "it's", "'", "\{", ""]))
+  }
+
+  "note={padded(quoted(parts.join(separator), "'"), edit rng)}"
+}
+
 fn in_style_of_beast(fields: [Field], edit rng: Rng) -> Text {
   var parts = List<Text>()
   for field in fields {
     equals = pick(edit rng, ["=", "=", " = "])
-    quote = pick(edit rng, ["", "", `"`])
+    quote = pick(edit rng, ["", "", `"`, "'"])
     key = pick(edit rng, [field.key, field.key, "\"{field.key}\""])
     decoy = decoys[rng.below(decoys.size)]
     if rng.below(3) == 0 { parts.push("note{equals}{decoy}") }
     if rng.below(6) == 0 { parts.push(pick(edit rng, [decoy, "{decoy}{equals}1"])) }
+    if rng.below(4) == 0 { parts.push(single_quoted_note(",", edit rng)) }
     if rng.below(8) == 0 { parts.push("flag") }
     value = padded("{quote}{field.value}{quote}", edit rng)
     parts.push("{key}{equals}{value}")
@@ -67,7 +78,14 @@ fn in_style_of_beast(fields: [Field], edit rng: Rng) -> Text {
 }
 
 fn in_style_of_nhx(fields: [Field], edit rng: Rng) -> Text {
-  "[&&NHX:{fields.map(field => "{field.key}={padded(field.value, edit rng)}").join(":")}]"
+  var parts = List<Text>()
+  for field in fields {
+    quote = pick(edit rng, ["", "", "'"])
+    if rng.below(4) == 0 { parts.push(single_quoted_note(":", edit rng)) }
+    parts.push("{field.key}={padded("{quote}{field.value}{quote}", edit rng)}")
+  }
+
+  "[&&NHX:{parts.join(":")}]"
 }
 
 fn comment(fields: [Field], edit rng: Rng) -> Text {
@@ -108,4 +126,26 @@ test "the best score is found among any other fields" (seed: u32) {
     returned = tree.nodes[1].comments + tree.edges[0].branch.comments
     expect returned.map(text => "[{text}]") == comments
   }
+}
+
+test "any other single quote means itself, and hides no score" {
+  (opening, separator) = each(("&", ","), ("&&NHX:", ":"))
+  (before, after) = each(
+    ("a=5'end", "b=3'"),
+    ("a='tis", "b=1"),
+    ("a='tis", "b='x'"),
+    ("a='tis", "b=x''"),
+    ("a='tis", "b=x' y"),
+    ("a='x'y", "b=3'"),
+    ("'a", "b'"),
+    ("a=\{'x}", "b=3'"),
+  )
+
+  tree = read_one("((A,B)[{opening}{before}{separator}B=95{separator}{after}],C);")
+  expect supports(tree) == ["", "95", "", "", ""]
+}
+
+test "single quotes never change where a comment ends" {
+  tree = read_one("(A[&support='x],B[&support=y'],C[&support='[z]']);")
+  expect supports(tree) == ["", "'x", "y'", "[z]"]
 }

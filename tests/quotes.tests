@@ -87,6 +87,15 @@ test "any name can be in either kind of quotes, in any place, and reads back" {
   }
 }
 
+test "any score can be in either kind of quotes in a comment, and reads back" {
+  quote = each("'", `"`)
+  for score in short_texts(`' ,:={1é`) {
+    tree = read_one("(A[&support={quoted(score, quote)},n=1],B);")
+    expect tree.edges[0].branch.support == score
+    expect read_one(newick.write(tree, :as_given)).edges[0].branch.support == score
+  }
+}
+
 test "a label that may be a score or a key means the same in either kind of quotes" {
   place = each(Place.all)
   inner_labels = each(InnerLabels.all)

@@ -37,7 +37,8 @@ Reading:
 - A score in a label wins over one in a comment. There the keys are tried in the order `support`, `posterior`, `prob`, `bootstrap`, `B`, `label`, and then a bare number. Only `support` can score a species or the root.
 - Blanks, tabs and line ends around a comment's bare score aren't part of it, so `[ 95 ]` scores `95`. The comment itself is returned as it was written.
 - In a comment, what's inside a quoted value or a list in braces is never a field. A list that isn't closed runs to the end of its comment.
-- A quoted value that holds `=` or `]` has to be a whole key, value or item of a list. Otherwise it's refused, as one that has lost its closing quote.
+- A field's value is in quotes, too, if it begins with a single quote, and the next one that isn't doubled comes just before the next field's separator or the comment's end. Blanks may surround it, and a doubled quote inside stands for one. Any other single quote means itself, even in a key or a list, and none changes where a comment ends.
+- A value in double quotes that holds `=` or `]` has to be a whole key, value or item of a list. Otherwise it's refused, as one that has lost its closing quote.
 - A quoted label is a name if a `support` comment follows it. That's how a name such as `1/2` is written.
 - A NEXUS block that the library doesn't know is skipped, misspelled or not.
 - Only a TAXA block or a TRANSLATE table numbers the species, and a DATA block doesn't. With neither, `(1,2)` has species named `1` and `2`.

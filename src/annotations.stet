@@ -57,7 +57,10 @@ fn fields(comment: Str) -> List<Field> {
 
     input.skip_while(tokens.blanks)
     if input.eat("=") {
-      value = read_enclosed(edit input, separator) else input.eat_until(separator).trim()
+      value = read_enclosed(edit input, separator)
+        else read_single_quoted(edit input, separator)
+        else input.eat_until(separator).trim()
+
       found.push(Field { key, value })
     }
 
@@ -75,6 +78,18 @@ fn read_enclosed(edit input: Scanner, separator: Ascii) -> Text? {
   // NHX has no lists, so a brace there only means itself.
   if separator == ',' and input.peek_byte() == '{' { return read_list(edit input) }
   tokens.read_quoted(edit input, "\"")
+}
+
+// Reads a value in single quotes, if the closing one ends its field. Otherwise it reads nothing,
+// since a single quote is often just an apostrophe.
+fn read_single_quoted(edit input: Scanner, separator: Ascii) -> Text? {
+  var ahead = input
+  value = try tokens.read_quoted(edit ahead, "'")
+  ahead.skip_while(tokens.blanks)
+  if ahead.peek_byte() is some(next) and next != separator { return none }
+
+  input = ahead
+  value
 }
 
 const list_marks = ascii_set("\{}\"")

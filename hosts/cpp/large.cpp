@@ -165,6 +165,8 @@ void many_repeats(int size) {
               "(A,B);");
   expect_text("many comments", "((B,A)" + many("[&a=1]") + ",C);", {}, "((A,B),C);");
   expect_text("many fields", "((B,A)[&" + many("a={\"=\"},") + "],C);", {}, "((A,B),C);");
+  expect_text("many apostrophes", "((B,A)[&" + many("a='x,") + many("a='',") + "B=9],C);", {},
+              "((A,B)9,C);");
   expect_text("many blanks", "((B,A)[" + many(" \n") + "95 ],C);", {}, "((A,B)95,C);");
   expect_text("many quotes", "(A,\"" + many("\"\"") + "\");", {}, "('" + many("\"") + "',A);");
   expect_text("many quoted names", "(" + many("\"A a\",") + "B);", {}, "(" + many("'A a',") + "B);");

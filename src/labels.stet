@@ -12,12 +12,12 @@ import ./tree { Tree }
 // label belongs to its branch whatever it looks like.
 pub type InnerLabels = detect | names | scores
 
-// Returns the tree with its names and scores. `text` is all that's being read, to place an error.
-pub fn apply(take parsed: Parsed, is_species: [Bool], requested: InnerLabels, text: Str) -> Tree {
+// Returns the tree with its names and scores.
+pub fn apply(take parsed: Parsed, is_species: [Bool], requested: InnerLabels) -> Tree {
   proved require parsed.is_numbered(), is_species.size == parsed.labels.size
 
   Parsed { tree: unlabeled, labels } = take parsed
-  inner_labels = if requested is :detect { detect(labels, is_species, text) } else { requested }
+  inner_labels = if requested is :detect { detect(labels, is_species) } else { requested }
 
   var tree = unlabeled
   for node, label in labels {
@@ -54,7 +54,7 @@ const highest_usual_score = 100
 // Whole numbers may be the nodes' own numbers. The sign of that is that every inner node has a
 // different one, even the root, which has no branch to score. Returns `detect` if each label can be
 // judged by its spelling.
-fn detect(labels: [Word], is_species: [Bool], text: Str) -> InnerLabels {
+fn detect(labels: [Word], is_species: [Bool]) -> InnerLabels {
   if is_species[0] { return :detect }
 
   var numbers = Set<Int>()
@@ -73,7 +73,7 @@ fn detect(labels: [Word], is_species: [Bool], text: Str) -> InnerLabels {
 
   // These could be ids from a database, or counts from 1,000 replicates.
   if numbers.any(number => number > highest_usual_score) {
-    fail tokens.error_at(text, labels[0].offset, :ambiguous_labels)
+    fail tokens.error_at(labels[0].offset, :ambiguous_labels)
   }
 
   :detect

@@ -52,8 +52,8 @@ pub fn Reader.find_tree(edit self, edit input: Scanner, edit comments: List<Text
       (:taxa, "taxlabels") => @read_taxa(edit input)
       (_, "") if input.peek_byte() == ';' => @skip_command(edit input)
       // What's skipped in these places could be a tree.
-      (:outside, _) => fail tokens.error_at(input.text, command.offset, :expected_block)
-      (:trees, "") => fail tokens.error_at(input.text, command.offset, :expected_command)
+      (:outside, _) => fail tokens.error_at(command.offset, :expected_block)
+      (:trees, "") => fail tokens.error_at(command.offset, :expected_command)
       else => @skip_command(edit input)
     }
   }
@@ -70,7 +70,7 @@ fn eat_header(edit input: Scanner) -> Bool {
 pub fn check_root_label(label: Word, text: Str) {
   if label.is_quoted or label.text.lower_ascii()[..] is not "end" | "endblock" { return }
   if not text.first_bytes(label.offset).ends_with(")") {
-    fail tokens.error_at(text, label.offset, :expected_semicolon)
+    fail tokens.error_at(label.offset, :expected_semicolon)
   }
 }
 
@@ -162,7 +162,7 @@ fn Reader.read_translation(edit self, edit input: Scanner) {
 
     key = read_entry(edit input)
     name = read_entry(edit input)
-    if @translation.has(key.text) { fail tokens.error_at(input.text, key.offset, :repeated_key) }
+    if @translation.has(key.text) { fail tokens.error_at(key.offset, :repeated_key) }
     @translation[key.text] = name.text
     @translated_names.add(name.text)
     if not eat(edit input, ",") and input.peek_byte() != ';' {
@@ -193,7 +193,7 @@ fn Reader.read_taxa(edit self, edit input: Scanner) {
 
   // With one too many or too few, each later number would get another species' name.
   if @taxon_count is some(count) and count != taxa.size {
-    fail tokens.error_at(input.text, start, :wrong_taxon_count)
+    fail tokens.error_at(start, :wrong_taxon_count)
   }
 
   @listed_names.extend(taxa)
@@ -242,7 +242,7 @@ fn Reader.skip_command(self, edit input: Scanner) {
     begins_line = input.text_since(start).bytes.any(byte => byte is '\n' | '\r')
     word = tokens.read_word(edit input, command_word_ends)
     if begins_line and not word.is_quoted and is_needed(@block, word.text.lower_ascii()) {
-      fail tokens.error_at(input.text, word.offset, :expected_semicolon)
+      fail tokens.error_at(word.offset, :expected_semicolon)
     }
 
     if input.offset() == word.offset { _ = input.next() }

@@ -2,7 +2,7 @@
 // species, and the caller's stack may be small.
 
 import scan { Scanner }
-import ./tokens { Problem, ReadError, Word }
+import ./tokens { Damage, Problem, Word }
 import ./tree { Edge, Node, Tree }
 
 // A tree whose nodes have no names yet, and each node's label, which may be a name or a score.
@@ -51,7 +51,7 @@ pub fn parse(edit input: Scanner, word_ends: AsciiSet) -> Parsed {
   parsed
 }
 
-fn unexpected(input: Scanner, problem: Problem) -> ReadError {
+fn unexpected(input: Scanner, problem: Problem) -> Damage {
   tokens.error_here(input, if input.is_at_end() { :unfinished_tree } else { problem })
 }
 

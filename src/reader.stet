@@ -22,6 +22,10 @@ pub spec fn Reader.unread(self) -> Int { @input.rest.size }
 pub fn Reader.next_tree(edit self) -> Tree? {
   claim if succeeds and result is not none { @unread() < (old self).unread() }
 
+  @read_tree() catch damage { fail damage.placed_in(@input.text) }
+}
+
+fn Reader.read_tree(edit self) -> Tree? {
   var comments = List<Text>()
   name = try @find_tree(edit comments)
   word_ends = if @nexus is none { tokens.word_ends } else { tokens.nexus_word_ends }
@@ -29,10 +33,10 @@ pub fn Reader.next_tree(edit self) -> Tree? {
   is_species = @species_flags(parsed)
   if @nexus is some(tables) {
     nexus.check_root_label(parsed.labels[0], @input.text)
-    name_species(edit parsed, is_species, tables, @input.text)
+    name_species(edit parsed, is_species, tables)
   }
 
-  Tree { ..labels.apply(parsed, is_species, @inner_labels, @input.text), name, comments }
+  Tree { ..labels.apply(parsed, is_species, @inner_labels), name, comments }
 }
 
 // Reads up to the start of the next tree, and returns its name.
@@ -90,7 +94,7 @@ fn Reader.names_a_species(self, root: Word, leaves: [Str]) -> Bool {
 }
 
 // Only species are looked up, since a score of 1 or 100 is likely to be in the table too.
-fn name_species(edit parsed: Parsed, is_species: [Bool], tables: nexus.Reader, text: Str) {
+fn name_species(edit parsed: Parsed, is_species: [Bool], tables: nexus.Reader) {
   proved require parsed.is_numbered(), is_species.size == parsed.labels.size
 
   var species = List<read Word>()
@@ -102,8 +106,8 @@ fn name_species(edit parsed: Parsed, is_species: [Bool], tables: nexus.Reader, t
   for node in 0..is_species.size {
     if not is_species[node] { continue }
     edit label = parsed.labels[node]
-    if label.offset == doubled { fail tokens.error_at(text, label.offset, :ambiguous_species) }
+    if label.offset == doubled { fail tokens.error_at(label.offset, :ambiguous_species) }
     label.text =
-      tables.species_name(label.text) else fail tokens.error_at(text, label.offset, :unknown_number)
+      tables.species_name(label.text) else fail tokens.error_at(label.offset, :unknown_number)
   }
 }

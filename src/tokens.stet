@@ -31,23 +31,26 @@ ReadError is Shown {
   fn text(self) -> Text { "line {@line}, column {@column}: {@problem.message}" }
 }
 
+// An error that hasn't been given its line and column yet.
+pub data Damage { problem: Problem, offset: Size }
+
+pub fn error_at(offset: Size, problem: Problem) -> Damage { Damage { problem, offset } }
+
+pub fn error_here(input: Scanner, problem: Problem) -> Damage { error_at(input.offset(), problem) }
+
 // A line ends with LF, CR LF or, in files from old Mac programs, just CR.
-pub fn error_at(text: Str, offset: Size, problem: Problem) -> ReadError {
-  before = text.first_bytes(offset)
+pub fn Damage.placed_in(self, text: Str) -> ReadError {
+  before = text.first_bytes(@offset)
   breaks = before.count("\n") + before.count("\r") - before.count("\r\n")
   line = after_last(after_last(before, '\n'), '\r')
   ReadError {
-    problem,
+    problem: @problem,
     line: breaks + 1,
     column: line.char_count() - line.count(byte_order_mark) + 1,
   }
 }
 
 fn after_last(text: Str, mark: Ascii) -> Str { text.cut_last(mark).1 else text }
-
-pub fn error_here(input: Scanner, problem: Problem) -> ReadError {
-  error_at(input.text, input.offset(), problem)
-}
 
 // Each file that was joined into a text may begin with one.
 pub const byte_order_mark = "\u{feff}"
@@ -56,7 +59,7 @@ pub fn start(contents: [u8]) -> Scanner {
   bytes = contents.strip_prefix(byte_order_mark) else contents
   if bytes.find_invalid_utf8() is some(offset) {
     valid = bytes[..offset].utf8() else panic("all before the first bad byte is valid")
-    fail error_at(valid, offset, :not_utf8)
+    fail error_at(offset, :not_utf8).placed_in(valid)
   }
 
   scan.new(bytes.utf8() else panic("no byte is invalid"))
@@ -106,14 +109,12 @@ fn read_comment(edit input: Scanner) -> Text {
     before = input.eat_until_one_of(comment_marks)
     mark = input.offset()
     if has_values and skip_quoted_value(edit input, before) {
-      if has_run_on(input.text_since(mark), input.rest) {
-        fail error_at(input.text, mark, :unclosed_quote)
-      }
+      if has_run_on(input.text_since(mark), input.rest) { fail error_at(mark, :unclosed_quote) }
 
       continue
     }
 
-    match input.next() else fail error_at(input.text, opening, :unclosed_comment) {
+    match input.next() else fail error_at(opening, :unclosed_comment) {
       '[' => depth += 1
       ']' => depth -= 1
       else => {}
@@ -198,7 +199,7 @@ pub fn read_word(edit input: Scanner, ends: AsciiSet = nexus_word_ends) -> Word 
   if word.text.has(';')
       and input.peek_byte() is some(next)
       and not (next is ' ' | '\t'..='\r' or punctuation.has(next)) {
-    fail error_at(input.text, word.offset, :unclosed_quote)
+    fail error_at(word.offset, :unclosed_quote)
   }
 
   word
@@ -229,13 +230,13 @@ fn read_quoted_word(edit input: Scanner, quote: Str) -> Word {
   require not quote.is_empty()
 
   offset = input.offset()
-  text = read_quoted(edit input, quote) else fail error_at(input.text, offset, :unclosed_quote)
+  text = read_quoted(edit input, quote) else fail error_at(offset, :unclosed_quote)
   Word { text, is_quoted: true, offset }
 }
 
 // Returns a length as it's written.
 pub fn read_length(edit input: Scanner, ends: AsciiSet) -> Text {
   length = read_bare_word(edit input, ends)
-  if not decimal.can_parse(length.text) { fail error_at(input.text, length.offset, :bad_length) }
+  if not decimal.can_parse(length.text) { fail error_at(length.offset, :bad_length) }
   length.text
 }

@@ -64,6 +64,11 @@ expect_batch '((A:1,B:1)x:1,P:2,O2:4);' 0 '(((A:1,B:1)[&support="x"]:1,P:2):2,O2
 expect_batch '(A,B,C); (A,B C); (A,B,C);' 1 '(A,(B,C));' "reroot: tree 1: used choice 1
 reroot: tree 2: line 1, column 15: expected ',' or ')' (a name that has blanks or punctuation needs quotes)" --try A
 
+expect_batch "$(printf '(A,B,C);\n(A,B,D);\n(A,B,Caf\351);')" 1 '(A,(B,C));
+(A,(B,D));' "reroot: tree 1: used choice 1
+reroot: tree 2: used choice 1
+reroot: tree 3: line 3, column 9: the text isn't UTF-8" --try A
+
 for line_break in '\n' '\r' '\r\n'; do
   name=$(printf "'B${line_break}b'")
   expect_batch "(A:1,B:2,C:5);

@@ -19,7 +19,8 @@
 
 ## Other rules
 Reading:
-- Text has to be UTF-8. Byte-order marks and stray semicolons between trees or commands are skipped, and a text with no trees isn't an error.
+- Text has to be UTF-8. Every tree whose semicolon comes before the first bad byte is visited, and then that byte is refused. Damage in a tree or a NEXUS command that ends before it is reported instead. A damaged one ends at the next semicolon that's in no closed quote or comment.
+- Byte-order marks and stray semicolons between trees or commands are skipped, and a text with no trees isn't an error.
 - A tree needs its semicolon, and a name with a blank needs its quotes. Otherwise a cut-off file or a lost comma would go unnoticed.
 - A species, an inner label, a tree's name, or an entry in TAXLABELS or TRANSLATE means the same in double quotes as in single ones. A doubled quote inside stands for one, and a word that's never closed is refused at its opening quote. A quote later in a word means itself.
 - In the rest of a NEXUS file, such as a block's name, NTAX or a command that's skipped, only single quotes enclose a word.

@@ -30,7 +30,8 @@ export fn read_all(text: [u8], inner_labels: InnerLabels) -> List<Tree> fails Re
 // time. If a tree is damaged, those before it have already been visited.
 export fn read_each(text: [u8], inner_labels: InnerLabels, visit: fn(Tree) -> Bool)
     fails ReadError {
-  var trees = Reader.new(text, inner_labels)
+  source = tokens.decode(text)
+  var trees = Reader.new(source, inner_labels)
   while trees.next_tree() is some(tree) {
     decreases trees.unread()
 

@@ -6,23 +6,43 @@ import ./labels { InnerLabels }
 import ./nexus
 import ./parser { Parsed }
 import ./scores
-import ./tokens { Word }
+import ./tokens { Source, Word }
 import ./tree { Tree }
 
-// `nexus` is none until a NEXUS header has been seen.
-pub type Reader { input: Scanner, inner_labels: InnerLabels, nexus: nexus.Reader? = none }
+pub type Reader {
+  input: Scanner,
+  inner_labels: InnerLabels,
+  bad_byte: Size? = none,       // The offset of the first that isn't UTF-8.
+  nexus: nexus.Reader? = none,  // This is none until a NEXUS header has been seen.
+}
 
-pub fn Reader.new(text: [u8], inner_labels: InnerLabels) -> Reader {
-  Reader { input: tokens.start(text), inner_labels }
+pub fn Reader.new(source: Source, inner_labels: InnerLabels) -> Reader {
+  if source.mended is some(text) {
+    return Reader { input: scan.new(text), inner_labels, bad_byte: source.valid.size }
+  }
+
+  Reader { input: scan.new(source.valid), inner_labels }
 }
 
 pub spec fn Reader.unread(self) -> Int { @input.rest.size }
 
-// Returns none at the end of the text.
+// Returns none at the end of the text. A bad byte is refused once all before it has been read.
 pub fn Reader.next_tree(edit self) -> Tree? {
   claim if succeeds and result is not none { @unread() < (old self).unread() }
 
-  @read_tree() catch damage { fail damage.placed_in(@input.text) }
+  found = @read_tree() catch damage {
+    @check_bytes_up_to(damage.find_end(@input.text))
+    fail damage.placed_in(@input.text)
+  }
+
+  @check_bytes_up_to(@input.offset())
+  found
+}
+
+fn Reader.check_bytes_up_to(self, end: Size) {
+  if @bad_byte is some(offset) and offset < end {
+    fail tokens.error_at(offset, :not_utf8).placed_in(@input.text)
+  }
 }
 
 fn Reader.read_tree(edit self) -> Tree? {

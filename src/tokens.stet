@@ -55,14 +55,20 @@ fn after_last(text: Str, mark: Ascii) -> Str { text.cut_last(mark).1 else text }
 // Each file that was joined into a text may begin with one.
 pub const byte_order_mark = "\u{feff}"
 
-pub fn start(contents: [u8]) -> Scanner {
+// If some bytes aren't UTF-8, `valid` is all before the first, and `mended` is the whole text with
+// them replaced. That shows whether a quote or a comment that's open at the byte is ever closed.
+pub data Source { valid: Str, mended: Text? }
+
+pub fn decode(contents: [u8]) -> Source {
   bytes = contents.strip_prefix(byte_order_mark) else contents
   if bytes.find_invalid_utf8() is some(offset) {
     valid = bytes[..offset].utf8() else panic("all before the first bad byte is valid")
-    fail error_at(offset, :not_utf8).placed_in(valid)
+
+    // Without the comma, a quoted value that ends just before the byte would seem to have run on.
+    return Source { valid, mended: "{valid},{bytes[offset..].utf8_lossy()}" }
   }
 
-  scan.new(bytes.utf8() else panic("no byte is invalid"))
+  Source { valid: bytes.utf8() else panic("no byte is invalid"), mended: none }
 }
 
 pub const blanks = ascii_set(" \t\r\n")
@@ -239,4 +245,33 @@ pub fn read_length(edit input: Scanner, ends: AsciiSet) -> Text {
   length = read_bare_word(edit input, ends)
   if not decimal.can_parse(length.text) { fail error_at(length.offset, :bad_length) }
   length.text
+}
+
+// Returns the offset of the semicolon that ends the damaged tree or command, or else the text's
+// size. A quote or a comment only hides one if it's closed.
+pub fn Damage.find_end(self, text: Str) -> Size {
+  var input = scan.new(text)
+  _ = input.eat(text.first_bytes(@offset))
+  while @problem is not :unclosed_quote and input.peek_byte() is not none | some(';') {
+    decreases input.rest.size
+
+    var ahead = copy input
+    skip_token(edit ahead) catch _ { break }
+    input = copy ahead
+  }
+
+  _ = input.eat_until(';')
+  input.offset()
+}
+
+// Skips a comment, a name, or else one character.
+fn skip_token(edit input: Scanner) {
+  start = input.offset()
+  if input.peek_byte() == '[' {
+    _ = read_comment(edit input)
+  } else {
+    _ = read_name(edit input, word_ends)
+  }
+
+  if input.offset() == start { _ = input.next() }
 }

@@ -259,6 +259,11 @@ test "no kind of damage is hidden by a bad byte after its semicolon" {
   )
 }
 
+test "a bad byte after a closing quote isn't taken for a lost quote" {
+  expect_refusal(`(A[&n="];"`, concat([[u8(0xe9)], "],B);"]), :not_utf8)
+  expect_refusal("#NEXUS begin data; title 'a;b'", concat([[u8(0xe9)], ";"]), :not_utf8)
+}
+
 test "a byte-order mark takes no column" { expect_refusal("\u{feff}(A", [0xe9], :not_utf8) }
 
 const nexus_lines: List<Text> = [

@@ -213,6 +213,8 @@ pub fn read_word(edit input: Scanner, ends: AsciiSet = nexus_word_ends) -> Word 
 
 // Of the `ends`, a '#' only counts at a header, and a single quote only after punctuation.
 fn read_bare_word(edit input: Scanner, ends: AsciiSet) -> Word {
+  claim input.rest.size <= old input.rest.size
+
   offset = input.offset()
   loop {
     decreases input.rest.size

@@ -72,7 +72,7 @@ int main() {
 | Call | What it does |
 |-|-|
 | `read_all(text, inner_labels)` | Returns each tree's nodes and edges. Lengths and scores are strings, exactly as they were written. |
-| `read_each(text, visit, inner_labels)` | The same, one tree at a time, for a long file of samples. |
+| `read_each(text, visit, inner_labels)` | The same, one tree at a time, for a long file of samples. The trees before any damage, or before a byte that isn't UTF-8, are visited before it throws. |
 | `write(tree, root, root_score)` | Returns the standard text of a tree that you read, changed or built. The root is its own, `Root::node(n)`, the middle of `Root::edge(n)`, `Root::outgroup(names)`, or `Root::midpoint()`, which is halfway along the longest path between two species. |
 | `write_first_fit(tree, choices, root_score)` | Tries each `Choice::group(names)` or `Choice::midpoint()` in turn. Returns the `text`, the `choice` that was used, counting from 0, and that choice's `ignored` names. |
 
@@ -81,21 +81,25 @@ For score once, pass `RootScore::once` as `root_score`. It's off if you leave th
 A `ReadError` has a line and a column. A `WriteError` says what's wrong with the tree or the root. A `ChoiceError` means that no choice fits, and its `reasons` have a `WriteError` for each.
 
 ## What it reads
-- Plain Newick with any number of trees, or NEXUS with its TRANSLATE and TAXLABELS tables. Names can be in single or double quotes, and comments can be nested.
+- Plain Newick with any number of trees, or NEXUS with its TRANSLATE and TAXLABELS tables. Names can be in single or double quotes, and comments can be nested. NEXUS files can be joined between commands, and a `#NEXUS` inside an unfinished one is refused.
 - Scores as inner labels: `95`, `0.98`, `95%`, `95.2/100`, `95/nan`, `Node2/95`, `'95.0:g__Bacillus'` and ASTRAL's `'[q1=0.8;pp1=0.9]'`. Other labels are names, and so are numbers that count the inner nodes. To decide for yourself, pass `InnerLabels::names` or `InnerLabels::scores`.
-- Scores in comments: `[&posterior=0.98]`, `[&prob=0.98]`, `[&&NHX:B=95]` and `[95]`.
+- Scores in comments: `[&posterior=0.98]`, `[&prob=0.98]`, `[&&NHX:B=95]` and `[95]`. A field's value can be in single or double quotes.
 
 ## What it writes
 Plain Newick. Children are ordered by the first name among their species, and lengths have no exponent or needless zeros. A score that can't be a label is written as `[&support=95]`. **Other comments are returned to you but not written,** since heights and rates stop being true under another root.
 
 NOTES.md has the finer rules. A tree of a million species takes about 4 seconds and 1.7 GB to read, reroot and write. From the midpoint it takes up to about half as long again, and 2 GB.
 
-## Three limits that can change an answer with no error
+## Limits that can change an answer with no error
 | Limit | What you can do |
 |-|-|
 | **A name on a root with one child is a species,** since that's how Newick writes a tree that's rooted on a leaf. So the `Apes` of `((A,B,C))Apes;` becomes a leaf under another root. By default, so does the `100` of `((1,2)95)100;`, where the species are numbered too. | If it isn't a species, call `tree.nodes[tree.root].name.clear()` before you write. Or pass `InnerLabels::scores`, which keeps an unquoted score there as a score, unless a NEXUS table explains it and no leaf has it. |
 | **Scores with other spellings are names,** such as `'95'` or `"95"` in quotes, `Apes/95`, `95\|100`, `95/*` and a bare `nan`. A name stays with its node, so under a new root it can label another division of the species. | Pass `InnerLabels::scores`, which reads inner labels as scores however they're spelled. On a root with one child, the limit above still applies. If the tree has real names too, move each score from its node's `name` to the `support` of the edge above it, before you write. |
 | **NEXUS blocks other than TAXA and TREES are skipped,** even misspelled ones. The trees after `begin tres;` go missing. Species that only a DATA block or a misspelled TAXA block lists keep their numbers as names. | Check that you got as many trees as you expected, with the species that you expected. If not, correct the block's name, or add a TAXA block or a TRANSLATE table. |
+| **A NEXUS file that's cut inside quotes or a comment can hide the start of the file after it,** if a quote or a bracket there closes it. That file's trees may then go missing, or get the first file's species. A cut between commands looks like a run that hasn't ended. | Read each file by itself if one may be cut short. |
+| **A lost quote in a command that's skipped can hide all up to the next quote,** including tables and trees. It goes unnoticed if white space or punctuation follows that next quote, as in `3' end` or `'(wild) C'`. | Check that you got as many trees as you expected, with the species that you expected. |
+| **A label may be one species' name, and another's number or key.** It gets the entry that has it as a TRANSLATE key, or else as a name, or else as a position in TAXLABELS. The tree is only refused if another of its species has that entry too. So with `taxlabels A B C '2'`, the tree `(1,2,3)` has `2` and not `B`, and with `taxlabels '2' '1'`, the species of `(1,2)` change places. On a root with one child, an unquoted number whose species a leaf has is a score by default, and isn't refused. | If species are named by numbers, give every one a TRANSLATE key, and use only the keys in trees. |
+| **In a comment, single quotes only enclose a field's whole value.** A note that has lost a quote, or has one inside that isn't doubled, is read as fields, so `[&note='it's,B=1,y']` scores `1`. Two stray quotes can hide a score, as in `[&a='tis,B=95,b=3']`. They never hide a bracket. | Double any quote inside a value, and put a value that has a bracket in double quotes. |
 
 ## What's proved, and what's tested
 **Proved of `write`,** for every tree and root, including the midpoint, whenever it returns a text. That the root is where you asked is only tested. So is reading a length's digits, and spelling each name, score and length in the text. The claims are in newick.stet and proved.stet, and src/divisions.stet, src/drawings.stet and src/shapes.stet define their terms.
@@ -123,11 +127,12 @@ NOTES.md has the finer rules. A tree of a million species takes about 4 seconds 
 | That the midpoint is exactly halfway along the longest path, which of several nodes there is the root, and when it's refused | tests/model.tests measures every path of generated trees, many with ties, negative lengths and repeated names. tests/midpoint.tests has hand-picked cases, and src/totals.tests checks the sums. |
 | That two orders of one tree still give the same text from a new root, and the same choice or refusal. With score once, that goes for its own root too | tests/order.tests shuffles generated trees, and with and without score once, tries their own root, every node and edge, each side of each edge as an outgroup, and the midpoint. tests/choices.tests does so with generated lists of choices. |
 | That score once never moves a new root, and that its text reads back with the same scores for each division of the species | tests/model.tests, from every root. It and tests/order.tests also compare that text with a plain model of the option. tests/score_once.tests has hand-picked cases, and pairs of children that are nearly alike. |
-| That line N of a batch is tree N | test/hosts.sh runs batches with trees that nothing fits, and with line breaks in names and scores. |
-| That the trees which are read are what the text says | tests/tables.tests generates NEXUS files, and tests/comments.tests generates score comments. tests/quotes.tests puts short names of awkward characters in both kinds of quotes, in every place that a name can be. tests/foreign.tests generates trees with a score on every inner node, and checks that none is taken for a name or a species. The other rules for telling names from scores have hand-picked cases. |
+| That line N of a batch is tree N | test/hosts.sh runs batches with trees that nothing fits, with line breaks in names and scores, and with a byte that isn't UTF-8. |
+| That the trees which are read are what the text says | tests/tables.tests generates NEXUS files, some with names that are numbers too. tests/skipping.tests generates blocks that are skipped, and tests/comments.tests generates score comments. tests/quotes.tests puts short names of awkward characters in both kinds of quotes, in every place that a name can be. tests/foreign.tests generates trees with a score on every inner node, and checks that none is taken for a name or a species. The other rules for telling names from scores have hand-picked cases. |
 | That damaged text is refused, with its line and column | tests/damage.tests cuts generated trees off at every character, and damages them at every token. It also drops characters from NEXUS commands and from comments, and leaves out whole trees. Damage that leaves valid text can't be noticed. |
+| That a NEXUS file that's cut short is refused or leaves the next file's trees alone, and that the trees before a bad byte are visited | tests/damage.tests cuts a file at every place outside quotes and comments, and joins others to it. It puts a bad byte at every place in generated batches. |
 | The C++ code, speed, and the stack that writing needs | test/hosts.sh runs the C++ tests, and then trees of a million species and files of many blocks, on a 256 KB stack and with a limit on CPU time. It prints the midpoint's time beside the outgroup's, but doesn't compare them. |
 
 The samples of other programs' output were written by hand or generated. None is a real file.
 
-**Checked at run time:** that the edges you pass make a tree, and that its lengths are decimals. If a call runs out of memory or meets a bug, it throws `newick::Error`.
+**Checked at run time:** that the edges you pass make a tree, and that its lengths are decimals. If a call runs out of memory or meets a bug, it throws `newick::Error`, or `std::bad_alloc` if it's the C++ code that runs out.

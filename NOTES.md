@@ -1,9 +1,5 @@
 # Notes
 
-## Open questions
-- **Should a `#NEXUS` that's joined to a length or a command's name be refused at its `#`, or at the start of that word?** It's refused at its `#` "unless the text is already refused earlier". I take that to mean that what comes before the `#` is at fault by itself. So `:0.5#NEXUS`, `begin#NEXUS` and an unfinished list of taxa are refused at the `#`, and `:1e#NEXUS` at its length.
-- **Should a number that fits two entries be refused on a root with one child?** If a leaf has the entry that it gets, the rules below make it a score and not a species, so it isn't refused. With `taxlabels A B C '2'`, the tree `((1,3,4))2;` has no `B`. Refusing it would also refuse trees whose root really has that score.
-
 ## Rules that must always hold
 1. **Distances.** Whichever root I choose, every two species are exactly as far apart as they were, to the last decimal digit.
 2. **Scores.** A score divides the species into the same two groups after I change the root. It's never moved, lost or made up.
@@ -31,7 +27,7 @@ Reading:
 - A length may be negative and have any number of digits. Its exponent is at most 999 either way, since lengths are written out in full.
 - A name on a root with one child is a species, and becomes a leaf under another root.
 - Under `detect` and `scores`, a root with one child and an unquoted score as its label isn't a species, unless a NEXUS table explains it and no leaf has it. Under `detect` with no table, it's enough that the leaves are other such numbers, so the `100` of `((1,2)95)100;` is a species.
-- A leaf has a root's number if it's the species that the table gives for that number, whether it's labelled by name, by that number or by another that gives the same name.
+- A leaf has a root's number if it's the species that the table gives for that number, whether it's labelled by name, by that number or by another that gives the same name. The root's number is then a score, and isn't refused even if it fits two entries. So with `taxlabels A B C '2'`, the tree `((1,3,4))2;` has no `B`.
 - A species' label is always a name. Each inner label is judged alone, so a tree can have both names and scores.
 - `'95'`, `Apes/95`, `95|100`, `95/*` and a bare `nan` are names unless they're read with `scores`. On a root with one child, they're names even then.
 - If every inner node, even the root, has a different whole number, those are names when they run on from 0, from 1 or from the count of species. Failing that, the tree is refused if one is over 100, and the caller has to say which they are.
@@ -48,7 +44,7 @@ Reading:
 - A tree command with only blanks and comments between its `=` and its `;` is refused at that semicolon. `tree t = '';` is a tree of one node.
 - A list of taxa is refused if its size isn't its block's NTAX.
 - If a line of a NEXUS file begins a table or a tree before the last command has its semicolon, the file is refused. So is a root whose label is an unquoted END, unless that comes straight after its parenthesis.
-- Inside an unfinished NEXUS command, `#NEXUS` in any capitals, outside quotes and comments, is refused at its `#`, even if it's joined to the word before it. Double quotes don't hide it in a command that's skipped. In quotes, it never begins a file.
+- Inside an unfinished NEXUS command, `#NEXUS` in any capitals, outside quotes and comments, is refused at its `#`, even if it's joined to the word before it, as in `:0.5#NEXUS`. If what's before the `#` is at fault by itself, as the length in `:1e#NEXUS` is, that's refused first. Double quotes don't hide it in a command that's skipped. In quotes, it never begins a file.
 - A NEXUS command that the library doesn't know is skipped. But in a TREES block, one with an unquoted comma is refused, since it may be a table or a tree.
 
 Writing:

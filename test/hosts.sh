@@ -69,6 +69,23 @@ expect_batch "$(printf '(A,B,C);\n(A,B,D);\n(A,B,Caf\351);')" 1 '(A,(B,C));
 reroot: tree 2: used choice 1
 reroot: tree 3: line 3, column 9: the text isn't UTF-8" --try A
 
+# A batch's empty lines aren't trees if it's read again.
+batch='(A,(B,C));
+
+(A,(B,D));'
+expect_batch '(A,B,C); (X,Y,Z); (A,B,D);' 1 "$batch" 'reroot: tree 1: used choice 1
+reroot: tree 2: nothing fits: choice 1: the tree has none of the group
+reroot: tree 3: used choice 1' --try A
+expect_batch "$batch" 0 '(A,(B,C));
+(A,(B,D));' 'reroot: tree 1: used choice 1
+reroot: tree 2: used choice 1' --try A
+
+# A line break in a name is spelled out in a batch's log, but not in an error that ends the run.
+name=$(printf 'X\nY')
+expect '(A,B,C);' 1 "reroot: tree 1: the tree has no species '$name'" --outgroup "$name"
+expect_batch '(A,B,C);' 0 '(A,(B,C));' "reroot: tree 1: used choice 1, and ignored 'X\nY'" \
+  --try A "$name"
+
 for line_break in '\n' '\r' '\r\n'; do
   name=$(printf "'B${line_break}b'")
   expect_batch "(A:1,B:2,C:5);

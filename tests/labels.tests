@@ -40,6 +40,11 @@ test "a score on a root with one child isn't a species" {
   expect names(read_one("((A,B))100;", :names)) == ["100", "", "A", "B"]
 }
 
+test "one numbered leaf is enough to make a species of the score on a root with one child" {
+  expect newick.write(read_one("(((A,B)95,C,7))100;"), :outgroup(["A"])) == "(((100,7,C)95,B),A);"
+  expect newick.write(read_one("(((A,B)95,C,D))100;"), :outgroup(["A"])) == "(A,(B,(C,D)95));"
+}
+
 test "with scores, a number on a root with one child is a score among numbered species too" {
   scored = read_one("((1:1,2:1,3:1)95:1)100;", :scores)
   expect newick.write(scored, :outgroup(["1"])) == "(1:0.5,(2:1,3:1):0.5);"
@@ -84,6 +89,15 @@ test "numbers that count all the inner nodes are names" {
   expect supports(tree).all(support => support.is_empty())
 }
 
+test "scores that happen to count the inner nodes are names too" {
+  expect newick.write(read_one("((A,B)0,C,D)1;"), :outgroup(["A"])) == "(A,(B,(C,D)'1')'0');"
+}
+
+test "node ids are scores if the root has none, and win over a comment's score" {
+  tree = read_one("((A,B)7[&posterior=0.9],C,(D,E)8[&posterior=0.8]);")
+  expect newick.write(tree, :as_given) == "((A,B)7,C,(D,E)8);"
+}
+
 test "a root's number doesn't by itself make names of the rest" {
   (left, right, root) = each(("98", "99", "100"), ("1", "1", "1"), ("1000", "870", "1000"))
   expect supports(read_one("((A,B){left},(C,D){right}){root};"))
@@ -106,6 +120,11 @@ test "the caller can make any label a score" {
   tree = read_one("((A,B)'[pp1=0.9;pp2=0.1]',C,D);", :scores)
   expect tree.nodes[1].name == "" and tree.edges[0].branch.support == "[pp1=0.9;pp2=0.1]"
   expect supports(read_one("((A,B)high,C);", :scores)) == ["", "high", "", "", ""]
+}
+
+test "with scores, a label wins even over the library's own key" {
+  tree = read_one("((A,B)Apes[&support=95],C,D);", :scores)
+  expect newick.write(tree, :as_given) == `((A,B)[&support="Apes"],C,D);`
 }
 
 test "a score in a comment belongs to the branch" {

@@ -1,5 +1,6 @@
 import ../newick
 import ../src/tokens { Problem, ReadError }
+import ./helpers { read_one }
 
 fn standard(text: Str) -> List<Text> {
   newick.read_all(text, :detect).map(tree => newick.write(tree, :as_given))
@@ -119,6 +120,22 @@ test "a score doubles no species" {
   expect standard("{start}(((1,2)1,3))2;") == ["(((1,2)1,C))[&support=2];"]
 }
 
+test "a root's score isn't refused for fitting two entries" {
+  expect standard("#NEXUS begin taxa; taxlabels A B C '2'; end; begin trees; tree t=((1,3,4))2;")
+    == ["((2,A,C))[&support=2];"]
+}
+
+test "a key only matches in the same capitals" {
+  entries = "translate hs Human, pt Chimp, gg Gorilla;"
+  expect standard("#NEXUS begin trees; {entries} tree t=(HS,pt,gg);") == ["(Chimp,Gorilla,HS);"]
+}
+
+test "a key on an inner node is read as any inner label is" {
+  entries = "translate 1 A, 2 Fossil, 3 C, 4 D;"
+  tree = read_one("#NEXUS begin trees; {entries} tree t=((1:1)2:1,3:2,4:2);")
+  expect newick.write(tree, :outgroup(["A"])) == "(A:1,(C:2,D:2)2:1);"
+}
+
 test "a taxon that lacks its quotes doesn't shift the others" {
   taxa = "begin taxa; dimensions ntax=3; taxlabels Homo sapiens Pan Gorilla; end;"
   expect standard("#NEXUS {taxa} begin trees; tree t = ((1,2),3);") fails ReadError { .. }
@@ -166,6 +183,16 @@ test "#NEXUS only means itself in quotes, in a comment or in a plain tree" {
 
   taxa = "#NEXUS begin taxa; taxlabels A B; end;"
   expect standard("{taxa} begin notes; '#NEXUS'; end; begin trees; tree t=(2,1);") == ["(A,B);"]
+}
+
+test "#NEXUS is refused at its #, unless what's before that is at fault by itself" {
+  (text, problem, column) = each(
+    ("#NEXUS begin trees; tree t=(A:0.5#NEXUS", Problem.expected_separator, 34),
+    ("#NEXUS begin trees; tree t=(A:1e#NEXUS", Problem.bad_length, 31),
+    (`#NEXUS begin paup; log file="#NEXUS"; end;`, Problem.expected_semicolon, 30),
+  )
+
+  expect standard(text) fails ReadError(error) and error == ReadError { problem, line: 1, column }
 }
 
 test "a lost semicolon doesn't hide the table on the next line" {

@@ -3,11 +3,12 @@
 import ./src/choices { Choice, ChoiceError, Rooted, reason_for }
 import ./src/divisions
 import ./src/drawings
+import ./src/errors { ReadError }
 import ./src/graph { Weight }
 import ./src/labels { InnerLabels }
 import ./src/reader { Reader }
 import ./src/rooting { Root }
-import ./src/tokens { ReadError }
+import ./src/tokens
 import ./src/tree { Branch, Tree, WriteError }
 import ./src/writer { RootScore }
 

@@ -3,6 +3,7 @@
 
 import ./annotations
 import ./decimal
+import ./errors { error_at }
 import ./parser { Parsed }
 import ./scores { Meaning }
 import ./tokens { Word }
@@ -73,7 +74,7 @@ fn detect(labels: [Word], is_species: [Bool]) -> InnerLabels {
 
   // These could be ids from a database, or counts from 1,000 replicates.
   if numbers.any(number => number > highest_usual_score) {
-    fail tokens.error_at(labels[0].offset, :ambiguous_labels)
+    fail error_at(labels[0].offset, :ambiguous_labels)
   }
 
   :detect

@@ -2,6 +2,7 @@
 
 import scan { Scanner }
 import ./decimal
+import ./errors { error_at, error_here }
 import ./tokens { Word }
 
 type Block = outside | taxa | trees | other
@@ -33,7 +34,7 @@ pub fn Reader.find_tree(edit self, edit input: Scanner, edit comments: List<Text
 
     skip(edit input)
     if input.is_at_end() { return none }
-    if input.eat(tokens.byte_order_mark) { continue }
+    if input.eat(errors.byte_order_mark) { continue }
     if eat_header(edit input) {
       self = Reader {}  // Files may have been joined end to end.
       continue
@@ -52,8 +53,8 @@ pub fn Reader.find_tree(edit self, edit input: Scanner, edit comments: List<Text
       (:taxa, "taxlabels") => @read_taxa(edit input)
       (_, "") if input.peek_byte() == ';' => @skip_command(edit input)
       // What's skipped in these places could be a tree.
-      (:outside, _) => fail tokens.error_at(command.offset, :expected_block)
-      (:trees, "") => fail tokens.error_at(command.offset, :expected_command)
+      (:outside, _) => fail error_at(command.offset, :expected_block)
+      (:trees, "") => fail error_at(command.offset, :expected_command)
       else => @skip_command(edit input)
     }
   }
@@ -70,7 +71,7 @@ fn eat_header(edit input: Scanner) -> Bool {
 pub fn check_root_label(label: Word, text: Str) {
   if label.is_quoted or label.text.lower_ascii()[..] is not "end" | "endblock" { return }
   if not text.first_bytes(label.offset).ends_with(")") {
-    fail tokens.error_at(label.offset, :expected_semicolon)
+    fail error_at(label.offset, :expected_semicolon)
   }
 }
 
@@ -162,12 +163,10 @@ fn Reader.read_translation(edit self, edit input: Scanner) {
 
     key = read_entry(edit input)
     name = read_entry(edit input)
-    if @translation.has(key.text) { fail tokens.error_at(key.offset, :repeated_key) }
+    if @translation.has(key.text) { fail error_at(key.offset, :repeated_key) }
     @translation[key.text] = name.text
     @translated_names.add(name.text)
-    if not eat(edit input, ",") and input.peek_byte() != ';' {
-      fail tokens.error_here(input, :bad_table)
-    }
+    if not eat(edit input, ",") and input.peek_byte() != ';' { fail error_here(input, :bad_table) }
   }
 }
 
@@ -177,7 +176,7 @@ fn Reader.read_dimensions(edit self, edit input: Scanner) {
       and eat(edit input, "=") {
     skip(edit input)
     count = tokens.read_word(edit input)
-    if input.offset() == count.offset { fail tokens.error_here(input, :bad_table) }
+    if input.offset() == count.offset { fail error_here(input, :bad_table) }
     @taxon_count = count.text.to_int()
   }
 
@@ -192,9 +191,7 @@ fn Reader.read_taxa(edit self, edit input: Scanner) {
   while not eat(edit input, ";") { taxa.push(read_entry(edit input).text) }
 
   // With one too many or too few, each later number would get another species' name.
-  if @taxon_count is some(count) and count != taxa.size {
-    fail tokens.error_at(start, :wrong_taxon_count)
-  }
+  if @taxon_count is some(count) and count != taxa.size { fail error_at(start, :wrong_taxon_count) }
 
   @listed_names.extend(taxa)
   @taxon_lists.push(taxa)
@@ -203,7 +200,7 @@ fn Reader.read_taxa(edit self, edit input: Scanner) {
 fn read_entry(edit input: Scanner) -> Word {
   skip(edit input)
   word = tokens.read_name(edit input, tokens.nexus_word_ends)
-  if input.offset() == word.offset { fail tokens.error_here(input, :bad_table) }
+  if input.offset() == word.offset { fail error_here(input, :bad_table) }
   word
 }
 
@@ -215,9 +212,9 @@ fn read_tree_name(edit input: Scanner, edit comments: List<Text>) -> Text {
   if input.eat("*") { tokens.skip_blanks(edit input, edit comments) }  // It marks the default tree.
   name = tokens.read_name(edit input, name_ends)
   tokens.skip_blanks(edit input, edit comments)
-  if not input.eat("=") { fail tokens.error_here(input, :expected_equals) }
+  if not input.eat("=") { fail error_here(input, :expected_equals) }
   tokens.skip_blanks(edit input, edit comments)
-  if input.peek_byte() == ';' { fail tokens.error_here(input, :missing_tree) }
+  if input.peek_byte() == ';' { fail error_here(input, :missing_tree) }
   name.text
 }
 
@@ -232,17 +229,17 @@ fn Reader.skip_command(self, edit input: Scanner) {
     start = input.offset()
     if eat(edit input, ";") { return }
     if input.is_at_end() or tokens.is_at_header(input) {
-      fail tokens.error_here(input, :expected_semicolon)
+      fail error_here(input, :expected_semicolon)
     }
 
     // Among the commands of a TREES block, only tables and trees have commas.
-    if @block is :trees and input.peek_byte() == ',' { fail tokens.error_here(input, :stray_comma) }
+    if @block is :trees and input.peek_byte() == ',' { fail error_here(input, :stray_comma) }
 
     // After a lost semicolon, a table or a tree would be skipped too, with nothing to show it.
     begins_line = input.text_since(start).bytes.any(byte => byte is '\n' | '\r')
     word = tokens.read_word(edit input, command_word_ends)
     if begins_line and not word.is_quoted and is_needed(@block, word.text.lower_ascii()) {
-      fail tokens.error_at(word.offset, :expected_semicolon)
+      fail error_at(word.offset, :expected_semicolon)
     }
 
     if input.offset() == word.offset { _ = input.next() }

@@ -2,7 +2,8 @@
 // species, and the caller's stack may be small.
 
 import scan { Scanner }
-import ./tokens { Damage, Problem, Word }
+import ./errors { Damage, Problem, error_here }
+import ./tokens { Word }
 import ./tree { Edge, Node, Tree }
 
 // A tree whose nodes have no names yet, and each node's label, which may be a name or a score.
@@ -52,7 +53,7 @@ pub fn parse(edit input: Scanner, word_ends: AsciiSet) -> Parsed {
 }
 
 fn unexpected(input: Scanner, problem: Problem) -> Damage {
-  tokens.error_here(input, if input.is_at_end() { :unfinished_tree } else { problem })
+  error_here(input, if input.is_at_end() { :unfinished_tree } else { problem })
 }
 
 fn Parsed.add_child(edit self, parent: Size) -> Size {

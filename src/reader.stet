@@ -2,6 +2,7 @@
 
 import scan { Scanner }
 import ./decimal
+import ./errors { error_at }
 import ./labels { InnerLabels }
 import ./nexus
 import ./parser { Parsed }
@@ -31,7 +32,7 @@ pub fn Reader.next_tree(edit self) -> Tree? {
   claim if succeeds and result is not none { @unread() < (old self).unread() }
 
   found = @read_tree() catch damage {
-    @check_bytes_up_to(damage.find_end(@input.text))
+    @check_bytes_up_to(tokens.find_end(damage, @input.text))
     fail damage.placed_in(@input.text)
   }
 
@@ -41,7 +42,7 @@ pub fn Reader.next_tree(edit self) -> Tree? {
 
 fn Reader.check_bytes_up_to(self, end: Size) {
   if @bad_byte is some(offset) and offset < end {
-    fail tokens.error_at(offset, :not_utf8).placed_in(@input.text)
+    fail error_at(offset, :not_utf8).placed_in(@input.text)
   }
 }
 
@@ -65,7 +66,7 @@ fn Reader.find_tree(edit self, edit comments: List<Text>) -> Text? {
 
   if @nexus is none {
     tokens.skip_blanks(edit @input, edit comments)
-    while @input.eat(";") or @input.eat(tokens.byte_order_mark) {
+    while @input.eat(";") or @input.eat(errors.byte_order_mark) {
       tokens.skip_blanks(edit @input, edit comments)
     }
 
@@ -126,8 +127,7 @@ fn name_species(edit parsed: Parsed, is_species: [Bool], tables: nexus.Reader) {
   for node in 0..is_species.size {
     if not is_species[node] { continue }
     edit label = parsed.labels[node]
-    if label.offset == doubled { fail tokens.error_at(label.offset, :ambiguous_species) }
-    label.text =
-      tables.species_name(label.text) else fail tokens.error_at(label.offset, :unknown_number)
+    if label.offset == doubled { fail error_at(label.offset, :ambiguous_species) }
+    label.text = tables.species_name(label.text) else fail error_at(label.offset, :unknown_number)
   }
 }

@@ -2,8 +2,8 @@
 
 import random { Rng }
 import ../newick
+import ../src/errors { Problem, ReadError }
 import ../src/labels { InnerLabels }
-import ../src/tokens { Problem, ReadError }
 import ../src/tree { Tree }
 import ./helpers { names, read_one, supports }
 import ./samples { pick }

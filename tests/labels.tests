@@ -1,5 +1,5 @@
 import ../newick
-import ../src/tokens { ReadError }
+import ../src/errors { ReadError }
 import ./helpers { names, read_one, supports }
 
 test "an inner label is judged by its spelling" {

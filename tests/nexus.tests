@@ -1,5 +1,5 @@
 import ../newick
-import ../src/tokens { Problem, ReadError }
+import ../src/errors { Problem, ReadError }
 import ./helpers { read_one }
 
 fn standard(text: Str) -> List<Text> {

@@ -1,8 +1,8 @@
 // A name means the same in either kind of quotes.
 
 import ../newick
+import ../src/errors { ReadError }
 import ../src/labels { InnerLabels }
-import ../src/tokens { ReadError }
 import ./helpers { names, read_one }
 import ./samples { quoted }
 

@@ -1,5 +1,5 @@
 import ../newick
-import ../src/tokens { Problem, ReadError }
+import ../src/errors { Problem, ReadError }
 import ../src/tree { Branch, Edge }
 import ./helpers { names, read_one }
 

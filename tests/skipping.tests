@@ -2,7 +2,7 @@
 
 import random { Rng }
 import ../newick
-import ../src/tokens { ReadError }
+import ../src/errors { ReadError }
 import ./helpers { names, read_one }
 import ./samples { pick, quoted }
 

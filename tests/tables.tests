@@ -2,7 +2,7 @@
 
 import random { Rng }
 import ../newick
-import ../src/tokens { ReadError }
+import ../src/errors { ReadError }
 import ../src/tree { Tree }
 import ./helpers { names, read_one }
 import ./samples { is_species, pick, random_tree }

@@ -8,7 +8,7 @@ import ./src/graph { Weight }
 import ./src/labels { InnerLabels }
 import ./src/reader { Reader }
 import ./src/rooting { Root }
-import ./src/tokens
+import ./src/sources
 import ./src/tree { Branch, Tree, WriteError }
 import ./src/writer { RootScore }
 
@@ -31,7 +31,7 @@ export fn read_all(text: [u8], inner_labels: InnerLabels) -> List<Tree> fails Re
 // time. If a tree is damaged, those before it have already been visited.
 export fn read_each(text: [u8], inner_labels: InnerLabels, visit: fn(Tree) -> Bool)
     fails ReadError {
-  source = tokens.decode(text)
+  source = sources.decode(text)
   var trees = Reader.new(source, inner_labels)
   while trees.next_tree() is some(tree) {
     decreases trees.unread()

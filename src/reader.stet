@@ -7,43 +7,30 @@ import ./labels { InnerLabels }
 import ./nexus
 import ./parser { Parsed }
 import ./scores
-import ./tokens { Source, Word }
+import ./sources { Source }
+import ./tokens { Word }
 import ./tree { Tree }
 
 pub type Reader {
+  source: read Source,
   input: Scanner,
   inner_labels: InnerLabels,
-  bad_byte: Size? = none,       // The offset of the first that isn't UTF-8.
   nexus: nexus.Reader? = none,  // This is none until a NEXUS header has been seen.
 }
 
 pub fn Reader.new(source: Source, inner_labels: InnerLabels) -> Reader {
-  if source.mended is some(text) {
-    return Reader { input: scan.new(text), inner_labels, bad_byte: source.valid.size }
-  }
-
-  Reader { input: scan.new(source.valid), inner_labels }
+  Reader { source, input: scan.new(source.text()), inner_labels }
 }
 
 pub spec fn Reader.unread(self) -> Int { @input.rest.size }
 
-// Returns none at the end of the text. A bad byte is refused once all before it has been read.
+// Returns none at the end of the text.
 pub fn Reader.next_tree(edit self) -> Tree? {
   claim if succeeds and result is not none { @unread() < (old self).unread() }
 
-  found = @read_tree() catch damage {
-    @check_bytes_up_to(tokens.find_end(damage, @input.text))
-    fail damage.placed_in(@input.text)
-  }
-
-  @check_bytes_up_to(@input.offset())
+  found = @read_tree() catch damage { fail @source.error_for(damage) }
+  if @source.bad_byte_before(@input.offset()) is some(error) { fail error }
   found
-}
-
-fn Reader.check_bytes_up_to(self, end: Size) {
-  if @bad_byte is some(offset) and offset < end {
-    fail error_at(offset, :not_utf8).placed_in(@input.text)
-  }
 }
 
 fn Reader.read_tree(edit self) -> Tree? {

@@ -2,23 +2,7 @@
 
 import scan { Scanner }
 import ./decimal
-import ./errors { Damage, error_at }
-
-// If some bytes aren't UTF-8, `valid` is all before the first, and `mended` is the whole text with
-// them replaced. That shows whether a quote or a comment that's open at the byte is ever closed.
-pub data Source { valid: Str, mended: Text? }
-
-pub fn decode(contents: [u8]) -> Source {
-  bytes = contents.strip_prefix(errors.byte_order_mark) else contents
-  if bytes.find_invalid_utf8() is some(offset) {
-    valid = bytes[..offset].utf8() else panic("all before the first bad byte is valid")
-
-    // Without the comma, a quoted value that ends just before the byte would seem to have run on.
-    return Source { valid, mended: "{valid},{bytes[offset..].utf8_lossy()}" }
-  }
-
-  Source { valid: bytes.utf8() else panic("no byte is invalid"), mended: none }
-}
+import ./errors { error_at }
 
 pub const blanks = ascii_set(" \t\r\n")
 const comment_marks = ascii_set("[]\"")
@@ -48,7 +32,7 @@ pub fn skip_blanks(edit input: Scanner, edit comments: List<Text>) {
 }
 
 // Comments can be nested. In one that begins with "&", a value in double quotes can hold a bracket.
-fn read_comment(edit input: Scanner) -> Text {
+pub fn read_comment(edit input: Scanner) -> Text {
   proved require input.peek_byte() == '['
   claim input.rest.size <= old input.rest.size
   claim if succeeds { input.rest.size < old input.rest.size }
@@ -196,33 +180,4 @@ pub fn read_length(edit input: Scanner, ends: AsciiSet) -> Text {
   length = read_bare_word(edit input, ends)
   if not decimal.can_parse(length.text) { fail error_at(length.offset, :bad_length) }
   length.text
-}
-
-// Returns the offset of the semicolon that ends the damaged tree or command, or else the text's
-// size. A quote or a comment only hides one if it's closed.
-pub fn find_end(damage: Damage, text: Str) -> Size {
-  var input = scan.new(text)
-  _ = input.eat(text.first_bytes(damage.offset))
-  while damage.problem is not :unclosed_quote and input.peek_byte() is not none | some(';') {
-    decreases input.rest.size
-
-    var ahead = copy input
-    skip_token(edit ahead) catch _ { break }
-    input = copy ahead
-  }
-
-  _ = input.eat_until(';')
-  input.offset()
-}
-
-// Skips a comment, a name, or else one character.
-fn skip_token(edit input: Scanner) {
-  start = input.offset()
-  if input.peek_byte() == '[' {
-    _ = read_comment(edit input)
-  } else {
-    _ = read_name(edit input, word_ends)
-  }
-
-  if input.offset() == start { _ = input.next() }
 }

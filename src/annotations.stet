@@ -2,8 +2,9 @@
 // "[&&NHX:key=value:...]", and RAxML can write just "[95]".
 
 import scan { Scanner }
+import ./gaps
 import ./scores
-import ./tokens
+import ./words
 
 // This library's own key, for a score that can't be written as a label.
 pub const support_key = "support"
@@ -30,7 +31,7 @@ pub fn other_support(comments: [Text]) -> Text? {
   }
 
   for comment in comments {
-    bare = comment.trim_chars(tokens.blanks)
+    bare = comment.trim_chars(gaps.blanks)
     if scores.is_score(bare) { return bare }
   }
 
@@ -55,7 +56,7 @@ fn fields(comment: Str) -> List<Field> {
     key = read_enclosed(edit input, separator)
       else input.eat_chars_while(char => char != '=' and char != Char(separator)).trim()
 
-    input.skip_while(tokens.blanks)
+    input.skip_while(gaps.blanks)
     if input.eat("=") {
       value = read_enclosed(edit input, separator)
         else read_single_quoted(edit input, separator)
@@ -73,19 +74,19 @@ fn fields(comment: Str) -> List<Field> {
 
 // Reads a key or a value if it's in quotes or braces.
 fn read_enclosed(edit input: Scanner, separator: Ascii) -> Text? {
-  input.skip_while(tokens.blanks)
+  input.skip_while(gaps.blanks)
 
   // NHX has no lists, so a brace there only means itself.
   if separator == ',' and input.peek_byte() == '{' { return read_list(edit input) }
-  tokens.read_quoted(edit input, "\"")
+  words.read_quoted(edit input, "\"")
 }
 
 // Reads a value in single quotes, if the closing one ends its field. Otherwise it reads nothing,
 // since a single quote is often just an apostrophe.
 fn read_single_quoted(edit input: Scanner, separator: Ascii) -> Text? {
   var ahead = input
-  value = try tokens.read_quoted(edit ahead, "'")
-  ahead.skip_while(tokens.blanks)
+  value = try words.read_quoted(edit ahead, "'")
+  ahead.skip_while(gaps.blanks)
   if ahead.peek_byte() is some(next) and next != separator { return none }
 
   input = ahead
@@ -108,7 +109,7 @@ fn read_list(edit input: Scanner) -> Text {
     _ = input.eat_until_one_of(list_marks)
     before = input.text_since(last_mark)
     last_mark = input.offset()
-    if tokens.skip_quoted_value(edit input, before) { continue }
+    if gaps.skip_quoted_value(edit input, before) { continue }
 
     match input.next() else return input.text_since(start) {
       '{' => depth += 1

@@ -3,7 +3,7 @@
 import ./annotations
 import ./graph { Weight }
 import ./scores
-import ./tokens
+import ./words
 
 pub type Role = leaf | inner | root | only_node
 
@@ -20,7 +20,7 @@ fn label(name: Str, support: Str, role: Role) -> Text {
 
   is_group = role is :inner | :root
   needs_quotes = role is :only_node  // Bare, it could be taken for no tree, or for a header.
-    or name.bytes.any(byte => tokens.word_ends.has(byte) or byte == '\'')
+    or name.bytes.any(byte => words.delimiters.has(byte) or byte == '\'')
     or name.starts_with("\"")
     or (is_group and scores.meaning_of(name, false).name != name)
 

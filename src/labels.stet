@@ -6,8 +6,8 @@ import ./decimal
 import ./errors { error_at }
 import ./parser { Parsed }
 import ./scores { Meaning }
-import ./tokens { Word }
 import ./tree { Tree }
+import ./words { Word }
 
 // How to read the labels of inner nodes. `detect` works it out for each tree. With `scores`, a
 // label belongs to its branch whatever it looks like.

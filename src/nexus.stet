@@ -3,7 +3,8 @@
 import scan { Scanner }
 import ./decimal
 import ./errors { error_at, error_here }
-import ./tokens { Word }
+import ./gaps
+import ./words { Word }
 
 type Block = outside | taxa | trees | other
 
@@ -26,7 +27,7 @@ pub fn Reader.new() -> Reader { Reader {} }
 // the text, even inside a block, since a sampler that's still running hasn't closed its own.
 pub fn Reader.find_tree(edit self, edit input: Scanner, edit comments: List<Text>) -> Text? {
   claim input.rest.size <= old input.rest.size
-  claim if succeeds and result is not none { tokens.can_begin_tree(input) }
+  claim if succeeds and result is not none { gaps.can_begin_tree(input) }
 
   loop {
     invariant input.rest.size <= old input.rest.size
@@ -40,7 +41,7 @@ pub fn Reader.find_tree(edit self, edit input: Scanner, edit comments: List<Text
       continue
     }
 
-    command = tokens.read_word(edit input, command_word_ends)
+    command = words.read(edit input, :command_word)
     match (@block, command.text.lower_ascii()[..]) {
       (_, "begin") => @begin_block(edit input)
       (_, "end" | "endblock") => {
@@ -62,9 +63,9 @@ pub fn Reader.find_tree(edit self, edit input: Scanner, edit comments: List<Text
 
 // Reads a header, if one comes next as a whole word.
 fn eat_header(edit input: Scanner) -> Bool {
-  size = tokens.header.size
-  if input.rest.get(size) is some(next) and not tokens.word_ends.has(next) { return false }
-  tokens.is_at_header(input) and input.eat(input.rest.first_bytes(size))
+  size = words.header.size
+  if input.rest.get(size) is some(next) and not words.delimiters.has(next) { return false }
+  words.is_at_header(input) and input.eat(input.rest.first_bytes(size))
 }
 
 // If a block's last tree has lost its semicolon, the END reads as its root's label.
@@ -141,7 +142,7 @@ fn Reader.entry_of(self, label: Str) -> Entry? {
 
 fn Reader.begin_block(edit self, edit input: Scanner) {
   skip(edit input)
-  @block = match tokens.read_word(edit input).text.lower_ascii()[..] {
+  @block = match words.read(edit input, :setting).text.lower_ascii()[..] {
     "taxa" => :taxa
     "trees" => :trees
     else => :other
@@ -172,10 +173,9 @@ fn Reader.read_translation(edit self, edit input: Scanner) {
 
 fn Reader.read_dimensions(edit self, edit input: Scanner) {
   skip(edit input)
-  if tokens.read_word(edit input, command_word_ends).text.lower_ascii() == "ntax"
-      and eat(edit input, "=") {
+  if words.read(edit input, :command_word).text.lower_ascii() == "ntax" and eat(edit input, "=") {
     skip(edit input)
-    count = tokens.read_word(edit input)
+    count = words.read(edit input, :setting)
     if input.offset() == count.offset { fail error_here(input, :bad_table) }
     @taxon_count = count.text.to_int()
   }
@@ -199,21 +199,18 @@ fn Reader.read_taxa(edit self, edit input: Scanner) {
 
 fn read_entry(edit input: Scanner) -> Word {
   skip(edit input)
-  word = tokens.read_name(edit input, tokens.nexus_word_ends)
+  word = words.read(edit input, :nexus_label)
   if input.offset() == word.offset { fail error_here(input, :bad_table) }
   word
 }
 
-const name_ends = ascii_set_where(byte => tokens.nexus_word_ends.has(byte) or byte == '=')
-const command_word_ends = ascii_set_where(byte => name_ends.has(byte) or byte == '\'')
-
 fn read_tree_name(edit input: Scanner, edit comments: List<Text>) -> Text {
-  tokens.skip_blanks(edit input, edit comments)
-  if input.eat("*") { tokens.skip_blanks(edit input, edit comments) }  // It marks the default tree.
-  name = tokens.read_name(edit input, name_ends)
-  tokens.skip_blanks(edit input, edit comments)
+  gaps.skip_blanks(edit input, edit comments)
+  if input.eat("*") { gaps.skip_blanks(edit input, edit comments) }  // It marks the default tree.
+  name = words.read(edit input, :tree_name)
+  gaps.skip_blanks(edit input, edit comments)
   if not input.eat("=") { fail error_here(input, :expected_equals) }
-  tokens.skip_blanks(edit input, edit comments)
+  gaps.skip_blanks(edit input, edit comments)
   if input.peek_byte() == ';' { fail error_here(input, :missing_tree) }
   name.text
 }
@@ -228,7 +225,7 @@ fn Reader.skip_command(self, edit input: Scanner) {
 
     start = input.offset()
     if eat(edit input, ";") { return }
-    if input.is_at_end() or tokens.is_at_header(input) {
+    if input.is_at_end() or words.is_at_header(input) {
       fail error_here(input, :expected_semicolon)
     }
 
@@ -237,7 +234,7 @@ fn Reader.skip_command(self, edit input: Scanner) {
 
     // After a lost semicolon, a table or a tree would be skipped too, with nothing to show it.
     begins_line = input.text_since(start).bytes.any(byte => byte is '\n' | '\r')
-    word = tokens.read_word(edit input, command_word_ends)
+    word = words.read(edit input, :command_word)
     if begins_line and not word.is_quoted and is_needed(@block, word.text.lower_ascii()) {
       fail error_at(word.offset, :expected_semicolon)
     }
@@ -253,7 +250,7 @@ fn is_needed(block: Block, command: Str) -> Bool {
 // Skips blanks and comments that belong to no tree.
 fn skip(edit input: Scanner) {
   var ignored = List<Text>()
-  tokens.skip_blanks(edit input, edit ignored)
+  gaps.skip_blanks(edit input, edit ignored)
 }
 
 fn eat(edit input: Scanner, mark: Str) -> Bool {

@@ -2,9 +2,17 @@
 // species, and the caller's stack may be small.
 
 import scan { Scanner }
-import ./errors { Damage, Problem, error_here }
-import ./tokens { Word }
+import ./decimal
+import ./errors { Damage, Problem, error_at, error_here }
+import ./gaps
 import ./tree { Edge, Node, Tree }
+import ./words { Word, WordKind }
+
+// The kind of file that a tree is in, and the kinds of word that the tree has there.
+pub table Format | label: WordKind | length: WordKind {
+  plain          | :plain_label    | :plain_length
+  nexus          | :nexus_label    | :nexus_length
+}
 
 // A tree whose nodes have no names yet, and each node's label, which may be a name or a score.
 pub data Parsed { tree: Tree, labels: List<Word> }
@@ -19,16 +27,16 @@ pub spec fn Parsed.is_numbered(self) -> Bool {
 const no_label = Word { text: "", is_quoted: false, offset: 0 }
 
 // Reads up to and including the semicolon. Without one, the text may have been cut short.
-pub fn parse(edit input: Scanner, word_ends: AsciiSet) -> Parsed {
+pub fn parse(edit input: Scanner, format: Format) -> Parsed {
   // With only blanks and comments before the semicolon, this would make up an unnamed species.
-  proved require tokens.can_begin_tree(input)
+  proved require gaps.can_begin_tree(input)
   claim if succeeds {
     result.is_numbered() and input.rest.size < old input.rest.size
   }
 
   var parsed = Parsed { tree: Tree { nodes: [Node {}], edges: [] }, labels: [no_label] }
   var node = parsed.open_groups(edit input, 0)
-  parsed.read_ending(edit input, node, word_ends)
+  parsed.read_ending(edit input, node, format)
 
   while node != 0 {
     invariant input.rest.size <= old input.rest.size
@@ -45,7 +53,7 @@ pub fn parse(edit input: Scanner, word_ends: AsciiSet) -> Parsed {
       fail unexpected(input, :expected_separator)
     }
 
-    parsed.read_ending(edit input, node, word_ends)
+    parsed.read_ending(edit input, node, format)
   }
 
   if not input.eat(";") { fail unexpected(input, :expected_semicolon) }
@@ -74,25 +82,27 @@ fn Parsed.open_groups(edit self, edit input: Scanner, top: Size) -> Size {
   loop {
     decreases input.rest.size
 
-    tokens.skip_blanks(edit input, edit @tree.nodes[node].comments)
+    gaps.skip_blanks(edit input, edit @tree.nodes[node].comments)
     if not input.eat("(") { return node }
     node = @add_child(node)
   }
 }
 
 // Reads the label, length and comments that end a node.
-fn Parsed.read_ending(edit self, edit input: Scanner, node: Size, word_ends: AsciiSet) {
+fn Parsed.read_ending(edit self, edit input: Scanner, node: Size, format: Format) {
   proved require @is_numbered(), node < @labels.size
   claim input.rest.size <= old input.rest.size
   claim @is_numbered() and @labels.size == old @labels.size
 
-  tokens.skip_blanks(edit input, edit @tree.nodes[node].comments)
-  @labels[node] = tokens.read_name(edit input, word_ends)
-  tokens.skip_blanks(edit input, edit @tree.nodes[node].comments)
+  gaps.skip_blanks(edit input, edit @tree.nodes[node].comments)
+  @labels[node] = words.read(edit input, format.label)
+  gaps.skip_blanks(edit input, edit @tree.nodes[node].comments)
   if not input.eat(":") { return }
 
   edit branch = @tree.branch_above(node)
-  tokens.skip_blanks(edit input, edit branch.comments)
-  branch.length = tokens.read_length(edit input, word_ends)
-  tokens.skip_blanks(edit input, edit branch.comments)
+  gaps.skip_blanks(edit input, edit branch.comments)
+  length = words.read(edit input, format.length)
+  if not decimal.can_parse(length.text) { fail error_at(length.offset, :bad_length) }
+  branch.length = length.text
+  gaps.skip_blanks(edit input, edit branch.comments)
 }

@@ -3,13 +3,14 @@
 import scan { Scanner }
 import ./decimal
 import ./errors { error_at }
+import ./gaps
 import ./labels { InnerLabels }
 import ./nexus
 import ./parser { Parsed }
 import ./scores
 import ./sources { Source }
-import ./tokens { Word }
 import ./tree { Tree }
+import ./words { Word }
 
 pub type Reader {
   source: read Source,
@@ -36,8 +37,7 @@ pub fn Reader.next_tree(edit self) -> Tree? {
 fn Reader.read_tree(edit self) -> Tree? {
   var comments = List<Text>()
   name = try @find_tree(edit comments)
-  word_ends = if @nexus is none { tokens.word_ends } else { tokens.nexus_word_ends }
-  var parsed = parser.parse(edit @input, word_ends)
+  var parsed = parser.parse(edit @input, if @nexus is none { :plain } else { :nexus })
   is_species = @species_flags(parsed)
   if @nexus is some(tables) {
     nexus.check_root_label(parsed.labels[0], @input.text)
@@ -49,15 +49,15 @@ fn Reader.read_tree(edit self) -> Tree? {
 
 // Reads up to the start of the next tree, and returns its name.
 fn Reader.find_tree(edit self, edit comments: List<Text>) -> Text? {
-  claim if succeeds and result is not none { tokens.can_begin_tree(@input) }
+  claim if succeeds and result is not none { gaps.can_begin_tree(@input) }
 
   if @nexus is none {
-    tokens.skip_blanks(edit @input, edit comments)
+    gaps.skip_blanks(edit @input, edit comments)
     while @input.eat(";") or @input.eat(errors.byte_order_mark) {
-      tokens.skip_blanks(edit @input, edit comments)
+      gaps.skip_blanks(edit @input, edit comments)
     }
 
-    if tokens.is_at_header(@input) { @nexus = nexus.Reader.new() }
+    if words.is_at_header(@input) { @nexus = nexus.Reader.new() }
   }
 
   if edit @nexus is some(file) { return file.find_tree(edit @input, edit comments) }

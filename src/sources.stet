@@ -4,7 +4,8 @@
 
 import scan { Scanner }
 import ./errors { Damage, ReadError, error_at }
-import ./tokens
+import ./gaps
+import ./words
 
 // A text with a bad byte is mended and read on past it, since only what follows can show whether a
 // quote or a comment that's open there is ever closed. `bad_byte` is the first one's offset.
@@ -66,9 +67,9 @@ fn end_of(damage: Damage, text: Str) -> Size {
 fn skip_token(edit input: Scanner) {
   start = input.offset()
   if input.peek_byte() == '[' {
-    _ = tokens.read_comment(edit input)
+    _ = gaps.read_comment(edit input)
   } else {
-    _ = tokens.read_name(edit input, tokens.word_ends)
+    _ = words.read(edit input, :plain_label)
   }
 
   if input.offset() == start { _ = input.next() }

@@ -1,31 +1,25 @@
-// Finds the trees in a NEXUS file, and keeps the tables that give their numbered species a name.
+// Walks the commands of a NEXUS file, to find its trees and to fill in its tables.
 
 import scan { Scanner }
-import ./decimal
 import ./errors { error_at, error_here }
 import ./gaps
+import ./tables { Tables }
 import ./words { Word }
 
 type Block = outside | taxa | trees | other
 
-pub type Reader {
-  // These cover just the current block.
+// What the commands have said so far.
+pub type File {
   block: Block = :outside,
-  taxon_count: Int? = none,              // Its NTAX.
-  translation: Map<Text, Text> = Map(),  // Its TRANSLATE table.
-  translated_names: Set<Text> = Set(),
-
-  // These cover the file so far.
-  has_taxa_block: Bool = false,
-  taxon_lists: List<List<Text>> = [],  // Each TAXLABELS command.
-  listed_names: Set<Text> = Set(),
+  taxon_count: Int? = none,  // The current block's NTAX.
+  pub readonly tables: Tables = Tables.new(),
 }
 
-pub fn Reader.new() -> Reader { Reader {} }
+pub fn File.new() -> File { File {} }
 
 // Reads up to the next tree's first parenthesis, and returns its name. Returns none at the end of
 // the text, even inside a block, since a sampler that's still running hasn't closed its own.
-pub fn Reader.find_tree(edit self, edit input: Scanner, edit comments: List<Text>) -> Text? {
+pub fn File.find_tree(edit self, edit input: Scanner, edit comments: List<Text>) -> Text? {
   claim input.rest.size <= old input.rest.size
   claim if succeeds and result is not none { gaps.can_begin_tree(input) }
 
@@ -37,7 +31,7 @@ pub fn Reader.find_tree(edit self, edit input: Scanner, edit comments: List<Text
     if input.is_at_end() { return none }
     if input.eat(errors.byte_order_mark) { continue }
     if eat_header(edit input) {
-      self = Reader {}  // Files may have been joined end to end.
+      self = File {}  // Files may have been joined end to end.
       continue
     }
 
@@ -76,71 +70,7 @@ pub fn check_root_label(label: Word, text: Str) {
   }
 }
 
-// Returns the species that a label stands for. Returns none for a number that the file's tables
-// don't explain, which would otherwise pass for a name.
-pub fn Reader.species_name(self, label: Str) -> Text? {
-  if @look_up(label) is some(name) { return name }
-  if @has_table() and decimal.is_whole_number(label) { none } else { label }
-}
-
-// A TAXA block counts even if its list was skipped, as a misspelled one would be.
-pub fn Reader.has_table(self) -> Bool { @has_taxa_block or not @translation.is_empty() }
-
-// Returns the name that the tables have for a label.
-pub fn Reader.look_up(self, label: Str) -> Text? {
-  if @translation.get(label) is some(name) { return name }
-  if @has_name(label) { label } else { @taxon_at(label) }
-}
-
-fn Reader.has_name(self, name: Str) -> Bool {
-  @translated_names.has(name) or @listed_names.has(name)
-}
-
-// With no TRANSLATE table, a number is a position in the list of taxa, if there's just one list.
-fn Reader.taxon_at(self, label: Str) -> Text? {
-  [taxa] = @taxon_lists else return none
-  if not @translation.is_empty() or not decimal.is_whole_number(label) { return none }
-  taxa.get(try label.to_int() - 1)
-}
-
-// Takes the labels of a tree's species. Returns the offset of the first that could mean two
-// species, and gets the same entry as another label.
-pub fn Reader.find_doubled(self, labels: [read Word]) -> Size? {
-  if not labels.any(label => @is_ambiguous(label.text)) { return none }
-
-  var seen = Set<Entry>(), repeated = Set<Entry>()
-  for label in labels {
-    entry = @entry_of(label.text) else continue
-    if seen.has(entry) { repeated.add(entry) } else { seen.add(entry) }
-  }
-
-  var offsets = List<Size>()
-  for label in labels {
-    entry = @entry_of(label.text) else continue
-    is_also_named = entry.key is not none and seen.has(Entry { ..entry, key: none })
-    if (repeated.has(entry) or is_also_named) and @is_ambiguous(label.text) {
-      offsets.push(label.offset)
-    }
-  }
-
-  offsets.min()
-}
-
-// Returns whether a label is one species' name, and another's key or number.
-fn Reader.is_ambiguous(self, label: Str) -> Bool {
-  @has_name(label)
-    and (@translation.get(label) else @taxon_at(label)) is some(name)
-    and name != label
-}
-
-// `key` is there if the label was a TRANSLATE key, which tells apart entries that have one name.
-data Entry { name: Text, key: Text? }
-
-fn Reader.entry_of(self, label: Str) -> Entry? {
-  Entry { name: try @look_up(label), key: if @translation.has(label) { label } else { none } }
-}
-
-fn Reader.begin_block(edit self, edit input: Scanner) {
+fn File.begin_block(edit self, edit input: Scanner) {
   skip(edit input)
   @block = match words.read(edit input, :setting).text.lower_ascii()[..] {
     "taxa" => :taxa
@@ -148,14 +78,12 @@ fn Reader.begin_block(edit self, edit input: Scanner) {
     else => :other
   }
 
-  if @block is :taxa { @has_taxa_block = true }
   @taxon_count = none
-  @translation = Map()
-  @translated_names = Set()
+  @tables.begin_block(is_taxa_block: @block is :taxa)
   @skip_command(edit input)
 }
 
-fn Reader.read_translation(edit self, edit input: Scanner) {
+fn File.read_translation(edit self, edit input: Scanner) {
   claim input.rest.size <= old input.rest.size
 
   while not eat(edit input, ";") {
@@ -164,14 +92,12 @@ fn Reader.read_translation(edit self, edit input: Scanner) {
 
     key = read_entry(edit input)
     name = read_entry(edit input)
-    if @translation.has(key.text) { fail error_at(key.offset, :repeated_key) }
-    @translation[key.text] = name.text
-    @translated_names.add(name.text)
+    @tables.add_translation(key, name.text)
     if not eat(edit input, ",") and input.peek_byte() != ';' { fail error_here(input, :bad_table) }
   }
 }
 
-fn Reader.read_dimensions(edit self, edit input: Scanner) {
+fn File.read_dimensions(edit self, edit input: Scanner) {
   skip(edit input)
   if words.read(edit input, :command_word).text.lower_ascii() == "ntax" and eat(edit input, "=") {
     skip(edit input)
@@ -183,7 +109,7 @@ fn Reader.read_dimensions(edit self, edit input: Scanner) {
   @skip_command(edit input)
 }
 
-fn Reader.read_taxa(edit self, edit input: Scanner) {
+fn File.read_taxa(edit self, edit input: Scanner) {
   claim input.rest.size <= old input.rest.size
 
   start = input.offset()
@@ -193,8 +119,7 @@ fn Reader.read_taxa(edit self, edit input: Scanner) {
   // With one too many or too few, each later number would get another species' name.
   if @taxon_count is some(count) and count != taxa.size { fail error_at(start, :wrong_taxon_count) }
 
-  @listed_names.extend(taxa)
-  @taxon_lists.push(taxa)
+  @tables.add_taxa(taxa)
 }
 
 fn read_entry(edit input: Scanner) -> Word {
@@ -216,7 +141,7 @@ fn read_tree_name(edit input: Scanner, edit comments: List<Text>) -> Text {
 }
 
 // Skips to the end of a command. A semicolon in quotes or in a comment doesn't end it.
-fn Reader.skip_command(self, edit input: Scanner) {
+fn File.skip_command(self, edit input: Scanner) {
   claim input.rest.size <= old input.rest.size
   claim if succeeds { input.rest.size < old input.rest.size }
 

@@ -2,7 +2,7 @@
 
 import scan { Scanner }
 import ./decimal
-import ./errors { error_at }
+import ./errors
 import ./gaps
 import ./labels { InnerLabels }
 import ./nexus
@@ -16,7 +16,7 @@ pub type Reader {
   source: read Source,
   input: Scanner,
   inner_labels: InnerLabels,
-  nexus: nexus.Reader? = none,  // This is none until a NEXUS header has been seen.
+  nexus: nexus.File? = none,  // This is none until a NEXUS header has been seen.
 }
 
 pub fn Reader.new(source: Source, inner_labels: InnerLabels) -> Reader {
@@ -39,9 +39,9 @@ fn Reader.read_tree(edit self) -> Tree? {
   name = try @find_tree(edit comments)
   var parsed = parser.parse(edit @input, if @nexus is none { :plain } else { :nexus })
   is_species = @species_flags(parsed)
-  if @nexus is some(tables) {
+  if @nexus is some(file) {
     nexus.check_root_label(parsed.labels[0], @input.text)
-    name_species(edit parsed, is_species, tables)
+    file.tables.name_species(edit parsed.labels, is_species)
   }
 
   Tree { ..labels.apply(parsed, is_species, @inner_labels), name, comments }
@@ -57,7 +57,7 @@ fn Reader.find_tree(edit self, edit comments: List<Text>) -> Text? {
       gaps.skip_blanks(edit @input, edit comments)
     }
 
-    if words.is_at_header(@input) { @nexus = nexus.Reader.new() }
+    if words.is_at_header(@input) { @nexus = nexus.File.new() }
   }
 
   if edit @nexus is some(file) { return file.find_tree(edit @input, edit comments) }
@@ -90,31 +90,13 @@ fn Reader.species_flags(self, parsed: Parsed) -> List<Bool> {
 // numbered too and no leaf has that one. With `scores`, only a table can show that they are.
 fn Reader.names_a_species(self, root: Word, leaves: [Str]) -> Bool {
   if @inner_labels is :names or root.is_quoted or not scores.is_score(root.text) { return true }
-  if @nexus is some(tables) and tables.has_table() {
-    species = tables.look_up(root.text) else return false
-    return not leaves.any(leaf => tables.look_up(leaf) == species)
+  if @nexus is some(file) and not file.tables.is_empty() {
+    species = file.tables.fit(root.text)?.name else return false
+    return not leaves.any(leaf => file.tables.fit(leaf)?.name == species)
   }
 
   if @inner_labels is :scores or leaves.has(root.text) { return false }
 
   is_whole = decimal.is_whole_number(root.text)
   leaves.any(leaf => scores.is_score(leaf) and decimal.is_whole_number(leaf) == is_whole)
-}
-
-// Only species are looked up, since a score of 1 or 100 is likely to be in the table too.
-fn name_species(edit parsed: Parsed, is_species: [Bool], tables: nexus.Reader) {
-  proved require parsed.is_numbered(), is_species.size == parsed.labels.size
-
-  var species = List<read Word>()
-  for node, label in parsed.labels {
-    if is_species[node] { species.push(label) }
-  }
-
-  doubled = tables.find_doubled(species)
-  for node in 0..is_species.size {
-    if not is_species[node] { continue }
-    edit label = parsed.labels[node]
-    if label.offset == doubled { fail error_at(label.offset, :ambiguous_species) }
-    label.text = tables.species_name(label.text) else fail error_at(label.offset, :unknown_number)
-  }
 }

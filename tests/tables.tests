@@ -8,7 +8,7 @@ import ./helpers { names, read_one }
 import ./samples { is_species, pick, random_tree }
 
 // Which tables a block's trees are numbered by.
-type Tables = taxlabels | translate | both
+type Numbering = taxlabels | translate | both
 
 fn gap(edit rng: Rng) -> Text {
   pick(edit rng, [" ", " ", "\t", "\r\n", "[don't; end; [1 X,]]", " [tree t = (X,Y);] "])
@@ -44,12 +44,12 @@ fn shuffled_species(tree: Tree, edit rng: Rng) -> List<Text> {
 }
 
 // Returns a file up to its first tree, in which `species[0]` has the number 1.
-fn heading(species: [Text], tables: Tables, edit rng: Rng) -> Text {
+fn heading(species: [Text], numbering: Numbering, edit rng: Rng) -> Text {
   var text = "#NEXUS{gap(edit rng)}"
-  if tables is not :translate {
+  if numbering is not :translate {
     // TRANSLATE wins, whatever order the taxa are in.
     var taxa = species.map(name => quoted(name, edit rng))
-    if tables is :both { rng.shuffle(edit taxa) }
+    if numbering is :both { rng.shuffle(edit taxa) }
     list = taxa.join(gap(edit rng))
     text.add(command(["begin", "Taxa"], edit rng))
     text.add(command(["dimensions", "ntax={taxa.size}"], edit rng))
@@ -58,7 +58,7 @@ fn heading(species: [Text], tables: Tables, edit rng: Rng) -> Text {
   }
 
   text.add(command(["begin", "Trees"], edit rng))
-  if tables is not :taxlabels {
+  if numbering is not :taxlabels {
     var entries = List<Text>()
     for index, name in species {
       entries.push("{index + 1}{gap(edit rng)}{quoted(name, edit rng)}")
@@ -82,15 +82,15 @@ fn tree_command(tree: Tree, species: [Text], edit rng: Rng) -> Text {
   command(["tree", "t", "=", newick.write(numbered, :as_given).trim_suffix(";")], edit rng)
 }
 
-type Files = List<Tables> where 1 <= it.size <= 3
+type Files = List<Numbering> where 1 <= it.size <= 3
 
 test "a numbered tree is the same as the plain one" (seed: u32, files: Files) {
   var rng = random.new(seed), text = "", expected = List<Text>()
-  for tables in files {
+  for numbering in files {
     tree = plain_tree(edit rng)
     species = shuffled_species(tree, edit rng)
     text.add(pick(edit rng, ["", "\u{feff}"]))
-    text.add(heading(species, tables, edit rng))
+    text.add(heading(species, numbering, edit rng))
     for _ in 0..2 {
       text.add(tree_command(tree, species, edit rng))
       expected.push(newick.write(tree, :as_given))
@@ -103,11 +103,11 @@ test "a numbered tree is the same as the plain one" (seed: u32, files: Files) {
   expect newick.read_all(text, :detect).map(tree => newick.write(tree, :as_given)) == expected
 }
 
-test "a number that's not in the tables is refused" (seed: u32, tables: Tables) {
+test "a number that's not in the tables is refused" (seed: u32, numbering: Numbering) {
   var rng = random.new(seed)
   tree = plain_tree(edit rng)
   species = shuffled_species(tree, edit rng)
-  before = heading(species, tables, edit rng)
+  before = heading(species, numbering, edit rng)
   for number in ["0", "{species.size + 1}", "9".repeat(30)] {
     expect newick.read_all("{before}\ntree t = (1,{number});", :detect) fails ReadError(error)
       and error == ReadError { problem: :unknown_number, line: before.count("\n") + 2, column: 13 }
@@ -133,22 +133,22 @@ test "a list of taxa is read just if it has as many as the file says" (seed: u32
 test "a name that's also a key is only translated once" (seed: u32) {
   var rng = random.new(seed)
   species = samples.shuffled_numbers(edit rng, 4).map(index => "{index + 1}")
-  for tables in [Tables.translate, :both] {
-    expect names(read_one("{heading(species, tables, edit rng)}tree t = (1,2,3,4);"))[1..]
+  for numbering in [Numbering.translate, :both] {
+    expect names(read_one("{heading(species, numbering, edit rng)}tree t = (1,2,3,4);"))[1..]
       == species
   }
 }
 
 // A plain model of a table. Returns the positions of the entries that a label fits, beginning with
 // the one that it gets.
-fn entries_of(label: Str, species: [Text], tables: Tables) -> List<Size> {
+fn entries_of(label: Str, species: [Text], numbering: Numbering) -> List<Size> {
   positions = List<Size>.filled_by(species.size, at => at)
   by_name = positions.filter(at => species[at] == label)
   by_number = positions.filter(at => "{at + 1}" == label)
-  Set.of(if tables is :taxlabels { by_name + by_number } else { by_number + by_name }).keys()
+  Set.of(if numbering is :taxlabels { by_name + by_number } else { by_number + by_name }).keys()
 }
 
-test "names that are numbers never cost a tree a species" (seed: u32, tables: Tables) {
+test "names that are numbers never cost a tree a species" (seed: u32, numbering: Numbering) {
   var rng = random.new(seed)
   all_names: List<Text> = ["1", "2", "3", "4", "7", "A", "B"]
   for _ in 0..10 {
@@ -158,14 +158,14 @@ test "names that are numbers never cost a tree a species" (seed: u32, tables: Ta
     labels = meant[..count].map(at => pick(edit rng, [species[at], "{at + 1}"]))
 
     // Each label begins a line, and the last may be that of a root with one child.
-    before = heading(species, tables, edit rng)
+    before = heading(species, numbering, edit rng)
     words = labels.map(label => "\n{quoted(label, edit rng)}")
     text = before + pick(edit rng, [
       "tree t = ({words.join(",")});",
       "tree t = (({words[..count - 1].join(",")})){words[count - 1]};",
     ])
 
-    fits = labels.map(label => entries_of(label, species, tables))
+    fits = labels.map(label => entries_of(label, species, numbering))
     doubtful = fits.find_where(own => own.size == 2 and fits.count(other => other[0] == own[0]) > 1)
     tree = read_one(text) catch error {
       expect doubtful is some(at) and (error.line, error.column) == (before.count("\n") + 2 + at, 1)

@@ -1,11 +1,13 @@
-// Decides whether each label names its node or scores the branch above it. Newick writes both in
-// the same place, and a score that's taken for a name ends up on the wrong branch after rerooting.
+// Decides whether each label is a species, an inner node's name or the score of the branch above.
+// Newick writes all of them in the same place, and a score that's taken for a name ends up on the
+// wrong branch after rerooting.
 
 import ./annotations
 import ./decimal
 import ./errors { error_at }
 import ./parser { Parsed }
 import ./scores { Meaning }
+import ./tables { Tables }
 import ./tree { Tree }
 import ./words { Word }
 
@@ -14,8 +16,11 @@ import ./words { Word }
 pub type InnerLabels = detect | names | scores
 
 // Returns the tree with its names and scores.
-pub fn apply(take parsed: Parsed, is_species: [Bool], requested: InnerLabels) -> Tree {
-  proved require parsed.is_numbered(), is_species.size == parsed.labels.size
+pub fn apply(take parsed: Parsed, tables: Tables, requested: InnerLabels) -> Tree {
+  proved require parsed.is_numbered()
+
+  is_species = species_flags(parsed, tables, requested)
+  tables.name_species(edit parsed.labels, is_species)
 
   Parsed { tree: unlabeled, labels } = take parsed
   inner_labels = if requested is :detect { detect(labels, is_species) } else { requested }
@@ -47,6 +52,43 @@ pub fn apply(take parsed: Parsed, is_species: [Bool], requested: InnerLabels) ->
   }
 
   tree
+}
+
+// Returns which nodes are species. Those are the leaves, and a root that has a name and only one
+// child, which is how Newick writes a tree that's rooted on a species.
+fn species_flags(parsed: Parsed, tables: Tables, requested: InnerLabels) -> List<Bool> {
+  proved require parsed.is_numbered()
+  claim result.size == parsed.labels.size
+
+  var is_species = List.filled(parsed.labels.size, true)
+  for edge in parsed.tree.edges { is_species[edge.parent] = false }
+
+  root = parsed.labels[0]
+  if not root.text.is_empty() and parsed.tree.edges.count(edge => edge.parent == 0) == 1 {
+    var leaves = List<Str>()
+    for node, label in parsed.labels {
+      if is_species[node] { leaves.push(label.text) }
+    }
+
+    is_species[0] = names_a_species(root, leaves, tables, requested)
+  }
+
+  is_species
+}
+
+// Judges the label of a root that has one child. A number there is a score, unless some species are
+// numbered too and no leaf has that one. With `scores`, only a table can show that they are.
+fn names_a_species(root: Word, leaves: [Str], tables: Tables, requested: InnerLabels) -> Bool {
+  if requested is :names or root.is_quoted or not scores.is_score(root.text) { return true }
+  if not tables.is_empty() {
+    species = tables.fit(root.text)?.name else return false
+    return not leaves.any(leaf => tables.fit(leaf)?.name == species)
+  }
+
+  if requested is :scores or leaves.has(root.text) { return false }
+
+  is_whole = decimal.is_whole_number(root.text)
+  leaves.any(leaf => scores.is_score(leaf) and decimal.is_whole_number(leaf) == is_whole)
 }
 
 // Scores are usually percentages or probabilities.

@@ -106,12 +106,21 @@ fn find_doubled(labels: [Word], fits: [Fit?]) -> Size? {
     }
   }
 
-  var doubled = List<Size>()
+  var doubled = List<(Size, Size)>()
   for node, fit in fits {
     found = fit else continue
-    sharing = (by_key.get(labels[node].text) else 0) + (by_name.get(found.name) else 0)
-    if found.is_ambiguous and sharing > 1 { doubled.push(node) }
+    if not found.is_ambiguous { continue }
+
+    times_named = by_name.get(found.name) else 0
+    is_shared = if by_key.get(labels[node].text) is some(times_keyed) {
+      times_keyed > 1 or times_named > 0
+    } else {
+      times_named > 1
+    }
+
+    if is_shared { doubled.push((labels[node].offset, node)) }
   }
 
-  doubled.min_by(node => labels[node].offset)
+  (_, first) = try doubled.min()
+  first
 }

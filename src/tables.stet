@@ -23,10 +23,10 @@ pub fn Tables.begin_block(edit self, is_taxa_block: Bool) {
   @translated_names = Set()
 }
 
-pub fn Tables.add_translation(edit self, key: Word, name: Str) {
+pub fn Tables.add_translation(edit self, take key: Word, take name: Text) {
   if @translation.has(key.text) { fail error_at(key.offset, :repeated_key) }
-  @translation[key.text] = name
   @translated_names.add(name)
+  @translation[key.text] = name
 }
 
 pub fn Tables.add_taxa(edit self, take taxa: List<Text>) {

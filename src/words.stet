@@ -37,8 +37,8 @@ pub const header = "#nexus"
 // Returns whether a NEXUS file begins here.
 pub fn is_at_header(input: Scanner) -> Bool { input.rest.bytes.starts_with_no_case_ascii(header) }
 
-// Reads a word, which may be empty.
-pub fn read(edit input: Scanner, kind: WordKind) -> Word {
+// Reads a word, which may be empty. It's inline, so that a kind's row is looked up at build time.
+pub inline fn read(edit input: Scanner, kind: WordKind) -> Word {
   match (kind.quotes, input.peek_byte()) {
     (:single_or_double, some('"')) => read_in_quotes(edit input, "\"")
     (:single_or_double, some('\'')) => read_in_quotes(edit input, "'")
@@ -59,17 +59,22 @@ fn has_run_on(word: Word, after: Scanner) -> Bool {
     and not (next is ' ' | '\t'..='\r' or punctuation.has(next))
 }
 
-// The bytes at which a word of some kind can end.
-const possible_ends = ascii_set_where(byte => delimiters.has(byte) or "#='".has(byte))
+// This only saves time. For each kind, `read_bare` skips the bytes that could never end it.
+const stops: List<AsciiSet> = WordKind.all.map(kind => ascii_set_where(byte => {
+  delimiters.has(byte)
+    or (kind.to_header and byte == '#')
+    or (kind.to_equals and byte == '=')
+    or (kind.to_quote and byte == '\'')
+}))
 
-fn read_bare(edit input: Scanner, kind: WordKind) -> Word {
+inline fn read_bare(edit input: Scanner, kind: WordKind) -> Word {
   claim input.rest.size <= old input.rest.size
 
   offset = input.offset()
   loop {
     decreases input.rest.size
 
-    part = input.eat_until_one_of(possible_ends)
+    part = input.eat_until_one_of(stops[Int(kind)])
     ends_here = match input.peek_byte() {
       some('#') => kind.to_header and is_at_header(input)
       some('=') => kind.to_equals

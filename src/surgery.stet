@@ -1,24 +1,13 @@
 // The two edits that rerooting makes among the species: taking the old root out of its branch, and
 // putting a new one into another.
+//
+// `cut` and `join` each begin with the claims that `write` rests on, which say in the terms of
+// src/divisions.stet that the species can't tell the difference. Several edits would meet those, so
+// the claims after them add which one is made, link by link. No claim of `write` needs these.
 
 import ./decimal { Exact }
 import ./divisions { Subdivision, fit_in, keeps_leaves }
 import ./graph { Graph, Link, Weight, degree }
-
-// Returns whether a link has one end in the group of nodes and one outside it.
-spec fn crosses(link: Link, group: Set<Size>) -> Bool { group.has(link.a) != group.has(link.b) }
-
-// Returns whether cutting this link is what divides the group from the other nodes.
-spec fn divides(links: [Link], index: Int, group: Set<Size>) -> Bool {
-  every other in 0..links.size { crosses(links[other], group) == (other == index) }
-}
-
-// Returns whether the division between the group and the other nodes has this score.
-spec fn has_score(links: [Link], group: Set<Size>, score: Str) -> Bool {
-  score.size > 0 and any index in 0..links.size {
-    links[index].weight.support == score and divides(links, index, group)
-  }
-}
 
 // Returns whether a path over `left` and `right` is exactly as long as one over `whole`. A missing
 // length makes the path's length unknown, and it mustn't take a known one with it, other than 0.
@@ -56,8 +45,14 @@ pub fn cut(edit graph: Graph, link: Size, offset: Exact?) -> Size {
   spec before = old graph.links
   spec last = before.size
 
-  // The link becomes a path through a new, unnamed node, and nothing else changes.
+  // **Distances, scores and species** are as they were, and the new node is unnamed.
+  claim if (old graph).has_its_ends() {
+    keeps_leaves(before, graph.links) and degree(graph.links, result) == 2
+  }
+
   claim result == (old graph.names).size and graph.names == old graph.names + [""]
+
+  // The link becomes a path through the new node, and nothing else changes.
   claim graph.links.size == last + 1
   claim graph.links[link].a == before[link].a and graph.links[link].b == result
   claim graph.links[last].a == result and graph.links[last].b == before[link].b
@@ -65,7 +60,7 @@ pub fn cut(edit graph: Graph, link: Size, offset: Exact?) -> Size {
     other == link or identical(graph.links[other], before[other])
   }
 
-  // **Distances.**
+  // The cut is at `offset`, where `keeps_leaves` only needs the pieces to add up.
   claim identical(graph.links[link].weight.length, offset)
   claim match (before[link].weight.length, offset, graph.links[last].weight.length) {
     (some(length), some(part), some(rest)) => decimal.is_difference(rest, length, part)
@@ -73,19 +68,9 @@ pub fn cut(edit graph: Graph, link: Size, offset: Exact?) -> Size {
     else => false
   }
 
-  // **Scores.** Each division has the scores that it had, whichever end the new node goes with.
-  claim every group: Set<Size> {
-    every score: Str {
-      if group.has(result) == group.has(before[link].a)
-          or group.has(result) == group.has(before[link].b) {
-        has_score(graph.links, group, score) == has_score(before, group, score)
-      }
-    }
-  }
-
-  claim if (old graph).has_its_ends() {
-    keeps_leaves(before, graph.links) and degree(graph.links, result) == 2
-  }
+  // Both pieces have the score, where `keeps_leaves` only needs one of them to.
+  claim graph.links[link].weight.support == before[link].weight.support
+  claim graph.links[last].weight.support == before[link].weight.support
 
   whole = graph.links[link]
   middle = graph.names.size
@@ -133,8 +118,21 @@ pub fn join(edit graph: Graph, middle: Size, first: Size, second: Size) -> Bool 
   spec one_end = before[first].other_end(middle)
   spec other_end = before[second].other_end(middle)
 
-  claim result == can_join(before[first].weight, before[second].weight)
+  // **Distances, scores and species** are as they were, if the node has no other links. No name
+  // changes, and no length needs more decimal places.
+  claim if degree(before, middle) == 2 {
+    keeps_leaves(before, graph.links) and every node: Size {
+      node == middle or degree(graph.links, node) == degree(before, node)
+    }
+  }
+
   claim graph.names == old graph.names
+  claim every places: Size {
+    if fit_in(before, places) { fit_in(graph.links, places) }
+  }
+
+  // The links are joined whenever they can be, where `keeps_leaves` would let them always stay.
+  claim result == can_join(before[first].weight, before[second].weight)
   claim if not result { identical(graph.links, before) }
 
   // The path through the node becomes one link, and the other links stay as they were.
@@ -146,7 +144,8 @@ pub fn join(edit graph: Graph, middle: Size, first: Size, second: Size) -> Bool 
     identical(graph.links, before.with_item_at(first, graph.links[first]).without(second))
   }
 
-  // **Distances.**
+  // That link is as long as the two, and has just the score that either had. `keeps_leaves` only
+  // says so of a link between species, and of a node that has no other links.
   claim if result {
     adds_up(
       graph.links[first].weight.length,
@@ -155,35 +154,13 @@ pub fn join(edit graph: Graph, middle: Size, first: Size, second: Size) -> Bool 
     )
   }
 
-  // **Scores.** No division loses a score, and the new link has none but those of the old two.
-  claim every group: Set<Size> {
-    every score: Str {
-      if has_score(before, group, score) { has_score(graph.links, group, score) }
-    }
-  }
-
-  // Nor does a division gain one. The removed node goes with the end of its unscored link, if any.
-  claim every group: Set<Size> {
-    every score: Str {
-      beside = if before[first].weight.support == "" { one_end } else { other_end }
-      if group.has(middle) == group.has(beside) {
-        has_score(graph.links, group, score) == has_score(before, group, score)
-      }
-    }
-  }
-
   claim graph.links[first].weight.support == before[first].weight.support
     or graph.links[first].weight.support == before[second].weight.support
 
-  // If the node has no other links, the species can't tell that it has gone.
-  claim if degree(before, middle) == 2 {
-    keeps_leaves(before, graph.links) and every node: Size {
-      node == middle or degree(graph.links, node) == degree(before, node)
+  claim if result {
+    every piece in [before[first], before[second]] {
+      piece.weight.support == "" or piece.weight.support == graph.links[first].weight.support
     }
-  }
-
-  claim every places: Size {
-    if fit_in(before, places) { fit_in(graph.links, places) }
   }
 
   left = graph.links[first]

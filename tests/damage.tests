@@ -5,7 +5,7 @@ import ../newick
 import ../src/errors { Problem, ReadError }
 import ../src/labels { InnerLabels }
 import ../src/tree { Tree }
-import ./helpers { names, read_one, supports }
+import ./helpers { error_after, expect_refusal, names, read_one, shown_lines, supports }
 import ./samples { pick }
 
 type Kind = punctuation | word | quoted | comment | length | blank
@@ -65,23 +65,6 @@ table Opening     | text: Str {
   another_tree    | "(É,B);\n"
   joined_file     | "(É,B);\r\u{feff}"
   nexus           | "#NEXUS\nbegin trees;\n  tree t = "
-}
-
-// Returns a text's lines as an editor shows them, which is without any byte-order mark.
-fn shown_lines(text: Str) -> List<Text> {
-  shown = text.replace("\r\n", "\n").replace("\r", "\n")
-  shown.split('\n').map(line => line.replace("\u{feff}", ""))
-}
-
-// Returns the error for a problem just after `before`.
-fn error_after(before: Str, problem: Problem) -> ReadError {
-  lines = shown_lines(before)
-  ReadError { problem, line: lines.size, column: lines[lines.size - 1].char_count() + 1 }
-}
-
-fn expect_refusal(before: Str, after: [u8], problem: Problem) {
-  expect newick.read_all(concat([before, after]), :detect) fails ReadError(error)
-    and error == error_after(before, problem)
 }
 
 fn awaits_length(tokens: [Token]) -> Bool {

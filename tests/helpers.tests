@@ -1,4 +1,5 @@
 import ../newick
+import ../src/errors { Problem, ReadError }
 import ../src/labels { InnerLabels }
 import ../src/tree { Tree }
 
@@ -13,6 +14,29 @@ pub fn names(tree: Tree) -> List<Text> { tree.nodes.map(node => node.name) }
 // Returns the score above each node.
 pub fn supports(tree: Tree) -> List<Text> {
   [tree.stem.support] + tree.edges.map(edge => edge.branch.support)
+}
+
+// Returns a text's lines as an editor shows them, which is without any byte-order mark.
+pub fn shown_lines(text: Str) -> List<Text> {
+  shown = text.replace("\r\n", "\n").replace("\r", "\n")
+  shown.split('\n').map(line => line.replace("\u{feff}", ""))
+}
+
+// Returns the error for a problem just after `before`.
+pub fn error_after(before: Str, problem: Problem) -> ReadError {
+  lines = shown_lines(before)
+  ReadError { problem, line: lines.size, column: lines[lines.size - 1].char_count() + 1 }
+}
+
+// Expects the text `before` + `after` to be refused where `after` begins.
+pub fn expect_refusal(
+  before: Str,
+  after: [u8],
+  problem: Problem,
+  inner_labels: InnerLabels = :detect,
+) {
+  expect newick.read_all(concat([before, after]), inner_labels) fails ReadError(error)
+    and error == error_after(before, problem)
 }
 
 // A plain model of score once. `as_is` was read from the text that's written without the option.

@@ -1,6 +1,5 @@
 import ../newick
-import ../src/errors { ReadError }
-import ./helpers { names, read_one, supports }
+import ./helpers { expect_refusal, names, read_one, supports }
 
 test "an inner label is judged by its spelling" {
   (label, name, support) = each(
@@ -106,12 +105,7 @@ test "a root's number doesn't by itself make names of the rest" {
 
 test "numbers that may be ids are refused until the caller says what they are" {
   text = "((A,B)207598,C)9604;"
-  expect newick.read_all(text, :detect) fails ReadError {
-    problem: :ambiguous_labels,
-    column: 16,
-    ..,
-  }
-
+  expect_refusal(text.trim_suffix("9604;"), "9604;", :ambiguous_labels)
   expect names(read_one(text, :names)) == ["9604", "207598", "A", "B", "C"]
   expect supports(read_one(text, :scores)) == ["9604", "207598", "", "", ""]
 }

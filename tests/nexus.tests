@@ -1,6 +1,6 @@
 import ../newick
 import ../src/errors { Problem, ReadError }
-import ./helpers { read_one }
+import ./helpers { expect_refusal, read_one }
 
 fn standard(text: Str) -> List<Text> {
   newick.read_all(text, :detect).map(tree => newick.write(tree, :as_given))
@@ -77,12 +77,7 @@ test "a quote opens a word after punctuation in a command that's skipped" {
 test "a lost quote in a command that's skipped doesn't hide the trees" {
   (start, rest) =
     ("#NEXUS begin data; matrix A 0 B 1", "end; begin trees; tree t=(A,B,'C c'); end;")
-  expect standard("{start} 'C c 1; {rest}") fails ReadError {
-    problem: :unclosed_quote,
-    line: 1,
-    column: 35,
-  }
-
+  expect_refusal("{start} ", "'C c 1; {rest}", :unclosed_quote)
   expect standard("{start} 'C c'1; {rest}") == ["(A,B,'C c');"]
 }
 
@@ -93,26 +88,26 @@ test "a number is a position in the list of taxa, unless it's a name there" {
 
 test "a species isn't lost to one that's named by its position" {
   start = "#NEXUS begin taxa; taxlabels A B C '2'; end; begin trees; tree t="
-  expect standard("{start}((1:1,2:2)90:1,3:3,4:4);") fails ReadError { line: 1, column: 72, .. }
+  expect_refusal("{start}((1:1,", "2:2)90:1,3:3,4:4);", :ambiguous_species)
   expect standard("{start}((A:1,B:2)90:1,C:3,2:4);") == ["(2:4,(A:1,B:2)90:1,C:3);"]
 }
 
 test "a species isn't lost to one whose key is its name" {
   start = "#NEXUS begin trees; translate 1 A, 2 B, 3 C, 4 '2'; tree t="
-  expect standard("{start}((A:1,B:2)90:1,C:3,'2':4);") fails ReadError { line: 1, column: 79, .. }
+  expect_refusal("{start}((A:1,B:2)90:1,C:3,", "'2':4);", :ambiguous_species)
   expect standard("{start}((1:1,2:2)90:1,3:3,4:4);") == ["(2:4,(A:1,B:2)90:1,C:3);"]
   expect standard("{start}(1,1,3);") == ["(A,A,C);"]
 }
 
 test "a key may be the name of a species that only the list of taxa has" {
   start = "#NEXUS begin taxa; taxlabels A b; begin trees; translate b A; tree t=\n"
-  expect standard("{start}(A,b);") fails ReadError { problem: :ambiguous_species, column: 4, .. }
+  expect_refusal("{start}(A,", "b);", :ambiguous_species)
 }
 
 test "two entries with one name are still two species" {
   start = "#NEXUS begin trees; translate 1 A, 2 A, 3 '2'; tree t=\n"
   expect standard("{start}(1,2,3);") == ["(2,A,A);"]
-  expect standard("{start}(A,2);") fails ReadError { problem: :ambiguous_species, column: 4, .. }
+  expect_refusal("{start}(A,", "2);", :ambiguous_species)
 }
 
 test "a score doubles no species" {
@@ -169,8 +164,8 @@ test "a file that's cut short doesn't give its species to the next" {
     begin trees; tree t=(1:1,2:2,3:3); end;
     """
 
-  expect standard("{first}\n{second}") fails ReadError { line: 4, column: 1, .. }
-  expect standard("{first}{second}") fails ReadError { line: 3, column: 57, .. }
+  expect_refusal("{first}\n", second, :expected_semicolon)
+  expect_refusal(first, second, :expected_semicolon)
   expect standard("{first};\n{second}") == ["(X:1,Y:2,Z:3);"]
 }
 
@@ -186,20 +181,13 @@ test "#NEXUS only means itself in quotes, in a comment or in a plain tree" {
 }
 
 test "#NEXUS is refused at its #, unless what's before that is at fault by itself" {
-  (text, problem, column) = each(
-    ("#NEXUS begin trees; tree t=(A:0.5#NEXUS", Problem.expected_separator, 34),
-    ("#NEXUS begin trees; tree t=(A:1e#NEXUS", Problem.bad_length, 31),
-    (`#NEXUS begin paup; log file="#NEXUS"; end;`, Problem.expected_semicolon, 30),
-  )
-
-  expect standard(text) fails ReadError(error) and error == ReadError { problem, line: 1, column }
+  expect_refusal("#NEXUS begin trees; tree t=(A:0.5", "#NEXUS", :expected_separator)
+  expect_refusal("#NEXUS begin trees; tree t=(A:", "1e#NEXUS", :bad_length)
+  expect_refusal(`#NEXUS begin paup; log file="`, `#NEXUS"; end;`, :expected_semicolon)
 }
 
 test "a lost semicolon doesn't hide the table on the next line" {
-  expect newick.read_all(
-    "#NEXUS begin trees\n  translate 1 A; tree t = (1);",
-    :detect,
-  ) fails ReadError { problem: :expected_semicolon, line: 2, column: 3 }
+  expect_refusal("#NEXUS begin trees\n  ", "translate 1 A; tree t = (1);", :expected_semicolon)
 }
 
 test "a table or a tree isn't skipped as part of an unknown command" {
@@ -217,29 +205,17 @@ test "a table or a tree isn't skipped as part of an unknown command" {
 test "a root can be named END, unless that looks like a lost semicolon" {
   start = "#NEXUS begin trees; tree t = (A,B)"
   expect standard("{start}{each("End", "\n'End'")};") == ["(A,B)End;"]
-  expect standard("{start} End;") fails ReadError { problem: :expected_semicolon, column: 36, .. }
-  expect standard("{start}\r\n\t{each("End", "endblock")};") fails ReadError {
-    problem: :expected_semicolon,
-    line: 2,
-    column: 2,
-  }
+  expect_refusal("{start} ", "End;", :expected_semicolon)
+  expect_refusal("{start}\r\n\t", "{each("End", "endblock")};", :expected_semicolon)
 }
 
 test "a tree command with no tree doesn't make up a species" {
-  text = """
-    #NEXUS
-    begin trees;
-    tree t = [&U];
-    end;
-    """
-
-  expect standard(text) fails ReadError { line: 3, column: 14, .. }
-  expect standard("#NEXUS begin trees; tree t = ;") fails ReadError { column: 30, .. }
+  expect_refusal("#NEXUS\nbegin trees;\ntree t = [&U]", ";\nend;", :missing_tree)
+  expect_refusal("#NEXUS begin trees; tree t = ", ";", :missing_tree)
   expect standard("#NEXUS begin trees; tree t = '';") == ["'';"]
 }
 
 test "a damaged file is refused where it goes wrong" {
-  // The error is at the start of the second part.
   (before, after, problem) = each(
     ("begin trees; translate 1 A; tree t = (1,", "2);", Problem.unknown_number),
     ("begin taxa; taxlabels A; end; begin trees; tree t = (1,", "0);", Problem.unknown_number),
@@ -259,6 +235,5 @@ test "a damaged file is refused where it goes wrong" {
     ("begin data; matrix A", "", Problem.expected_semicolon),
   )
 
-  expect newick.read_all("#NEXUS\n{before}{after}", :detect) fails ReadError(error)
-    and error == ReadError { problem, line: 2, column: before.size + 1 }
+  expect_refusal("#NEXUS\n{before}", after, problem)
 }

@@ -1,9 +1,8 @@
 // A name means the same in either kind of quotes.
 
 import ../newick
-import ../src/errors { ReadError }
 import ../src/labels { InnerLabels }
-import ./helpers { names, read_one }
+import ./helpers { expect_refusal, names, read_one }
 import ./samples { quoted }
 
 test "a comma in double quotes doesn't split a species" {
@@ -38,8 +37,7 @@ test "a name that begins with a double quote is written in single quotes" {
 }
 
 test "a double quote that's never closed is refused" {
-  expect newick.read_all(`(A,"B,C);`, :detect) fails ReadError(error)
-    and error == ReadError { problem: :unclosed_quote, line: 1, column: 4 }
+  expect_refusal("(A,", `"B,C);`, :unclosed_quote)
 }
 
 test "an inner label is judged alike in either kind of quotes" {
@@ -96,22 +94,29 @@ test "any score can be in either kind of quotes in a comment, and reads back" {
   }
 }
 
-test "a label that may be a score or a key means the same in either kind of quotes" {
-  place = each(Place.all)
+fn expect_quotes_alike(place: Place, label: Str) {
   inner_labels = each(InnerLabels.all)
-  for label in ["1", "0.95", "95%", "95/100", "Node1/95", "95:g__X", "[q1=0.9]", "End"] {
-    if place is :taxon and label == "1" {
-      // The tree's 1 is then both the first taxon's number and the second's name.
-      expect read_one(place.text(quoted(label, each(`"`, "'"))), inner_labels) fails ReadError(
-        error
-      ) and error == ReadError { problem: :ambiguous_species, line: 1, column: 62 }
+  expect read_one(place.text(quoted(label, `"`)), inner_labels)
+    == read_one(place.text(quoted(label, "'")), inner_labels)
+}
 
-      continue
-    }
+test "a label that may be a score means the same in either kind of quotes" {
+  label = each("0.95", "95%", "95/100", "Node1/95", "95:g__X", "[q1=0.9]", "End")
+  expect_quotes_alike(each(Place.all), label)
+}
 
-    expect read_one(place.text(quoted(label, `"`)), inner_labels)
-      == read_one(place.text(quoted(label, "'")), inner_labels)
-  }
+test "a label that may be a key means the same in either kind of quotes" {
+  expect_quotes_alike(each(Place.all.filter(place => place is not :taxon)), "1")
+}
+
+test "a taxon that's named by another's number is refused in either kind of quotes" {
+  taxa = "#NEXUS begin taxa; taxlabels A {quoted("1", each(`"`, "'"))} B;"
+  expect_refusal(
+    "{taxa} begin trees; tree t = (",
+    "1,2,3);",
+    :ambiguous_species,
+    each(InnerLabels.all),
+  )
 }
 
 test "a key is found whichever quotes it has in the table and in the tree" {
@@ -127,9 +132,8 @@ test "a quote that's never closed is refused where it opens, in any place" {
   place = each(Place.all)
   quote = each("'", `"`)
   for name in short_texts(awkward) {
-    text = place.text(quoted(name, quote).trim_suffix(quote))
-    expect newick.read_all(text, :detect) fails ReadError(error)
-      and error == ReadError { problem: :unclosed_quote, line: 1, column: place.before.size + 1 }
+    unclosed = quoted(name, quote).trim_suffix(quote)
+    expect_refusal(place.before, unclosed + place.after, :unclosed_quote)
   }
 }
 

@@ -83,4 +83,7 @@ test "text that isn't UTF-8 is refused" {
 test "an error's message says where and why" {
   expect newick.describe_read_error(ReadError { problem: :expected_semicolon, line: 2, column: 1 })
     == "line 2, column 1: expected ';'"
+
+  expect newick.describe_read_error(ReadError { problem: :ambiguous_species, line: 1, column: 1 })
+    .contains("could mean two species")
 }

@@ -2,8 +2,7 @@
 
 import random { Rng }
 import ../newick
-import ../src/errors { ReadError }
-import ./helpers { names, read_one }
+import ./helpers { expect_refusal, names, read_one }
 import ./samples { pick, quoted }
 
 // Each of these can come straight before a quoted word, and straight after one.
@@ -59,11 +58,8 @@ test "a valid block that's skipped never changes the trees" (seed: u32) {
 test "a lost closing quote is refused at the opening one, after any punctuation" {
   start = each("begin data; matrix A", "begin data; matrix", "begin taxa; dimensions x")
   for separator in separators {
-    before = "#NEXUS {start}{separator}"
-    text = "{before}'C c 1; end; begin trees; tree t = (A,'C c'); end;"
-    (line, column) = if separator[..] is "\r" | "\n" { (2, 1) } else { (1, before.size + 1) }
-    expect newick.read_all(text, :detect) fails ReadError(error)
-      and error == ReadError { problem: :unclosed_quote, line, column }
+    rest = "'C c 1; end; begin trees; tree t = (A,'C c'); end;"
+    expect_refusal("#NEXUS {start}{separator}", rest, :unclosed_quote)
   }
 }
 
@@ -78,8 +74,7 @@ test "only white space or punctuation can follow a quoted word that holds a semi
     if code is 9..=13 or ` ()]{}/\;:=*+-<>`.contains(next) {
       expect names(read_one("{before}'a;b'{after}")) == ["", "A", "B"]
     } else {
-      expect newick.read_all("{before}'a;b'{after}", :detect) fails ReadError(error)
-        and error == ReadError { problem: :unclosed_quote, line: 1, column: before.size + 1 }
+      expect_refusal(before, "'a;b'{after}", :unclosed_quote)
     }
   }
 }

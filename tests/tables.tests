@@ -4,7 +4,7 @@ import random { Rng }
 import ../newick
 import ../src/errors { ReadError }
 import ../src/tree { Tree }
-import ./helpers { names, read_one }
+import ./helpers { expect_refusal, names, read_one }
 import ./samples { is_species, pick, random_tree }
 
 // Which tables a block's trees are numbered by.
@@ -109,8 +109,7 @@ test "a number that's not in the tables is refused" (seed: u32, numbering: Numbe
   species = shuffled_species(tree, edit rng)
   before = heading(species, numbering, edit rng)
   for number in ["0", "{species.size + 1}", "9".repeat(30)] {
-    expect newick.read_all("{before}\ntree t = (1,{number});", :detect) fails ReadError(error)
-      and error == ReadError { problem: :unknown_number, line: before.count("\n") + 2, column: 13 }
+    expect_refusal("{before}\ntree t = (1,", "{number});", :unknown_number)
   }
 }
 
@@ -157,25 +156,33 @@ test "names that are numbers never cost a tree a species" (seed: u32, numbering:
     meant = samples.shuffled_numbers(edit rng, 4)
     labels = meant[..count].map(at => pick(edit rng, [species[at], "{at + 1}"]))
 
-    // Each label begins a line, and the last may be that of a root with one child.
-    before = heading(species, numbering, edit rng)
-    words = labels.map(label => "\n{quoted(label, edit rng)}")
-    text = before + pick(edit rng, [
-      "tree t = ({words.join(",")});",
-      "tree t = (({words[..count - 1].join(",")})){words[count - 1]};",
-    ])
+    // The last label may be that of a root with one child.
+    has_one_child = rng.below(2) == 0
+    var text = heading(species, numbering, edit rng), starts = List<Size>()
+    text.add(if has_one_child { "tree t = ((" } else { "tree t = (" })
+    for at, label in labels {
+      if at > 0 {
+        text.add(if has_one_child and at == count - 1 { "))" } else { "," })
+      }
+
+      text.add("\n")
+      starts.push(text.size)
+      text.add(quoted(label, edit rng))
+    }
+
+    text.add(if has_one_child { ";" } else { ");" })
 
     fits = labels.map(label => entries_of(label, species, numbering))
     doubtful = fits.find_where(own => own.size == 2 and fits.count(other => other[0] == own[0]) > 1)
-    tree = read_one(text) catch error {
-      expect doubtful is some(at) and (error.line, error.column) == (before.count("\n") + 2 + at, 1)
-      expect newick.describe_read_error(error).contains("could mean two species")
+    if doubtful is some(at) {
+      expect_refusal(text[..starts[at]], text[starts[at]..], :ambiguous_species)
       continue
     }
 
+    tree = read_one(text)
     found = samples.species_under(tree, tree.root)
     expect (text, Set.of(found).size) == (text, count)
-    expect doubtful is none and found == fits.map(own => species[own[0]]).sorted()
+    expect found == fits.map(own => species[own[0]]).sorted()
   }
 }
 

@@ -1,7 +1,8 @@
 // Generates comments in other programs' forms, from fields whose meaning is known.
 
 import random { Rng }
-import ./helpers { read_one, supports }
+import ../newick
+import ./helpers { names, read_one, supports }
 import ./samples { pick, quoted }
 
 // `is_score` is whether the value looks like one.
@@ -148,4 +149,31 @@ test "any other single quote means itself, and hides no score" {
 test "single quotes never change where a comment ends" {
   tree = read_one("(A[&support='x],B[&support=y'],C[&support='[z]']);")
   expect supports(tree) == ["", "'x", "y'", "[z]"]
+}
+
+test "a comment that has lost a character never hides a species" (seed: u32) {
+  var rng = random.new(seed)
+  comments = List.filled_by(4, _ => pick(edit rng, [
+    `[&prob=1,prob(percent)="100",prob+-sd="100+-0"]`,
+    `[&set={"a","b"},place = "New York" ]`,
+    `[&&NHX:S="Apes":B=87]`,
+    `[&note="the "real" one",empty=""]`,
+    "[95]",
+  ]))
+
+  whole = annotated(comments)
+  expect names(read_one(whole)) == ["", "", "A", "B", "C"]
+  for index, comment in comments {
+    for at in 0..comment.size {
+      var left = copy comments
+      left[index] = comment[..at] + comment[at + 1..]
+      text = annotated(left)
+      trees = newick.read_all(text, :detect) catch _ { continue }
+      expect (text, trees.map(names)) == (text, [names(read_one(whole))])
+    }
+  }
+}
+
+fn annotated(comments: [Text]) -> Text {
+  "((A{comments[0]},B{comments[1]}){comments[2]},C{comments[3]});"
 }

@@ -9,6 +9,11 @@ pub fn read_one(text: Str, inner_labels: InnerLabels = :detect) -> Tree {
   trees[0]
 }
 
+// Returns the standard text of each tree, from its own root.
+pub fn standard_texts(text: Str) -> List<Text> {
+  newick.read_all(text, :detect).map(tree => newick.write(tree, :as_given))
+}
+
 pub fn names(tree: Tree) -> List<Text> { tree.nodes.map(node => node.name) }
 
 // Returns the score above each node.

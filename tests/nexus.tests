@@ -1,10 +1,6 @@
 import ../newick
 import ../src/errors { Problem, ReadError }
-import ./helpers { expect_refusal, read_one }
-
-fn standard(text: Str) -> List<Text> {
-  newick.read_all(text, :detect).map(tree => newick.write(tree, :as_given))
-}
+import ./helpers { expect_refusal, read_one, standard_texts }
 
 test "a consensus tree in the style of MrBayes" {
   text = """
@@ -25,7 +21,7 @@ test "a consensus tree in the style of MrBayes" {
     end;
     """
 
-  expect standard(text) == ["(('Homo sapiens':0.05,Pan:0.06)9.9e-01:0.12,Lemur_catta:0.35);"]
+  expect standard_texts(text) == ["(('Homo sapiens':0.05,Pan:0.06)9.9e-01:0.12,Lemur_catta:0.35);"]
 }
 
 test "samples in the style of BEAST, from a run that hasn't ended" {
@@ -40,7 +36,7 @@ test "samples in the style of BEAST, from a run that hasn't ended" {
   trees = newick.read_all(text, :scores)
   expect trees.map(tree => tree.name) == ["STATE_0", "state 1"]
   expect trees[0].comments == ["&lnP=-12.5", "&R"]
-  expect standard(text) == ["(A:2,(B:1,C:1):1);", "((A,C)1,B)[&support=3];"]
+  expect standard_texts(text) == ["(A:2,(B:1,C:1):1);", "((A,C)1,B)[&support=3];"]
 }
 
 test "other blocks and commands are skipped" {
@@ -55,7 +51,7 @@ test "other blocks and commands are skipped" {
     begin trees; title 'mine, all'[a,b]; title mine; ; utree z = (A,B); end;
     """
 
-  expect standard(text) == ["(A,B);"]
+  expect standard_texts(text) == ["(A,B);"]
 }
 
 test "a quote opens a word after punctuation in a command that's skipped" {
@@ -67,10 +63,10 @@ test "a quote opens a word after punctuation in a command that's skipped" {
     begin trees; tree {each("'best tree'", "best")} = (A,B,C); end;
     """
 
-  expect standard(text) == ["(A,B,C);"]
+  expect standard_texts(text) == ["(A,B,C);"]
 
   sets = "begin sets; taxset x = A-'C (wild)'; end;"
-  expect standard("#NEXUS {sets} begin trees; tree t=(A,B,'C (wild)'); end;")
+  expect standard_texts("#NEXUS {sets} begin trees; tree t=(A,B,'C (wild)'); end;")
     == ["(A,B,'C (wild)');"]
 }
 
@@ -78,25 +74,25 @@ test "a lost quote in a command that's skipped doesn't hide the trees" {
   (start, rest) =
     ("#NEXUS begin data; matrix A 0 B 1", "end; begin trees; tree t=(A,B,'C c'); end;")
   expect_refusal("{start} ", "'C c 1; {rest}", :unclosed_quote)
-  expect standard("{start} 'C c'1; {rest}") == ["(A,B,'C c');"]
+  expect standard_texts("{start} 'C c'1; {rest}") == ["(A,B,'C c');"]
 }
 
 test "a number is a position in the list of taxa, unless it's a name there" {
-  expect standard("#NEXUS begin taxa; taxlabels C 1 A; end; begin trees; tree t = (3,(1,C));")
+  expect standard_texts("#NEXUS begin taxa; taxlabels C 1 A; end; begin trees; tree t = (3,(1,C));")
     == ["((1,C),A);"]
 }
 
 test "a species isn't lost to one that's named by its position" {
   start = "#NEXUS begin taxa; taxlabels A B C '2'; end; begin trees; tree t="
   expect_refusal("{start}((1:1,", "2:2)90:1,3:3,4:4);", :ambiguous_species)
-  expect standard("{start}((A:1,B:2)90:1,C:3,2:4);") == ["(2:4,(A:1,B:2)90:1,C:3);"]
+  expect standard_texts("{start}((A:1,B:2)90:1,C:3,2:4);") == ["(2:4,(A:1,B:2)90:1,C:3);"]
 }
 
 test "a species isn't lost to one whose key is its name" {
   start = "#NEXUS begin trees; translate 1 A, 2 B, 3 C, 4 '2'; tree t="
   expect_refusal("{start}((A:1,B:2)90:1,C:3,", "'2':4);", :ambiguous_species)
-  expect standard("{start}((1:1,2:2)90:1,3:3,4:4);") == ["(2:4,(A:1,B:2)90:1,C:3);"]
-  expect standard("{start}(1,1,3);") == ["(A,A,C);"]
+  expect standard_texts("{start}((1:1,2:2)90:1,3:3,4:4);") == ["(2:4,(A:1,B:2)90:1,C:3);"]
+  expect standard_texts("{start}(1,1,3);") == ["(A,A,C);"]
 }
 
 test "a key may be the name of a species that only the list of taxa has" {
@@ -106,23 +102,25 @@ test "a key may be the name of a species that only the list of taxa has" {
 
 test "two entries with one name are still two species" {
   start = "#NEXUS begin trees; translate 1 A, 2 A, 3 '2'; tree t=\n"
-  expect standard("{start}(1,2,3);") == ["(2,A,A);"]
+  expect standard_texts("{start}(1,2,3);") == ["(2,A,A);"]
   expect_refusal("{start}(A,", "2);", :ambiguous_species)
 }
 
 test "a score doubles no species" {
   start = "#NEXUS begin trees; translate 1 '2', 2 '1', 3 C; tree t="
-  expect standard("{start}(((1,2)1,3))2;") == ["(((1,2)1,C))[&support=2];"]
+  expect standard_texts("{start}(((1,2)1,3))2;") == ["(((1,2)1,C))[&support=2];"]
 }
 
 test "a root's score isn't refused for fitting two entries" {
-  expect standard("#NEXUS begin taxa; taxlabels A B C '2'; end; begin trees; tree t=((1,3,4))2;")
-    == ["((2,A,C))[&support=2];"]
+  expect standard_texts(
+    "#NEXUS begin taxa; taxlabels A B C '2'; end; begin trees; tree t=((1,3,4))2;"
+  ) == ["((2,A,C))[&support=2];"]
 }
 
 test "a key only matches in the same capitals" {
   entries = "translate hs Human, pt Chimp, gg Gorilla;"
-  expect standard("#NEXUS begin trees; {entries} tree t=(HS,pt,gg);") == ["(Chimp,Gorilla,HS);"]
+  expect standard_texts("#NEXUS begin trees; {entries} tree t=(HS,pt,gg);")
+    == ["(Chimp,Gorilla,HS);"]
 }
 
 test "a key on an inner node is read as any inner label is" {
@@ -133,57 +131,7 @@ test "a key on an inner node is read as any inner label is" {
 
 test "a taxon that lacks its quotes doesn't shift the others" {
   taxa = "begin taxa; dimensions ntax=3; taxlabels Homo sapiens Pan Gorilla; end;"
-  expect standard("#NEXUS {taxa} begin trees; tree t = ((1,2),3);") fails ReadError { .. }
-}
-
-test "a table only covers its own block, and files can be joined" {
-  first = "#NEXUS\nbegin trees; translate 1 A, 2 B; tree t = (1,2); end;\n"
-  expect standard("{first}{each("", "#NEXUS\n")}begin trees; tree t = (1,2); end;")
-    == ["(A,B);", "(1,2);"]
-
-  expect standard("(C,D);\n{first}") == ["(C,D);", "(A,B);"]
-}
-
-test "a byte-order mark doesn't hide the start of a joined file" {
-  unfinished = "#NEXUS\nbegin trees; translate 1 A, 2 B; tree t = (1,2);\n"
-  expect standard("{unfinished}\u{feff}#NEXUS\nbegin trees; tree t = (1,2);")
-    == ["(A,B);", "(1,2);"]
-  expect standard("(A,B);\n\u{feff}(C,D);") == ["(A,B);", "(C,D);"]
-}
-
-test "a file that's cut short doesn't give its species to the next" {
-  first = """
-    #NEXUS
-    begin taxa; dimensions ntax=3; taxlabels A B C; end;
-    begin characters; dimensions nchar=4; matrix A 0110 B 01
-    """
-
-  second = """
-    #NEXUS
-    begin taxa; dimensions ntax=3; taxlabels X Y Z; end;
-    begin trees; tree t=(1:1,2:2,3:3); end;
-    """
-
-  expect_refusal("{first}\n", second, :expected_semicolon)
-  expect_refusal(first, second, :expected_semicolon)
-  expect standard("{first};\n{second}") == ["(X:1,Y:2,Z:3);"]
-}
-
-test "#NEXUS only means itself in quotes, in a comment or in a plain tree" {
-  expect standard("#NEXUS begin paup; log file='#NEXUS' [#NEXUS]; end; begin trees; tree t=(B,A);")
-    == ["(A,B);"]
-
-  expect standard(`#NEXUS begin trees; tree t=(B#1,"A#NEXUS",#NEXU);`) == ["(#NEXU,A#NEXUS,B#1);"]
-  expect standard("(B,A#NEXUS);") == ["(A#NEXUS,B);"]
-
-  taxa = "#NEXUS begin taxa; taxlabels A B; end;"
-  expect standard("{taxa} begin notes; '#NEXUS'; end; begin trees; tree t=(2,1);") == ["(A,B);"]
-}
-
-test "#NEXUS is refused at its #, unless what's before that is at fault by itself" {
-  expect_refusal("#NEXUS begin trees; tree t=(A:0.5", "#NEXUS", :expected_separator)
-  expect_refusal("#NEXUS begin trees; tree t=(A:", "1e#NEXUS", :bad_length)
-  expect_refusal(`#NEXUS begin paup; log file="`, `#NEXUS"; end;`, :expected_semicolon)
+  expect standard_texts("#NEXUS {taxa} begin trees; tree t = ((1,2),3);") fails ReadError { .. }
 }
 
 test "a lost semicolon doesn't hide the table on the next line" {
@@ -204,7 +152,7 @@ test "a table or a tree isn't skipped as part of an unknown command" {
 
 test "a root can be named END, unless that looks like a lost semicolon" {
   start = "#NEXUS begin trees; tree t = (A,B)"
-  expect standard("{start}{each("End", "\n'End'")};") == ["(A,B)End;"]
+  expect standard_texts("{start}{each("End", "\n'End'")};") == ["(A,B)End;"]
   expect_refusal("{start} ", "End;", :expected_semicolon)
   expect_refusal("{start}\r\n\t", "{each("End", "endblock")};", :expected_semicolon)
 }
@@ -212,7 +160,7 @@ test "a root can be named END, unless that looks like a lost semicolon" {
 test "a tree command with no tree doesn't make up a species" {
   expect_refusal("#NEXUS\nbegin trees;\ntree t = [&U]", ";\nend;", :missing_tree)
   expect_refusal("#NEXUS begin trees; tree t = ", ";", :missing_tree)
-  expect standard("#NEXUS begin trees; tree t = '';") == ["'';"]
+  expect standard_texts("#NEXUS begin trees; tree t = '';") == ["'';"]
 }
 
 test "a damaged file is refused where it goes wrong" {

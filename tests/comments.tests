@@ -1,9 +1,50 @@
-// Generates comments in other programs' forms, from fields whose meaning is known.
+// Scores in comments. The hand-picked cases come first. The rest generate comments in other
+// programs' forms, from fields whose meaning is known.
 
 import random { Rng }
 import ../newick
 import ./helpers { names, read_one, supports }
 import ./samples { pick, quoted }
+
+test "a score in a comment belongs to the branch" {
+  (ending, support) = each(
+    ("[&height_95%_HPD=\{1.5,2.5},posterior=0.98,rate=1]:1", "0.98"),
+    (`[&prob=9.8e-01,prob(percent)="98"]:1[&length_mean=1]`, "9.8e-01"),
+    (`[&label="95/80",gCF="70"]:1`, "95/80"),
+    (`[&note="],prob=1",set={"]","["},prob=0.5]`, "0.5"),
+    (`[&label=7, posterior = 0.5]`, "0.5"),
+    (":1[&&NHX:S=Apes:B=87]", "87"),
+    (":1[87]", "87"),
+    (":1[ ][ 8 7 ][ 87 trees ]", ""),
+    ("95[&prob=0.5]", "95"),
+    (`[&support="a ""b"" ]"]`, `a "b" ]`),
+    (`[&label=Apes,height=2,size=5"]`, ""),
+    ("[prob=0.5]", ""),
+    (`[&set={"a,posterior=7,b"},counts={a=1,prob=7,b=2}]`, ""),
+    (`[&note = "],posterior=7,", prob = "0.5"]`, "0.5"),
+    (`[&prob=0.5,unclosed={a,posterior=7]`, "0.5"),
+    (`[&&NHX:S={:B=87]`, "87"),
+    (`[&"a,prob=7,b"=1,{a,prob=7,b}]`, ""),
+    (`[&"prob"=0.5]`, "0.5"),
+    ("[&note='x,posterior=0.1,y',posterior=0.9]", "0.9"),
+    ("[&posterior='0.9']", "0.9"),
+    ("[&gene=5'end,posterior=0.9,x=3']", "0.9"),
+    ("[&note='tis,posterior=0.9]", "0.9"),
+  )
+
+  tree = read_one("((A,B){ending},C,D);")
+  expect tree.nodes[1].name == "" and tree.edges[0].branch.support == support
+}
+
+test "blanks don't hide a score in a comment" {
+  tree = read_one("((A:1,B:1):1[ 95 ],C:1,D:1);")
+  expect newick.write(tree, :outgroup(["A"])) == "(A:0.5,(B:1,(C:1,D:1)95:1):0.5);"
+  expect tree.edges[0].branch.comments == [" 95 "]
+}
+
+test "only the library's own key scores a species or the root" {
+  expect supports(read_one("(A[&prob=1],B:1[7],C[&support=95])[0.5];")) == ["", "", "", "95"]
+}
 
 // `is_score` is whether the value looks like one.
 data Field { key: Text, value: Text, is_score: Bool }

@@ -1,7 +1,7 @@
 fn number(text: Str) -> Exact { parse(text) else panic("not a number") }
 
 test "each number has one standard spelling" {
-  (written, standard) = each(
+  (written, plain) = each(
     ("0.100", "0.1"),
     ("+007", "7"),
     ("100", "100"),
@@ -15,7 +15,7 @@ test "each number has one standard spelling" {
     ("0.00000100000050002909", "0.00000100000050002909"),
   )
 
-  expect can_parse(written) and number(written).plain_text() == standard
+  expect can_parse(written) and number(written).plain_text() == plain
 }
 
 test "other text isn't a number" {

@@ -25,7 +25,7 @@ test "a tree that's cut off anywhere is refused" (seed: u32, opening: Opening) {
     var part = ""
     for char in token.text.chars {
       match (token.kind, part != "") {
-        (:quoted, true) => expect_refusal(before, part, :unclosed_quote)
+        (:quoted_word, true) => expect_refusal(before, part, :unclosed_quote)
         (:comment, true) => expect_refusal(before, part, :unclosed_comment)
         (:length, true) => expect_refusal(before + part, "", :unfinished_tree)
         _ if awaits_length(tokens[..index]) => expect_refusal(before + part, "", :bad_length)

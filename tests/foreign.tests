@@ -36,21 +36,24 @@ fn spelled(tree: Tree, node: Size, score: Str, labels: [Text]) -> Text {
   if is_species(tree, node) { group + labels[node] } else { group + score }
 }
 
-test "each label is read as the species or the score that it was" (seed: u32) {
-  var rng = random.new(seed)
-  tree = scored_tree(edit rng)
-  names = helpers.names(tree)
-  plain = "{spelled(tree, tree.root, tree.stem.support, names)};"
-
+// Returns a NEXUS file whose TRANSLATE table gives each species its node's number. The tree has
+// some species by that number, and some by name.
+fn with_table(tree: Tree, edit rng: Rng) -> Text {
   var entries = List<Text>(), labels = List<Text>()
-  for node, name in names {
+  for node, name in helpers.names(tree) {
     if name != "" { entries.push("{node} {name}") }
     labels.push(pick(edit rng, ["{node}", name]))
   }
 
   numbered = spelled(tree, tree.root, tree.stem.support, labels)
-  nexus = "#NEXUS begin trees; translate {entries.join(",")}; tree t = {numbered};"
-  for text in [plain, nexus] {
+  "#NEXUS begin trees; translate {entries.join(",")}; tree t = {numbered};"
+}
+
+test "each label is read as the species or the score that it was" (seed: u32) {
+  var rng = random.new(seed)
+  tree = scored_tree(edit rng)
+  plain = "{spelled(tree, tree.root, tree.stem.support, helpers.names(tree))};"
+  for text in [plain, with_table(tree, edit rng)] {
     for found in [read_one(text, :detect), read_one(text, :scores)] {
       expect (text, newick.write(found, :as_given)) == (text, newick.write(tree, :as_given))
     }
@@ -61,18 +64,10 @@ test "a root's score that's also a leaf's number never adds a species" (seed: u3
   var rng = random.new(seed)
   var tree = scored_tree(edit rng)
   tree.nodes[tree.root].name = ""
-
-  var entries = List<Text>(), labels = List<Text>()
-  for node, name in helpers.names(tree) {
-    if name != "" { entries.push("{node} {name}") }
-    labels.push(pick(edit rng, ["{node}", name]))
-  }
-
   for leaf in 0..tree.nodes.size {
     if not is_species(tree, leaf) { continue }
     tree.stem.support = "{leaf}"
-    numbered = spelled(tree, tree.root, tree.stem.support, labels)
-    text = "#NEXUS begin trees; translate {entries.join(",")}; tree t = {numbered};"
+    text = with_table(tree, edit rng)
     found = read_one(text, :scores)
     expect (text, newick.write(found, :as_given)) == (text, newick.write(tree, :as_given))
   }
@@ -119,7 +114,7 @@ fn random_measures(edit rng: Rng) -> Text {
 test "a label with several measures scores its branch, from any root" (seed: u32) {
   var rng = random.new(seed)
   score = random_measures(edit rng)
-  rerooted = read_one(newick.write(read_one("((A,B)'{score}',C,D);"), :node(1)))
-  expect helpers.names(rerooted) == ["", "A", "B", "", "C", "D"]
-  expect helpers.supports(rerooted) == ["", "", "", score, "", ""]
+  moved = read_one(newick.write(read_one("((A,B)'{score}',C,D);"), :node(1)))
+  expect helpers.names(moved) == ["", "A", "B", "", "C", "D"]
+  expect helpers.supports(moved) == ["", "", "", score, "", ""]
 }

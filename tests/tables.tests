@@ -20,7 +20,9 @@ fn command(words: [Str], edit rng: Rng) -> Text {
   "{text};{gap(edit rng)}"
 }
 
-fn quoted(name: Str, edit rng: Rng) -> Text { samples.quoted(name, pick(edit rng, ["'", `"`])) }
+fn in_either_quotes(name: Str, edit rng: Rng) -> Text {
+  samples.quoted(name, pick(edit rng, ["'", `"`]))
+}
 
 // Its inner nodes' names and scores include numbers that a table has too.
 fn plain_tree(edit rng: Rng) -> Tree {
@@ -48,7 +50,7 @@ fn heading(species: [Text], numbering: Numbering, edit rng: Rng) -> Text {
   var text = "#NEXUS{gap(edit rng)}"
   if numbering is not :translate {
     // TRANSLATE wins, whatever order the taxa are in.
-    var taxa = species.map(name => quoted(name, edit rng))
+    var taxa = species.map(name => in_either_quotes(name, edit rng))
     if numbering is :both { rng.shuffle(edit taxa) }
     list = taxa.join(gap(edit rng))
     text.add(command(["begin", "Taxa"], edit rng))
@@ -61,7 +63,7 @@ fn heading(species: [Text], numbering: Numbering, edit rng: Rng) -> Text {
   if numbering is not :taxlabels {
     var entries = List<Text>()
     for index, name in species {
-      entries.push("{index + 1}{gap(edit rng)}{quoted(name, edit rng)}")
+      entries.push("{index + 1}{gap(edit rng)}{in_either_quotes(name, edit rng)}")
     }
 
     rng.shuffle(edit entries)
@@ -167,7 +169,7 @@ test "names that are numbers never cost a tree a species" (seed: u32, numbering:
 
       text.add("\n")
       starts.push(text.size)
-      text.add(quoted(label, edit rng))
+      text.add(in_either_quotes(label, edit rng))
     }
 
     text.add(if has_one_child { ";" } else { ");" })

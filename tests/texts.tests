@@ -5,7 +5,7 @@ import random { Rng }
 import ./helpers { read_one }
 import ./samples { pick }
 
-pub type Kind = punctuation | word | quoted | comment | length | blank
+pub type Kind = punctuation | bare_word | quoted_word | comment | length | blank
 
 pub data Token { kind: Kind, text: Text }
 
@@ -34,8 +34,8 @@ fn add_subtree(edit tokens: List<Token>, depth: Int, edit rng: Rng) {
   }
 
   match rng.below(3) {
-    0 => add(edit tokens, :word, ["A", "Ærø", "🦠", "0.95"], edit rng)
-    1 => add(edit tokens, :quoted, ["'a; b'", "'é\n['", `"it's (a,b);"`], edit rng)
+    0 => add(edit tokens, :bare_word, ["A", "Ærø", "🦠", "0.95"], edit rng)
+    1 => add(edit tokens, :quoted_word, ["'a; b'", "'é\n['", `"it's (a,b);"`], edit rng)
     else => {}
   }
 

@@ -114,7 +114,9 @@ expect "$tree" 2 '' "$usage" --midpoint A
 expect "$tree" 2 '' "$usage" --try
 expect "$tree" 2 '' "$usage" --try A --try --midpoint
 expect "$tree" 2 '' "$usage" --try A --midpoint --try B
-expect "$tree" 2 '' "$usage" --try A --scores
+for option in --names --scores --edges --node --edge --outgroup; do
+  expect "$tree" 2 '' "$usage" --try A "$option"
+done
 expect "$tree" 2 '' "$usage" --score-once --edges
 expect "$tree" 2 '' "$usage" --edges --score-once
 expect "$tree" 2 '' "$usage" --try A --score-once

@@ -3,6 +3,7 @@
 #include <charconv>
 #include <iostream>
 #include <iterator>
+#include <map>
 #include <optional>
 
 #include "newick.hpp"
@@ -13,6 +14,27 @@ const char *const usage =
     "usage: reroot [--names | --scores] [--score-once]\n"
     "              [--edges | --node N | --edge N | --outgroup NAME... | --midpoint |\n"
     "               --try NAME... [--try NAME...]... [--midpoint]]\n";
+
+enum class Flag {
+  none, names, scores, score_once, edges, node, edge, outgroup, midpoint, try_group
+};
+
+// All the parsing goes by this one list, so a new option can't be taken for a name after `--try`.
+Flag flag_of(const std::string &arg) {
+  static const std::map<std::string, Flag> flags = {
+      {"--names", Flag::names},
+      {"--scores", Flag::scores},
+      {"--score-once", Flag::score_once},
+      {"--edges", Flag::edges},
+      {"--node", Flag::node},
+      {"--edge", Flag::edge},
+      {"--outgroup", Flag::outgroup},
+      {"--midpoint", Flag::midpoint},
+      {"--try", Flag::try_group},
+  };
+  auto found = flags.find(arg);
+  return found == flags.end() ? Flag::none : found->second;
+}
 
 struct Options {
   newick::InnerLabels inner_labels = newick::InnerLabels::detect;
@@ -31,23 +53,19 @@ std::optional<int64_t> parse_index(const std::string &text) {
 }
 
 // Taken for a name, one of these would be ignored, and the batch would run without it.
-bool is_option(const std::string &arg) {
-  return arg == "--names" || arg == "--scores" || arg == "--score-once" || arg == "--edges" ||
-         arg == "--node" || arg == "--edge" || arg == "--outgroup" || arg == "--midpoint" ||
-         arg == "--try";
-}
+bool is_option(const std::string &arg) { return flag_of(arg) != Flag::none; }
 
 std::optional<std::vector<newick::Choice>> parse_choices(const std::vector<std::string> &args) {
   std::vector<newick::Choice> choices;
   auto next = args.begin();
-  while (next != args.end() && *next == "--try") {
+  while (next != args.end() && flag_of(*next) == Flag::try_group) {
     auto first_name = next + 1;
     next = std::find_if(first_name, args.end(), is_option);
     if (next == first_name) return std::nullopt;
     choices.push_back(newick::Choice::group({first_name, next}));
   }
 
-  if (next != args.end() && *next == "--midpoint") {
+  if (next != args.end() && flag_of(*next) == Flag::midpoint) {
     choices.push_back(newick::Choice::midpoint());
     next++;
   }
@@ -57,32 +75,36 @@ std::optional<std::vector<newick::Choice>> parse_choices(const std::vector<std::
 
 std::optional<Options> parse_options(std::vector<std::string> args) {
   Options options;
-  if (!args.empty() && (args[0] == "--names" || args[0] == "--scores")) {
-    options.inner_labels =
-        args[0] == "--names" ? newick::InnerLabels::names : newick::InnerLabels::scores;
+  auto eat = [&](Flag flag) {
+    if (args.empty() || flag_of(args[0]) != flag) return false;
     args.erase(args.begin());
+    return true;
+  };
+
+  if (eat(Flag::names)) {
+    options.inner_labels = newick::InnerLabels::names;
+  } else if (eat(Flag::scores)) {
+    options.inner_labels = newick::InnerLabels::scores;
   }
-  if (!args.empty() && args[0] == "--score-once") {
-    options.root_score = newick::RootScore::once;
-    args.erase(args.begin());
-  }
+  if (eat(Flag::score_once)) options.root_score = newick::RootScore::once;
   if (args.empty()) return options;
 
-  if (args[0] == "--edges" && args.size() == 1) {
+  Flag flag = flag_of(args[0]);
+  if (flag == Flag::edges && args.size() == 1) {
     if (options.root_score == newick::RootScore::once) return std::nullopt;
     options.lists_edges = true;
-  } else if (args[0] == "--midpoint" && args.size() == 1) {
+  } else if (flag == Flag::midpoint && args.size() == 1) {
     options.root = newick::Root::midpoint();
-  } else if (args[0] == "--try") {
+  } else if (flag == Flag::try_group) {
     std::optional<std::vector<newick::Choice>> choices = parse_choices(args);
     if (!choices) return std::nullopt;
     options.choices = *choices;
-  } else if (args[0] == "--outgroup" && args.size() > 1) {
+  } else if (flag == Flag::outgroup && args.size() > 1) {
     options.root = newick::Root::outgroup({args.begin() + 1, args.end()});
-  } else if ((args[0] == "--node" || args[0] == "--edge") && args.size() == 2) {
+  } else if ((flag == Flag::node || flag == Flag::edge) && args.size() == 2) {
     std::optional<int64_t> index = parse_index(args[1]);
     if (!index) return std::nullopt;
-    options.root = args[0] == "--node" ? newick::Root::node(*index) : newick::Root::edge(*index);
+    options.root = flag == Flag::node ? newick::Root::node(*index) : newick::Root::edge(*index);
   } else {
     return std::nullopt;
   }
@@ -99,17 +121,22 @@ void print_edges(const newick::Tree &tree) {
   }
 }
 
-// Writes one line to standard error, even if a name in the message has a line break.
+// Writes a message to standard error as it is, with any line breaks that a name in it has.
 void report(int64_t tree_number, const std::string &message) {
-  std::string line = "reroot: tree " + std::to_string(tree_number) + ": ";
+  std::cerr << "reroot: tree " + std::to_string(tree_number) + ": " + message + '\n';
+}
+
+// A batch's log has one line for each tree, so here a line break is spelled as \n or \r.
+void report_on_one_line(int64_t tree_number, const std::string &message) {
+  std::string line;
   for (char c : message) line += c == '\n' ? "\\n" : c == '\r' ? "\\r" : std::string(1, c);
-  std::cerr << line + '\n';
+  report(tree_number, line);
 }
 
 // The tree gets an empty line, so that later trees keep their lines.
 void leave_out(int64_t tree_number, const std::string &reason) {
   std::cout << '\n';
-  report(tree_number, reason);
+  report_on_one_line(tree_number, reason);
 }
 
 // Prints exactly one line. Returns false if the tree had to be left out.
@@ -126,7 +153,7 @@ bool print_first_fit(const newick::Tree &tree, int64_t tree_number, const Option
     if (!rooted.ignored.empty()) message += ", and ignored";
     for (const std::string &name : rooted.ignored) message += " '" + name + "'";
     std::cout << rooted.text << '\n';
-    report(tree_number, message);
+    report_on_one_line(tree_number, message);
     return true;
   } catch (const newick::ChoiceError &error) {
     leave_out(tree_number, std::string("nothing fits: ") + error.what());
@@ -162,7 +189,7 @@ int main(int argc, char **argv) {
     std::string text(std::istreambuf_iterator<char>(std::cin), {});
     newick::read_each(text, print, options->inner_labels);
   } catch (const std::exception &error) {
-    std::cerr << "reroot: tree " << trees_done + 1 << ": " << error.what() << '\n';
+    report(trees_done + 1, error.what());  // No line follows it, so it can take several.
     return 1;
   }
 

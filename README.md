@@ -91,15 +91,27 @@ Plain Newick. Children are ordered by the first name among their species, and le
 NOTES.md has the finer rules. A tree of a million species takes about 4 seconds and 1.7 GB to read, reroot and write. From the midpoint it takes up to about half as long again, and 2 GB.
 
 ## Limits that can change an answer with no error
-| Limit | What you can do |
-|-|-|
-| **A name on a root with one child is a species,** since that's how Newick writes a tree that's rooted on a leaf. So the `Apes` of `((A,B,C))Apes;` becomes a leaf under another root. By default, so does the `100` of `((1,2)95)100;`, where the species are numbered too. | If it isn't a species, call `tree.nodes[tree.root].name.clear()` before you write. Or pass `InnerLabels::scores`, which keeps an unquoted score there as a score, unless a NEXUS table explains it and no leaf has it. |
-| **Scores with other spellings are names,** such as `'95'` or `"95"` in quotes, `Apes/95`, `95\|100`, `95/*` and a bare `nan`. A name stays with its node, so under a new root it can label another division of the species. | Pass `InnerLabels::scores`, which reads inner labels as scores however they're spelled. On a root with one child, the limit above still applies. If the tree has real names too, move each score from its node's `name` to the `support` of the edge above it, before you write. |
-| **NEXUS blocks other than TAXA and TREES are skipped,** even misspelled ones. The trees after `begin tres;` go missing. Species that only a DATA block or a misspelled TAXA block lists keep their numbers as names. | Check that you got as many trees as you expected, with the species that you expected. If not, correct the block's name, or add a TAXA block or a TRANSLATE table. |
-| **A NEXUS file that's cut inside quotes or a comment can hide the start of the file after it,** if a quote or a bracket there closes it. That file's trees may then go missing, or get the first file's species. A cut between commands looks like a run that hasn't ended. | Read each file by itself if one may be cut short. |
-| **A lost quote in a command that's skipped can hide all up to the next quote,** including tables and trees. It goes unnoticed if white space or punctuation follows that next quote, as in `3' end` or `'(wild) C'`. | Check that you got as many trees as you expected, with the species that you expected. |
-| **A label may be one species' name, and another's number or key.** It gets the entry that has it as a TRANSLATE key, or else as a name, or else as a position in TAXLABELS. The tree is only refused if another of its species has that entry too. So with `taxlabels A B C '2'`, the tree `(1,2,3)` has `2` and not `B`, and with `taxlabels '2' '1'`, the species of `(1,2)` change places. On a root with one child, an unquoted number whose species a leaf has is a score by default, and isn't refused. | If species are named by numbers, give every one a TRANSLATE key, and use only the keys in trees. |
-| **In a comment, single quotes only enclose a field's whole value.** A note that has lost a quote, or has one inside that isn't doubled, is read as fields, so `[&note='it's,B=1,y']` scores `1`. Two stray quotes can hide a score, as in `[&a='tis,B=95,b=3']`. They never hide a bracket. | Double any quote inside a value, and put a value that has a bracket in double quotes. |
+Newick doesn't say what a label means, and some damage leaves valid text. So look through these for any that your files could meet.
+
+### Names and scores
+- **A name on a root with one child is a species,** since that's how Newick writes a tree that's rooted on a leaf. So the `Apes` of `((A,B,C))Apes;` becomes a leaf under another root. If it isn't a species, call `tree.nodes[tree.root].name.clear()` before you write.
+- **A score on such a root can become a species too, and one numbered leaf is enough.** In `(((A,B)95,C,7))100;`, the leaf `7` makes a species of `100`. Pass `InnerLabels::scores` to keep an unquoted score there as a score. It's then only a species if a NEXUS table explains it and no leaf has it.
+- **Scores with other spellings are names,** such as `'95'` or `"95"` in quotes, `Apes/95`, `95|100`, `95/*` and a bare `nan`. A name stays with its node, so under a new root it can label another division of the species. Pass `InnerLabels::scores`, which reads inner labels as scores however they're spelled, except on a root with one child. If the tree has real names too, move each score from its node's `name` to the `support` of the edge above it, before you write.
+- **Scores that happen to count the inner nodes are names,** as the `0` and `1` of `((A,B)0,C,D)1;` are. Pass `InnerLabels::scores` if they're scores.
+- **Node ids are scores if the root has none,** and they then win over a score in a comment. So `((A,B)7[&posterior=0.9],C,(D,E)8[&posterior=0.8]);` has the scores `7` and `8`. Pass `InnerLabels::names` to get the scores in the comments.
+- **Under `InnerLabels::scores`, a label wins even over `[&support=95]`.** So `((A,B)Apes[&support=95],C,D);` has the score `Apes`, and loses its `95`. Read the library's own output without that option.
+- **In a comment, single quotes only enclose a field's whole value.** A note that has lost a quote, or has one inside that isn't doubled, is read as fields, so `[&note='it's,B=1,y']` scores `1`. Two stray quotes can hide a score, as in `[&a='tis,B=95,b=3']`. They never hide a bracket. Double any quote inside a value, and put a value that has a bracket in double quotes.
+
+### NEXUS files
+- **Blocks other than TAXA and TREES are skipped,** even misspelled ones, so the trees after `begin tres;` go missing. Species that only a DATA block or a misspelled TAXA block lists keep their numbers as names. Check that you got as many trees as you expected, with the species that you expected. If not, correct the block's name, or add a TAXA block or a TRANSLATE table.
+- **A lost quote in a command that's skipped can hide all up to the next quote,** including tables and trees. It goes unnoticed if white space or punctuation follows that next quote, as in `3' end` or `'(wild) C'`. The same check will show it.
+- **A file that's cut inside quotes or a comment can hide the start of the file after it,** if a quote or a bracket there closes it. That file's trees may then go missing, or get the first file's species. A cut between commands looks like a run that hasn't ended. Read each file by itself if one may be cut short.
+- **A label may be one species' name, and another's number or key.** It gets the entry that has it as a TRANSLATE key, or else as a name, or else as a position in TAXLABELS. The tree is only refused if another of its species has that entry too. So with `taxlabels A B C '2'`, the tree `(1,2,3)` has `2` and not `B`, and with `taxlabels '2' '1'`, the species of `(1,2)` change places. If species are named by numbers, give every one a TRANSLATE key, and use only the keys in trees.
+- **A table's keys match only in the same capitals.** After `translate hs Human`, the label `HS` is a species named `HS`. Spell each key in the trees as the table does.
+- **A key on an inner node is read as any inner label is,** and isn't looked up. After `translate 2 Fossil`, the `2` of `((1:1)2:1,3:2,4:2);` is a score. Write such an ancestor's name in the tree itself.
+
+### Batches
+- **A batch's empty lines aren't trees if it's read again.** A second run skips them, so the trees after one move up a line. Run each batch from the original trees.
 
 ## What's proved, and what's tested
 **Proved of `write`,** for every tree and root, including the midpoint, whenever it returns a text. That the root is where you asked is only tested. So is reading a length's digits, and spelling each name, score and length in the text. The claims are in newick.stet and proved.stet, and src/divisions.stet, src/drawings.stet and src/shapes.stet define their terms.

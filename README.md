@@ -1,28 +1,31 @@
 # newick
 
-A library for C++ programs that reads evolutionary trees in Newick notation, and writes them in a standard order from a root of your choice. Lengths are exact decimals, and each confidence score stays with its division of the species. It's written in Stet.
+This is a library for C++ programs that read and reroot evolutionary trees. It reads trees in Newick notation, plain or in a NEXUS file, and gives you their nodes and edges. It then writes each one in a standard order, from a root of your choice.
 
-## Build and run
-You need Stet, make and a C++17 compiler (gcc or clang).
+Moving a root can easily round a length, or leave a confidence score on the wrong branch. Here lengths are exact decimals, and each score stays with its division of the species into two groups. The library is written in Stet, a language whose compiler can prove such rules. The last section says what's proved.
+
+## Build it, and reroot a tree
+You need Stet, make and a C++17 compiler (gcc or clang). Run these from the project's top:
 
     stet release newick.stet --lib c -o dist/c
     make -f hosts/cpp/Makefile
 
-That also builds a small caller, hosts/cpp/reroot.cpp, which reads trees from standard input:
+That also builds a small caller, hosts/cpp/reroot.cpp, which reads trees from standard input. This puts the root on the branch that leads to `A`:
 
     $ echo '((B:0.2,A:0.1)95:0.3,C:0.4,D:0.5);' | dist/reroot --outgroup A
     (A:0.05,(B:0.2,(C:0.4,D:0.5)95:0.3):0.05);
 
-Its other options are `--midpoint`, `--try` (below), `--node N` and `--edge N`, `--edges` to list those numbers, and before any of those, `--names` or `--scores` and then `--score-once` (below).
+The score `95` still divides `A` and `B` from `C` and `D`. With no options, a tree keeps its own root. You can also choose `--midpoint`, `--node N` or `--edge N`, and `--edges` lists those numbers. To say what the inner labels are, put `--names` or `--scores` first.
 
 ## Root a batch
 Gene trees often lack an outgroup species, or have one out of place. Give each group to try in turn, and if you like the midpoint last. Each tree is written from the first choice that fits it, and a group ignores names that aren't species of that tree.
 
-    $ cat genes.nwk
+    $ cat > genes.nwk << END
     ((A:1,O1:1)60:1,P:2,O2:4);
     (O1,O2);
     (A:1,B:2,C:5);
     ((A:1,B:1)90:1,P:2,O2:4);
+    END
     $ dist/reroot --try O1 O2 --try P --midpoint < genes.nwk 2> choices.log
     (((A:1,O1:1)60:1,O2:4):1,P:1);
 
@@ -44,9 +47,11 @@ A root in the middle of a branch puts that branch's score on both halves. With `
     $ echo '((B:0.2,A:0.1)95:0.3,C:0.4,D:0.5);' | dist/reroot --score-once --outgroup C D
     ((A:0.1,B:0.2)95:0.15,(C:0.4,D:0.5):0.15);
 
-It works with every kind of root, including the tree's own and `--try`, but not with `--edges`. A score that only the second child had goes on the first too. **If the two children have different scores, both stay,** so that neither is lost.
+It goes after any `--names` or `--scores`, and before the root's options. It works with every kind of root, including the tree's own and `--try`, but not with `--edges`. A score that only the second child had goes on the first too. **If the two children have different scores, both stay,** so that neither is lost.
 
-## Call it
+## Call it from C++
+Save this as example.cpp:
+
 ```cpp
 #include <iostream>
 #include "newick.hpp"
@@ -55,10 +60,9 @@ int main() {
   try {
     for (const newick::Tree &tree : newick::read_all("((B:0.2,A:0.1)95:0.3,C:0.4,D:0.5);")) {
       for (const newick::Edge &edge : tree.edges) {
-        if (!edge.branch.support.empty()) std::cout << edge.branch.support << "\n";  // 95
+        if (!edge.branch.support.empty()) std::cout << edge.branch.support << "\n";
       }
       std::cout << newick::write(tree, newick::Root::outgroup({"C", "D"})) << "\n";
-      // ((A:0.1,B:0.2)95:0.15,(C:0.4,D:0.5)95:0.15);
     }
   } catch (const newick::Error &error) {
     std::cerr << error.what() << "\n";
@@ -67,7 +71,12 @@ int main() {
 }
 ```
 
-    c++ -std=c++17 -Ihosts/cpp -Idist/c example.cpp dist/newick_rt.o dist/newick_try.o dist/c/libnewick.a -pthread
+Then build and run it:
+
+    $ c++ -std=c++17 -Ihosts/cpp -Idist/c example.cpp dist/newick_rt.o dist/newick_try.o dist/c/libnewick.a -pthread -o dist/example
+    $ dist/example
+    95
+    ((A:0.1,B:0.2)95:0.15,(C:0.4,D:0.5)95:0.15);
 
 | Call | What it does |
 |-|-|
@@ -78,15 +87,15 @@ int main() {
 
 For score once, pass `RootScore::once` as `root_score`. It's off if you leave that out.
 
-A `ReadError` has a line and a column. A `WriteError` says what's wrong with the tree or the root. A `ChoiceError` means that no choice fits, and its `reasons` have a `WriteError` for each.
+A `ReadError` has a line and a column. A `WriteError` says what's wrong with the tree or the root. A `ChoiceError` means that no choice fits, and its `reasons` have a `WriteError` for each. If a call runs out of memory or meets a bug, it throws `newick::Error`, or `std::bad_alloc` if it's the C++ code that runs out.
 
 ## What it reads
-- Plain Newick with any number of trees, or NEXUS with its TRANSLATE and TAXLABELS tables. Names can be in single or double quotes, and comments can be nested. NEXUS files can be joined between commands, and a `#NEXUS` inside an unfinished one is refused.
-- Scores as inner labels: `95`, `0.98`, `95%`, `95.2/100`, `95/nan`, `Node2/95`, `'95.0:g__Bacillus'` and ASTRAL's `'[q1=0.8;pp1=0.9]'`. Other labels are names, and so are numbers that count the inner nodes. To decide for yourself, pass `InnerLabels::names` or `InnerLabels::scores`.
-- Scores in comments: `[&posterior=0.98]`, `[&prob=0.98]`, `[&&NHX:B=95]` and `[95]`. A field's value can be in single or double quotes.
+- It reads plain Newick with any number of trees, or NEXUS with its TRANSLATE and TAXLABELS tables. Names can be in single or double quotes, and comments can be nested. NEXUS files can be joined between commands, and a `#NEXUS` inside an unfinished one is refused.
+- A score can be an inner label, such as `95`, `0.98`, `95%`, `95.2/100`, `95/nan`, `Node2/95`, `'95.0:g__Bacillus'` or ASTRAL's `'[q1=0.8;pp1=0.9]'`. Other labels are names, and so are numbers that count the inner nodes. To decide for yourself, pass `InnerLabels::names` or `InnerLabels::scores`.
+- A score can also be in a comment, such as `[&posterior=0.98]`, `[&prob=0.98]`, `[&&NHX:B=95]` or `[95]`. A field's value can be in single or double quotes.
 
 ## What it writes
-Plain Newick. Children are ordered by the first name among their species, and lengths have no exponent or needless zeros. A score that can't be a label is written as `[&support=95]`. **Other comments are returned to you but not written,** since heights and rates stop being true under another root.
+It writes plain Newick. Children are ordered by the first name among their species, and lengths have no exponent or needless zeros. A score that can't be a label is written as `[&support=95]`. **Other comments are returned to you but not written,** since heights and rates stop being true under another root.
 
 NOTES.md has the finer rules. A tree of a million species takes about 4 seconds and 1.7 GB to read, reroot and write. From the midpoint it takes up to about half as long again, and 2 GB.
 
@@ -114,37 +123,31 @@ Newick doesn't say what a label means, and some damage leaves valid text. So loo
 - **A batch's empty lines aren't trees if it's read again.** A second run skips them, so the trees after one move up a line. Run each batch from the original trees.
 
 ## What's proved, and what's tested
-**Proved of `write`,** for every tree and root, including the midpoint, whenever it returns a text. That the root is where you asked is only tested. So is reading a length's digits, and spelling each name, score and length in the text. The claims are in newick.stet and proved.stet, and src/divisions.stet, src/drawings.stet and src/shapes.stet define their terms.
-- **Distances.** In the tree that's printed, every two species are exactly as far apart as in yours. Their path lacks a length if it did before, and only then.
-- **Scores.** Its branches divide the species in the same ways, and each division has just the scores that it had.
-- **Species.** It has the same species under the same names, all in one piece.
-- **Order.** The text has that tree's nodes, nested as they are in the tree, with their children in the standard order. Without score once, two trees that differ only in the order of their children, or in their numbering, give the same text from their own roots.
-- **Score once.** If the root has two children, the first gets the score that either had, and the second gets none. Two different scores both stay. The rest is the standard text from that root. That the option never moves a new root is only tested.
-- Edges that don't make a tree are never written.
+A proof covers every input, where a test covers only those that it tries.
 
-**Proved of `write_first_fit`,** for every tree and list, unless it runs out of memory or panics. Here a choice *fits* if `write` accepts its root. That `write` accepts the right ones is only tested. The claims are in newick.stet and src/choices.stet.
-- Its text is what `write` gives from the choice that it names, so all of the above holds for it too. No earlier choice fits. With score once, it's still the first that fits without it.
-- A group's outgroup is just those of its names that are species of the tree. The others come back as ignored, in order.
-- It only throws `ChoiceError` if no choice fits, and then has as many reasons as choices. What each says is only tested.
-- Whatever the choices are, it throws `WriteError` if the check of the edges and lengths fails, and only then.
+### What's proved
+Whenever `write` returns a text, from any root, you can rely on these things about the tree that it prints:
+- **Distances stay exact.** Every two species are exactly as far apart as in your tree. Their path lacks a length if it did before, and only then.
+- **Scores stay with their divisions.** The branches divide the species in the same ways, and each division has just the scores that it had.
+- **The species are the same.** They keep their names, and are all in one piece. Edges that don't make a tree are never written, which is checked on every call.
+- **The order is standard.** The text nests the nodes as the tree does, with their children in the standard order. Two trees that differ only in the order of their children, or in their numbering, give the same text from their own roots, without score once.
+- **Score once loses no score.** If the root has two children, the first gets the score that either had, and the second gets none. Two different scores both stay. The rest is the standard text from that root.
 
-**Proved of reading:** whatever the text, `read_all` in newick.stet comes to an end with trees or a `ReadError`. It can't panic and doesn't recurse, though it could run out of memory. The C++ calls run that same reader, but their own code for taking each tree is only tested. So is which texts are accepted.
+Those proofs are about the tree between reading and spelling. Turning a length's digits into a number is only tested, and so is spelling each name, score and length in the text.
 
-**Where the proofs stop.** These are only tested:
+`write_first_fit` uses the first choice that fits, which means that `write` accepts its root without score once. It returns just what `write` gives from that root, so all of the above holds for its text too. A group's outgroup is just those of its names that are species of the tree, and the others come back as ignored, in order. It throws `ChoiceError` only if no choice fits, and then has a reason for each. It throws `WriteError` just when the check of the edges and lengths fails. All this holds unless it runs out of memory or panics, which is how Stet stops on a bug.
 
-| What | How |
-|-|-|
-| Turning a length's digits into a number, and spelling each node's name, score and length so that they read back | tests/model.tests writes generated trees from every node, edge and outgroup, reads them back, and compares them with a plain model. They have odd names, any numbering, lengths of up to 90 digits and exponents of up to 999. |
-| That the root is in the middle of the edge or beside the outgroup that you chose, that a group's name stays with its node, and that `write` returns a text whenever it should | The same model, and tests/rooting.tests |
-| That the midpoint is exactly halfway along the longest path, which of several nodes there is the root, and when it's refused | tests/model.tests measures every path of generated trees, many with ties, negative lengths and repeated names. tests/midpoint.tests has hand-picked cases, and src/totals.tests checks the sums. |
-| That two orders of one tree still give the same text from a new root, and the same choice or refusal. With score once, that goes for its own root too | tests/order.tests shuffles generated trees, and with and without score once, tries their own root, every node and edge, each side of each edge as an outgroup, and the midpoint. tests/choices.tests does so with generated lists of choices. |
-| That score once never moves a new root, and that its text reads back with the same scores for each division of the species | tests/model.tests, from every root. It and tests/order.tests also compare that text with a plain model of the option. tests/score_once.tests has hand-picked cases, and pairs of children that are nearly alike. |
-| That line N of a batch is tree N | test/hosts.sh runs batches with trees that nothing fits, with line breaks in names and scores, and with a byte that isn't UTF-8. |
-| That the trees which are read are what the text says | tests/tables.tests generates NEXUS files, some with names that are numbers too. tests/skipping.tests generates blocks that are skipped, and tests/comments.tests generates score comments. tests/quotes.tests puts short names of awkward characters in both kinds of quotes, in every place that a name can be. tests/foreign.tests generates trees with a score on every inner node, and checks that none is taken for a name or a species. The other rules for telling names from scores have hand-picked cases. |
-| That damaged text is refused, with its line and column | tests/damage.tests cuts generated trees off at every character, and damages them at every token. It also drops characters from NEXUS commands and from comments, and leaves out whole trees. Damage that leaves valid text can't be noticed. |
-| That a NEXUS file that's cut short is refused or leaves the next file's trees alone, and that the trees before a bad byte are visited | tests/damage.tests cuts a file at every place outside quotes and comments, and joins others to it. It puts a bad byte at every place in generated batches. |
-| The C++ code, speed, and the stack that writing needs | test/hosts.sh runs the C++ tests, and then trees of a million species and files of many blocks, on a 256 KB stack and with a limit on CPU time. It prints the midpoint's time beside the outgroup's, but doesn't compare them. |
+Whatever the text, reading comes to an end with trees or a `ReadError`. It can't panic and doesn't recurse, though it could run out of memory. That's proved of `read_all` in newick.stet. The C++ calls run the same reader, but their own code for taking each tree is only tested.
 
-The samples of other programs' output were written by hand or generated. None is a real file.
+The claims are in newick.stet, proved.stet and src/choices.stet. Their terms are defined in src/divisions.stet, src/drawings.stet and src/shapes.stet.
 
-**Checked at run time:** that the edges you pass make a tree, and that its lengths are decimals. If a call runs out of memory or meets a bug, it throws `newick::Error`, or `std::bad_alloc` if it's the C++ code that runs out.
+### What's only tested
+- **That the root is where you asked.** That goes for the midpoint too, and for score once, which never moves a new root.
+- **That `write` refuses just what it should,** and that each reason is the right one.
+- **That a written text reads back as the same tree,** with each inner node's name still on its node. For this and the two above, the tests write generated trees from every root, read them back, and compare them with a slow, plain model. The trees have odd names, and lengths of up to 90 digits.
+- **That the order of children makes no difference from a new root,** or with score once, to the text, the choice used or a refusal. The tests shuffle generated trees.
+- **Which texts are accepted, and that the trees which are read are what the text says.** The tests generate tables, skipped blocks, comments and quoted names. Many of the rules for telling names from scores have only hand-picked cases. The samples of other programs' output were written by hand or generated, and none is a real file.
+- **That damaged text is refused, with its line and column.** The tests cut generated trees off at every character, damage them at every token, and put in bytes that aren't UTF-8. They also join NEXUS files that were cut short. Damage that leaves valid text can't be noticed.
+- **The C++ code, speed, and the stack that writing needs.** A script runs the C++ tests, and checks that line N of a batch is tree N. It also runs trees of a million species on a 256 KB stack, with a limit on CPU time.
+
+Most tests are in tests/, with a file for each topic, and the script is test/hosts.sh. To check everything, run `stet prove --thorough` and then `stet test --thorough --scripts`.
